@@ -10,3 +10,18 @@ pub fn joined(kinds: [Kind], touches: [(BeadId, BeadId)]) -> Bonds {
 
   all
 }
+
+// A starter and then a row of plain beads, with a tip at each end.
+pub fn chain_of(size: Size) -> Bonds {
+  joined(
+    [Kind.starter] + List.filled(size - 1, Kind.plain),
+    List.filled_by(size - 1, id => (id, id + 1)),
+  )
+}
+
+// Any bonds that these touches can make. Most touches make none.
+pub fn tangle(kinds: [Kind], touches: [(u8, u8)]) -> Bonds {
+  var all = joined([Kind.starter, :starter, :brancher, :plain] + kinds, [])
+  for (tip, other) in touches { _ = all.touch(tip % all.beads.size, other % all.beads.size) }
+  all
+}

@@ -1,0 +1,60 @@
+// The size and the shape of the molecule that each bead belongs to.
+import ./bonds { BeadId, Bonds }
+import ./grouping { Membership }
+
+pub table Shape | label: Str | noun: Str {
+  single        | "Single"   | "single bead"
+  chain         | "Chains"   | "chain"
+  ring          | "Loops"    | "loop"
+  branched      | "Branched" | "branched chain"
+  net           | "Nets"     | "net"
+}
+
+// `held_hands` is twice the number of bonds, and a fork is a bead that has three of them.
+pub data Molecule { size: Int = 0, held_hands: Int = 0, forks: Int = 0 }
+
+// A molecule closes on itself once it has as many bonds as beads. A net does so, and has several
+// forks too.
+pub fn Molecule.shape(self) -> Shape {
+  is_closed = @held_hands >= 2 * @size
+  if @size == 1 { return :single }
+  if @forks == 0 {
+    return if is_closed { :ring } else { :chain }
+  }
+
+  if is_closed and @forks >= 4 { :net } else { :branched }
+}
+
+// Both lists go by bead. A molecule is kept at its root, and the other places have empty ones.
+pub type Census { pub readonly members: List<Membership>, pub readonly by_root: List<Molecule> }
+  claim @by_root.size == @members.size
+  claim every member in @members { member.root < @members.size }
+  // A molecule's size is the number of beads that belong to it.
+  claim every root, molecule in @by_root {
+    molecule.size == @members.count(member => member.root == root)
+  }
+
+pub fn Census.new(bonds: Bonds) -> Census {
+  claim result.members == grouping.memberships(bonds)
+
+  members = grouping.memberships(bonds)
+  var by_root = List.filled(members.size, Molecule {})
+  for id, member in members {
+    invariant by_root.size == members.size
+    invariant every root, molecule in by_root {
+      molecule.size == members[..id].count(earlier => earlier.root == root)
+    }
+
+    held_hands = bonds.beads[id].partners.size
+    edit molecule = by_root[member.root]
+    molecule.size += 1
+    molecule.held_hands += held_hands
+    if held_hands == 3 { molecule.forks += 1 }
+  }
+
+  Census { members, by_root }
+}
+
+pub fn Census.molecule_of(self, id: BeadId) -> Molecule { @by_root[@members[id].root] }
+
+pub fn Census.molecules(self) -> List<Molecule> { @by_root.filter(molecule => molecule.size > 0) }
