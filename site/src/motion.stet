@@ -1,0 +1,115 @@
+// How beads move. Each step lets them drift freely, and then nudges them until their bonds are the
+// right length and they don't overlap. A bead's new velocity is whatever movement that came to.
+import random { Rng }
+import shading { Vec2, clamp, direction, mix, sin, smoothstep, vec2 }
+import ./body { Body }
+import ./bonds { Bead, BeadId }
+import ./neighbors { Neighbors }
+import ./tank { bead_radius, bond_length }
+
+pub const step_seconds: F32 = 1.0 / 60.0
+pub const gravity: F32 = 70
+
+// How near two beads can come before they push each other away.
+const elbow_room: F32 = 2
+
+// Both run from 0 to 1.
+pub data Conditions { warmth: F32 = 0.5, coiling: F32 = 0.3 }
+
+pub fn step(
+  edit bodies: [Body],
+  beads: [Bead],
+  near: Neighbors,
+  conditions: Conditions,
+  time: F32,
+  edit rng: Rng,
+) {
+  before = bodies.map(body => body.at)
+  for edit body in bodies { drift(edit body, conditions.warmth, time, edit rng) }
+
+  make_room(edit bodies, beads, near)
+  straighten(edit bodies, beads, mix(0.3, 0.08, conditions.coiling))
+  for _ in 0..4 { tighten(edit bodies, beads) }
+
+  for id, edit body in bodies {
+    body.at.x = clamp(body.at.x, bead_radius - tank.half_width, tank.half_width - bead_radius)
+    body.at.y = min(body.at.y, tank.depth - bead_radius)
+    body.velocity = (body.at - before[id]) / step_seconds
+    body.age += step_seconds
+  }
+
+  for id, bead in beads { bodies[id].heading = next_heading(bodies, id, bead) }
+}
+
+// In the liquid a bead is carried by the current and jostled by heat. In the air it falls.
+fn drift(edit body: Body, warmth: F32, time: F32, edit rng: Rng) {
+  if body.at.y < 0 {
+    body.velocity.y += gravity * step_seconds
+  } else {
+    (x, y) = rng.float32_pair()
+    off_the_walls = (tank.nearest_inside(body.at, 2) - body.at) * 3
+    flow = tank.current(body.at, time) * mix(0.3, 4.5, warmth) + off_the_walls
+    body.velocity = body.velocity.mix(flow, 0.05) + (vec2(x, y) - 0.5) * mix(0.5, 5, warmth)
+  }
+
+  body.at += body.velocity * step_seconds
+}
+
+// Chains keep each other out firmly, but a loose bead can slip through one, as it would go round it
+// in a real bath. Otherwise each chain would be a fence that starved the tips behind it.
+fn make_room(edit bodies: [Body], beads: [Bead], near: Neighbors) {
+  for id, bead in beads {
+    at = bodies[id].at
+    near.visit_near(at, elbow_room, other => {
+      if other <= id { return }
+      is_soft = bead.partners.is_empty() or beads[other].partners.is_empty()
+      nudge(edit bodies, id, other, elbow_room, if is_soft { 0.03 } else { 0.4 })
+    })
+  }
+}
+
+// A bead moves toward the middle of its partners, and they move the other way. That spreads its
+// hands evenly around it.
+fn straighten(edit bodies: [Body], beads: [Bead], stiffness: F32) {
+  for id, bead in beads {
+    if bead.partners.size < 2 { continue }
+    shift = (middle_of(bodies, bead.partners) - bodies[id].at) * (stiffness * 0.25)
+    bodies[id].at += shift
+    for other in bead.partners { bodies[other].at -= shift / F32(bead.partners.size) }
+  }
+}
+
+fn tighten(edit bodies: [Body], beads: [Bead]) {
+  for id, bead in beads {
+    for other in bead.partners {
+      if other > id { nudge(edit bodies, id, other, bond_length, 0.9) }
+    }
+  }
+}
+
+// Moves two beads part of the way to being this far apart.
+fn nudge(edit bodies: [Body], a: BeadId, b: BeadId, distance: F32, strength: F32) {
+  gap = bodies[b].at - bodies[a].at
+  length = max(gap.length(), 0.001)
+  shift = gap * ((length - distance) / length * strength / 2)
+  bodies[a].at += shift
+  bodies[b].at -= shift
+}
+
+fn middle_of(bodies: [Body], ids: [BeadId]) -> Vec2 {
+  var sum = Vec2.zero()
+  for id in ids { sum += bodies[id].at }
+  sum / F32(ids.size)
+}
+
+// A bead that's alone tumbles, and any other faces away from its partners.
+fn next_heading(bodies: [Body], id: BeadId, bead: Bead) -> Vec2 {
+  body = bodies[id]
+  turned = if bead.partners.is_empty() {
+    body.heading + body.heading.perpendicular() * (sin(body.age * 0.4 + F32(id)) * 0.03)
+  } else {
+    body.heading + (body.at - middle_of(bodies, bead.partners)) * 0.2
+  }
+
+  turned.normalize() else body.heading
+}

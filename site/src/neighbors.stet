@@ -1,0 +1,49 @@
+// A grid that finds the beads near a place without looking at all of them.
+import shading { Vec2 }
+import ./body { Body }
+import ./bonds { BeadId }
+import ./tank
+
+// The grid covers the tank and the air above it. Anything beyond that goes in the nearest cell.
+const cell_size: F32 = 2.5
+const top: F32 = -80
+const columns = 52
+const rows = 64
+
+// The beads in cell c are `ids[starts[c]..starts[c + 1]]`, and `places` is in the same order.
+pub type Neighbors { starts: List<Size>, ids: List<BeadId>, places: List<Vec2> }
+
+fn column_at(x: F32) -> Int {
+  ((x + tank.half_width) / cell_size).to_int_clamped(0, columns - 1)
+}
+
+fn row_at(y: F32) -> Int { ((y - top) / cell_size).to_int_clamped(0, rows - 1) }
+
+pub fn Neighbors.new(bodies: [Body]) -> Neighbors {
+  cells = bodies.map(body => row_at(body.at.y) * columns + column_at(body.at.x))
+
+  // Each entry first becomes where its cell ends, and then counts down as the cell is filled.
+  var starts: List<Size> = List.filled(columns * rows + 1, 0)
+  for cell in cells { starts[cell] += 1 }
+  for cell in 1..starts.size { starts[cell] += starts[cell - 1] }
+
+  var ids: List<BeadId> = List.filled(bodies.size, 0)
+  var places = List.filled(bodies.size, Vec2.zero())
+  for id, cell in cells {
+    starts[cell] -= 1
+    ids[starts[cell]] = id
+    places[starts[cell]] = bodies[id].at
+  }
+
+  Neighbors { starts, ids, places }
+}
+
+// Visits each bead that was within `radius` of the place when the grid was made.
+pub fn Neighbors.visit_near(self, at: Vec2, radius: F32, visit: fn(BeadId)) {
+  (left, right) = (column_at(at.x - radius), column_at(at.x + radius))
+  for row in row_at(at.y - radius)..=row_at(at.y + radius) {
+    for entry in @starts[row * columns + left]..@starts[row * columns + right + 1] {
+      if (@places[entry] - at).length_squared() <= radius * radius { visit(@ids[entry]) }
+    }
+  }
+}

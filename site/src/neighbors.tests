@@ -1,0 +1,18 @@
+import shading { vec2 }
+
+test "the grid finds the beads that a look at all of them does" (
+  places: List<(i8, i8)>,
+  x: i8,
+  y: i8,
+  radius: u8,
+) {
+  bodies = places.map(place => Body { at: vec2(F32(place.0), F32(place.1)), heading: vec2(1, 0) })
+  (center, reach) = (vec2(F32(x), F32(y)), F32(radius) + 0.5)
+  var found = List<BeadId>(), expected = List<BeadId>()
+  Neighbors(bodies).visit_near(center, reach, id => found.push(id))
+  for id, body in bodies {
+    if (body.at - center).length() <= reach { expected.push(id) }
+  }
+
+  expect found.sorted() == expected
+}
