@@ -1,5 +1,13 @@
 // A bead as a thing in the tank. What it's bonded to is in bonds.stet.
 import shading { Vec2 }
 
-// `heading` is a unit vector toward the bead's free hands, and `age` is in seconds.
-pub data Body { at: Vec2, velocity: Vec2 = Vec2.zero(), heading: Vec2, age: F32 = 0 }
+pub data Body {
+  at: Vec2,
+  velocity: Vec2 = Vec2.zero(),
+  // A unit vector toward the bead's free hands.
+  heading: Vec2,
+  // Seconds since it was put in the bath.
+  age: F32 = 0,
+  // Seconds since it last gained or lost a bond.
+  rested: F32 = 10,
+}

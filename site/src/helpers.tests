@@ -1,3 +1,4 @@
+import ./bath { Bath }
 import ./bonds { BeadId, Bonds, Kind }
 
 // Beads of these kinds, after each of the touches has made a bond.
@@ -24,4 +25,8 @@ pub fn tangle(kinds: [Kind], touches: [(u8, u8)]) -> Bonds {
   var all = joined([Kind.starter, :starter, :brancher, :plain] + kinds, [])
   for (tip, other) in touches { _ = all.touch(tip % all.beads.size, other % all.beads.size) }
   all
+}
+
+pub fn run(edit bath: Bath, seconds: Int) {
+  for _ in 0..seconds * 60 { bath.step() }
 }

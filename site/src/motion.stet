@@ -36,6 +36,7 @@ pub fn step(
     body.at.y = min(body.at.y, tank.depth - bead_radius)
     body.velocity = (body.at - before[id]) / step_seconds
     body.age += step_seconds
+    body.rested += step_seconds
   }
 
   for id, bead in beads { bodies[id].heading = next_heading(bodies, id, bead) }

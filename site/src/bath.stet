@@ -1,0 +1,149 @@
+// The bath brings the rules and the motion together: tips swim, and react with what they touch.
+import math { tau }
+import random { Rng }
+import shading { Vec2, direction, mix, sin, vec2 }
+import ./body { Body }
+import ./bonds { BeadId, Bonds, Kind }
+import ./census { Census }
+import ./motion { Conditions, step_seconds }
+import ./neighbors { Neighbors }
+import ./tank
+
+// Any more beads than this would have no room to move.
+pub const capacity = 1500
+
+// Two tips meet when they bump, but a tip can stretch a little farther for a loose bead.
+const meeting_distance: F32 = 2.1
+const taking_distance: F32 = 2.7
+const sight: F32 = 7
+
+pub type Bath {
+  pub readonly bonds: Bonds,
+  pub readonly bodies: List<Body>,
+  pub readonly census: Census,
+  pub readonly time: F32 = 0,
+  pub conditions: Conditions = Conditions {},
+  rng: Rng,
+}
+  // Every bead has a body, and the census is never out of date.
+  claim @bodies.size == @bonds.beads.size <= capacity
+  claim identical(@census, Census(@bonds))
+
+pub fn Bath.new(seed: Int) -> Bath {
+  Bath { bonds: Bonds(), bodies: [], census: Census(Bonds()), rng: random.new(seed) }
+}
+
+// Puts a bead in each place, or as near to it as the liquid goes, until the bath is full.
+pub fn Bath.add(edit self, kind: Kind, places: [Vec2]) {
+  for place in places {
+    invariant @bodies.size == @bonds.beads.size <= capacity
+
+    if @bodies.size == capacity { break }
+    @bonds.add(kind)
+    @bodies.push(Body {
+      at: tank.nearest_inside(place, 1),
+      heading: direction(F32(@rng.float()) * tau),
+    })
+  }
+
+  @census = Census(@bonds)
+}
+
+// Adds beads all over the bath.
+pub fn Bath.scatter(edit self, kind: Kind, count: Size) {
+  var places = List<Vec2>()
+  for _ in 0..count {
+    (x, y) = @rng.float32_pair()
+    places.push(vec2((2 * x - 1) * tank.half_width, y * tank.depth))
+  }
+
+  @add(kind, places)
+}
+
+pub fn Bath.step(edit self) {
+  @time += step_seconds
+  near = Neighbors(@bodies)
+  @coil()
+  for id in 0..@bodies.size {
+    if @bonds.beads[id].is_tip { @swim(id, near) }
+  }
+
+  @react(near)
+  motion.step(edit @bodies, @bonds.beads, near, @conditions, @time, edit @rng)
+}
+
+// A chain that dislikes the liquid shrinks toward its own middle. Its tips turn inward most of all,
+// and that's how they find each other and close a loop.
+fn Bath.coil(edit self) {
+  var sums = List.filled(@bodies.size, Vec2.zero())
+  for id, member in @census.members { sums[member.root] += @bodies[id].at }
+
+  for id, member in @census.members {
+    middle = sums[member.root] / F32(@census.by_root[member.root].size)
+    pull: F32 = if @bonds.beads[id].is_tip { 90 } else { 5 }
+    inward = (middle - @bodies[id].at).normalize_or_zero()
+    @bodies[id].velocity += inward * (pull * @conditions.coiling.powi(2) * step_seconds)
+  }
+}
+
+// A tip weaves from side to side, and heads for the nearest bead that it could react with.
+fn Bath.swim(edit self, tip: BeadId, near: Neighbors) {
+  body = @bodies[tip]
+  var way = body.heading.rotate(direction(sin(@time * 3 + F32(tip)) * 1.2))
+  if @nearest(tip, near, sight, other => @bonds.reaction(tip, other) is not none) is some(prey) {
+    way = way * 0.4 + (@bodies[prey].at - body.at).normalize_or_zero()
+  }
+
+  @bodies[tip].velocity += way * (70 * step_seconds)
+}
+
+fn Bath.react(edit self, near: Neighbors) {
+  var touches = List<(BeadId, BeadId)>()
+  for id, bead in @bonds.beads {
+    if not bead.is_tip { continue }
+    if @nearest(id, near, taking_distance, other => @can_touch(id, other)) is some(touched) {
+      touches.push((id, touched))
+    }
+  }
+
+  if touches.is_empty() { return }
+  for (tip, other) in touches {
+    invariant @bodies.size == @bonds.beads.size <= capacity
+
+    // When two tips want the same bead, the first gets it.
+    if @bodies[tip].rested == 0 or @bodies[other].rested == 0 { continue }
+    _ = @bonds.touch(tip, other)
+    (@bodies[tip].rested, @bodies[other].rested) = (0, 0)
+  }
+
+  @census = Census(@bonds)
+}
+
+// A tip takes only what's in front of it, and has to rest between one bead and the next.
+fn Bath.can_touch(self, tip: BeadId, other: BeadId) -> Bool {
+  body = @bodies[tip]
+  gap = @bodies[other].at - body.at
+  match @bonds.reaction(tip, other) {
+    some(:meets) => gap.length() < meeting_distance
+    some(:takes) =>
+      body.rested > mix(1.0, 0.15, @conditions.warmth.sqrt()) and gap.dot(body.heading) > 0
+    none => false
+  }
+}
+
+fn Bath.nearest(
+  self,
+  id: BeadId,
+  near: Neighbors,
+  radius: F32,
+  is_wanted: fn(BeadId) -> Bool,
+) -> BeadId? {
+  at = @bodies[id].at
+  var best: BeadId? = none, best_distance = radius
+  near.visit_near(at, radius, other => {
+    distance = (@bodies[other].at - at).length()
+    if distance < best_distance and is_wanted(other) { (best, best_distance) = (other, distance) }
+  })
+
+  best
+}

@@ -1,0 +1,43 @@
+import ./helpers { run }
+import ./recipes { Recipe }
+
+test "nothing links without a starter" {
+  var bath = Bath(1)
+  bath.add(:plain, List.filled_by(30, id => vec2(F32(id % 6), 30 + F32(id / 6))))
+  run(edit bath, 5)
+  expect bath.bonds.beads.all(bead => bead.is_loose())
+}
+
+test "one starter gathers the beads around it into one chain" {
+  var bath = Bath(1)
+  bath.add(:starter, [vec2(0, 38)])
+  bath.scatter(:plain, 400)
+  run(edit bath, 8)
+  grown = bath.census.molecules().filter(molecule => molecule.size > 1)
+  expect grown.size == 1 and grown[0].size >= 10
+}
+
+test "two tips that bump both stop, and take nothing afterward" {
+  var bath = Bath(1)
+  bath.add(:starter, [vec2(0, 38), vec2(1.5, 38)])
+  bath.step()
+  bath.add(:plain, List.filled_by(12, id => vec2(0, 38) + direction(F32(id)) * 3))
+  run(edit bath, 3)
+  expect bath.census.molecule_of(0).size == 2
+  expect not bath.bonds.beads.any(bead => bead.is_tip)
+}
+
+test "a bead that two tips reach at once goes to one of them" {
+  var bath = Bath(1)
+  bath.add(:starter, [vec2(-2, 38), vec2(2, 38)])
+  bath.add(:plain, [vec2(0, 38)])
+  (bath.bodies[0].heading, bath.bodies[1].heading) = (vec2(1, 0), vec2(-1, 0))
+  bath.step()
+  expect bath.bonds.beads[2].partners == [0]
+}
+
+test "a full bath takes no more beads" {
+  var bath = Recipe.net.mix(1)
+  bath.scatter(:plain, 2000)
+  expect bath.bodies.size == 1500
+}
