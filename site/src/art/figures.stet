@@ -1,0 +1,120 @@
+// The beads, with their arms and hands.
+import gpu
+import graphics { RenderPass }
+import math { tau }
+import shading {
+  Quad, Rgb, Rgba, Vec2, cos, direction, mix, saturate, sin, smoothstep, sqrt, vec2, white,
+}
+import ../bath { Bath }
+import ../bonds { BeadId, Kind }
+import ../colors
+import ../tank { bead_radius }
+import ./ink { Viewpoint, bump }
+
+// `lobes` and `lobe_depth` give each kind its own outline, so that color isn't the only clue.
+data Figure { at: Vec2, heading: Vec2, radius: F32, color: Rgb, lobes: F32, lobe_depth: F32 }
+
+data Arm { shoulder: Vec2, hand: Vec2, thickness: F32, color: Rgb }
+
+pub type Figures { beads: gpu.Buffer<Figure>, arms: gpu.Buffer<Arm> }
+
+// The size, the number of lobes and their depth.
+table outline(kind: Kind) -> (F32, F32, F32) {
+  :plain    => (1, 0, 0)
+  :starter  => (1.45, 5, 0.16)
+  :stopper  => (1.25, 4, -0.08)
+  :brancher => (1.25, 3, 0.14)
+}
+
+pub fn Figures.new(bath: Bath, dyes: [Rgb]) -> Figures {
+  var beads = List<Figure>(), arms = List<Arm>()
+
+  // The loose beads go first, since they slip behind the chains.
+  for are_loose in [true, false] {
+    for id, dye in dyes {
+      if bath.bonds.beads[id].is_loose() != are_loose { continue }
+      figure = figure_of(bath, id, dye)
+      beads.push(figure)
+      add_held_arms(edit arms, bath, id, dye)
+      add_free_arms(edit arms, bath, id, figure)
+    }
+  }
+
+  Figures { beads: gpu.Buffer.of(beads), arms: gpu.Buffer.of(arms) }
+}
+
+fn figure_of(bath: Bath, id: BeadId, dye: Rgb) -> Figure {
+  bead = bath.bonds.beads[id]
+  body = bath.bodies[id]
+  (size, lobes, lobe_depth) = outline(bead.kind)
+  swell = if bead.is_loose() { 0.7 } else { 1 + bump(body.rested - 0.1, 0.12) * 0.3 }
+  radius = bead_radius * size * swell * smoothstep(-0.05, 0.4, body.age)
+  color = colors.of_bead(bead.kind, if bead.is_tip { colors.tip } else { dye })
+  Figure { at: body.at, heading: body.heading, radius, color, lobes, lobe_depth }
+}
+
+// Each partner draws its own half of a bond, and their hands meet in the middle.
+fn add_held_arms(edit arms: List<Arm>, bath: Bath, id: BeadId, color: Rgb) {
+  shoulder = bath.bodies[id].at
+  for other in bath.bonds.beads[id].partners {
+    arms.push(Arm {
+      shoulder,
+      hand: shoulder.mix(bath.bodies[other].at, 0.5),
+      thickness: 0.17,
+      color,
+    })
+  }
+}
+
+// Free hands fan out around the heading and wave, and a tip's wave hardest.
+fn add_free_arms(edit arms: List<Arm>, bath: Bath, id: BeadId, figure: Figure) {
+  bead = bath.bonds.beads[id]
+  eagerness: F32 = if bead.is_tip { 1 } else { 0 }
+  for hand in 0..bead.free_hands() {
+    fan = (F32(hand) - F32(bead.free_hands() - 1) / 2) * tau / F32(bead.kind.hands)
+    wave = sin(bath.time * mix(2.5, 9, eagerness) + F32(id + 2 * hand)) * 0.35
+    reach =
+      figure.heading.rotate(direction(fan + wave)) * (figure.radius * mix(1.85, 2.1, eagerness))
+    arms.push(Arm {
+      shoulder: figure.at,
+      hand: figure.at + reach,
+      thickness: figure.radius * 0.17,
+      color: figure.color,
+    })
+  }
+}
+
+pub fn Figures.draw(self, edit pass: RenderPass, viewpoint: Viewpoint) {
+  margin = viewpoint.pixel_size
+  pass.draw_quads(
+    @arms,
+    :alpha,
+    arm => Quad.stroke(arm.shoulder, arm.hand, arm.thickness * 2 + margin),
+    (pixel, arm) => arm.color_at(pixel.position_2d(), viewpoint),
+  )
+  pass.draw_quads(
+    @beads,
+    :alpha,
+    figure => Quad.square(figure.at, figure.radius * 1.2 + margin),
+    (pixel, figure) => figure.color_at(pixel.position_2d(), viewpoint),
+  )
+}
+
+fn Arm.color_at(self, at: Vec2, viewpoint: Viewpoint) -> Rgba {
+  span = @hand - @shoulder
+  along = saturate((at - @shoulder).dot(span) / max(span.length_squared(), 0.0001))
+  limb = (at - @shoulder - span * along).length() - @thickness
+  mitten = (at - @hand).length() - @thickness * 1.8
+  (@color * mix(0.55, 1, viewpoint.cover(mitten))).with_alpha(viewpoint.cover(min(limb, mitten)))
+}
+
+// A glossy bead, lit from the upper left.
+fn Figure.color_at(self, at: Vec2, viewpoint: Viewpoint) -> Rgba {
+  offset = (at - @at) / @radius
+  angle = @heading.cross(offset).atan2(@heading.dot(offset) + 0.0001)
+  extent = offset.length() / (1 + cos(angle * @lobes) * @lobe_depth)
+  bulge = sqrt(saturate(1 - extent * extent))
+  light = 0.25 + saturate(bulge * 0.7 - offset.dot(vec2(0.3, 0.42))) * 0.9
+  shine = bump((offset + vec2(0.35, 0.48)).length(), 0.2) * 0.6
+  (@color * light).mix(white, shine).with_alpha(viewpoint.cover((extent - 1) * @radius))
+}

@@ -1,0 +1,23 @@
+// Draws the world, from the back to the front.
+import browser
+import graphics { Frame }
+import shading { black }
+import ../camera
+import ../world { World }
+import ./figures { Figures }
+import ./glow { Glow }
+import ./ink { Viewpoint }
+import ./room { Room }
+
+pub fn draw(world: World, canvas: HTMLCanvasElement) {
+  frame = Frame.new(canvas)
+  shown = camera.framing(F32(frame.width) / F32(frame.height))
+  viewpoint = Viewpoint { camera: shown, pixel_size: shown.size.y / F32(frame.height) }
+  room = Room { time: world.bath.time, warmth: world.bath.conditions.warmth }
+  frame.render_to_screen(black, (edit pass) => {
+    pass.camera = shown
+    pass.fill(pixel => room.color_at(pixel.position_2d(), viewpoint))
+    Glow(world.bath, world.dyes).draw(edit pass)
+    Figures(world.bath, world.dyes).draw(edit pass, viewpoint)
+  })
+}

@@ -1,0 +1,58 @@
+// The canvas. It steps the world 60 times a second, and draws it on each frame.
+import browser
+import gpu
+import graphics
+import ./art/scene
+import ./lab
+import ./motion
+
+const step_seconds = F64(motion.step_seconds)
+
+var screen: HTMLCanvasElement? = none
+var has_gpu: Bool? = none
+
+// A browser may take its GPU away, as after a long sleep, and then have none for a while.
+task find_gpu {
+  loop {
+    @has_gpu = await gpu.start()
+    if @has_gpu == true {
+      await gpu.lost()
+      @has_gpu = none
+    }
+
+    await sleep(2s)
+  }
+}
+
+task play {
+  run while @has_gpu == true and @screen is some(canvas)
+
+  var last_frame = await Window.next_frame(), unspent = step_seconds / 4.0
+  loop {
+    now = await Window.next_frame()
+
+    // Steps are all the same length. A hidden tab gets no frames, so the gap is limited.
+    unspent = min(unspent + (now - last_frame) / 1000.0, 4.25 * step_seconds)
+    last_frame = now
+    while unspent >= step_seconds {
+      lab.step()
+      unspent -= step_seconds
+    }
+
+    graphics.resize_to_display(canvas)
+    scene.draw(lab.world, canvas)
+  }
+}
+
+pub view Stage() {
+  <div class="stage">
+    <canvas
+      role="img"
+      aria-label="A glass tank, in which two-handed beads link into chains, loops and nets."
+      on.mount={@screen = element}
+    ></canvas>
+    if @has_gpu == false {
+      <p class="alert">"This page needs a browser that has WebGPU."</p>
+    }
+  </div>
+}
