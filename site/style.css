@@ -1,9 +1,57 @@
 @import "stet/look";
+@palette { color: #ffc93c }
 
-body { margin: 0; background: #0c0f17; }
+:root { --font-size: 14px; --spacing: 3.5px; }
+body { margin: 0; background: #0e121b; }
 
-.lab { display: grid; height: 100dvh; }
+/* These match src/colors.stet. */
+.shape-single { --dye: #6484a3; }
+.shape-chain { --dye: #33cfe0; }
+.shape-ring { --dye: #ff78b4; }
+.shape-branched { --dye: #a4e250; }
+.shape-net { --dye: #b085ff; }
 
-.stage { position: relative; min-height: 0; overflow: hidden; }
+.lab {
+  --faint: #97a3b8;
+  --rule: #232b3b;
+  display: grid;
+  grid-template: "stage panel" minmax(0, 1fr) "tools panel" auto / minmax(0, 1fr) 320px;
+  height: 100dvh;
+  color: #e6ebf5;
+  background: #0e121b;
+  font-variant-numeric: tabular-nums;
+}
+
+.stage { grid-area: stage; position: relative; overflow: hidden; }
 .stage canvas { position: absolute; inset: 0; width: 100%; height: 100%; touch-action: none; }
 .stage .alert { position: absolute; inset: 40% 1rem auto; }
+
+.panel { grid-area: panel; padding: 10px 18px; overflow-y: auto; border-left: 1px solid var(--rule); }
+.panel header { display: flex; align-items: center; justify-content: space-between; }
+.panel section { margin-top: 12px; padding-top: 12px; border-top: 1px solid var(--rule); }
+.panel h1 { margin: 0; font-size: 19px; }
+.panel h2 { margin: 0 0 8px; font-size: 13px; }
+.panel :is(ol, ul, dl, dd) { margin: 0; padding: 0; list-style: none; }
+
+.bars li { display: grid; grid-template-columns: 78px 1fr 32px; gap: 8px; align-items: center; margin: 0; font-size: 12px; }
+.bars span { color: var(--faint); text-align: right; white-space: nowrap; }
+.bars b { font-weight: 500; text-align: right; }
+.track { display: flex; height: 12px; overflow: hidden; border-radius: 3px; background: #171d2a; }
+.track div { flex: none; background: var(--dye); }
+
+.panel .legend { display: grid; grid-template-columns: 1.2fr 1fr 1fr; margin: 10px 0; font-size: 11.5px; color: var(--faint); }
+.legend li { margin: 0; white-space: nowrap; }
+.legend li::before { content: ""; display: inline-block; width: 8px; height: 8px; margin-right: 5px; border-radius: 50%; background: var(--dye); }
+
+.figures { display: grid; grid-template-columns: 1.3fr 1.2fr 1fr 0.8fr; gap: 0; }
+.figures dt { font-size: 11.5px; font-weight: 400; color: var(--faint); }
+.figures dd { font-size: 20px; font-weight: 600; line-height: 1.2; }
+
+.dials { display: grid; grid-template-columns: 1fr 1fr; gap: 18px; }
+.dials input { width: 100%; min-width: 0; }
+.recipes { display: flex; flex-wrap: wrap; gap: 6px; }
+
+@media (max-width: 800px) {
+  .lab { grid-template: "stage" min(90vw, 75dvh) "tools" auto "panel" auto / minmax(0, 1fr); height: auto; }
+  .panel { border-left: 0; }
+}

@@ -1,8 +1,16 @@
-// The page.
-import ./stage { Stage }
+// The page: the tank, and a panel beside it.
+import ./views/controls { Dials, PauseButton, Recipes }
+import ./views/length_chart { LengthChart }
+import ./views/stage { Stage }
 
 view Page() {
   <main class="lab dark">
     <Stage/>
+    <aside class="panel">
+      <header><h1>"Chains Joining Hands"</h1><PauseButton/></header>
+      <LengthChart/>
+      <Dials/>
+      <Recipes/>
+    </aside>
   </main>
 }

@@ -4,6 +4,9 @@ import shading { Vec2, vec2 }
 import test_tabs { BrowserTab, css, open_blank_tab, open_tab, wait }
 import ./bonds { Bead }
 import ./camera
+import ./census { Shape }
+import ./chart { Bar, Chart }
+import ./recipes { Recipe }
 import ./world { World }
 
 with test_tabs
@@ -14,6 +17,7 @@ fn open_lab() -> BrowserTab {
   tab.resize(1100, 640)
   tab.set_frame_rate(15)
   tab.visit("/")
+  watch(tab, 230ms)
   tab
 }
 
@@ -47,24 +51,124 @@ fn hue_of(red: Int, green: Int, blue: Int) -> Hue {
   if green > red / 2 { :gold } else { :red }
 }
 
-fn place_of(twin: World, is_wanted: fn(Bead) -> Bool) -> Vec2 {
-  twin.bath.bodies[
-    twin.bath.bonds.beads.find_last_where(is_wanted) else panic("there's no such bead")
-  ].at
+// Mixes a bath and pauses it after a while. The result is a twin of the page's world.
+fn grow(tab: BrowserTab, recipe: Recipe, seconds: Int) -> World {
+  tab.click(recipe.label)
+  watch(tab, 1s * seconds)
+  tab.click("Pause")
+  var twin = World(:long_chains)
+  twin.refill(recipe)
+  catch_up(edit twin, tab)
+  twin
 }
+
+// Steps the twin until its clock agrees with the page's.
+fn catch_up(edit twin: World, tab: BrowserTab) {
+  stamp = tab.attribute(css("time"), "datetime") else ""
+  seconds = stamp.replace("PT", "").replace("S", "").to_float() else panic("there's no clock")
+  while F64(twin.bath.time) < seconds - 0.005 { twin.step() }
+}
+
+// The commonest hue at the first few such beads, since one of them may be behind another.
+fn hue_of_beads(tab: BrowserTab, twin: World, is_wanted: fn(Bead, Shape) -> Bool) -> Hue? {
+  var hues = List<Hue>()
+  for id, bead in twin.bath.bonds.beads {
+    if hues.size < 3 and is_wanted(bead, twin.bath.census.molecule_of(id).shape()) {
+      hues.push(hue_at(tab, twin.bath.bodies[id].at))
+    }
+  }
+
+  hues.max_by(hue => hues.count(other => other == hue))
+}
+
+fn hue_of_shape(tab: BrowserTab, twin: World, wanted: Shape) -> Hue? {
+  hue_of_beads(
+    tab,
+    twin,
+    (bead, shape) => shape == wanted and bead.kind == :plain and not bead.is_tip,
+  )
+}
+
+fn figures(tab: BrowserTab) -> List<Text> { tab.texts(css(".figures dd")) }
 
 test "a browser with no GPU is told so" {
   expect open_tab("/").is_visible("This page needs a browser that has WebGPU.")
 }
 
-test "loose beads, chains and tips are drawn where they are" {
+test "loose beads, chains, their bonds and their tips are drawn where they are" {
   set_time_limit(120s)
   tab = open_lab()
-  watch(tab, 4s)
-  var twin = World(:long_chains, 1)
-  for _ in 0..236 { twin.step() }
-  expect hue_at(tab, place_of(twin, bead => bead.is_loose())) == :gray
-  expect hue_at(tab, place_of(twin, bead => bead.partners.size == 2)) == :blue_green
-  expect hue_at(tab, place_of(twin, bead => bead.is_tip)) == :gold
+  twin = grow(tab, :long_chains, 4)
+  expect hue_of_shape(tab, twin, :single) == :gray
+  expect hue_of_shape(tab, twin, :chain) == :blue_green
+  expect hue_of_beads(tab, twin, (bead, _) => bead.is_tip and bead.kind == :plain) == :gold
+  expect hue_of_beads(tab, twin, (bead, _) => bead.kind == :starter) == :gold
   expect hue_at(tab, vec2(-40, -4)) == :dark
+
+  bodies = twin.bath.bodies
+  first = twin.bath.bonds.beads[0].partners[0]
+  second = twin.bath.bonds.beads[first].partners[1]
+  expect hue_at(tab, bodies[first].at.mix(bodies[second].at, 0.5)) == :blue_green
+}
+
+test "stoppers, branchers, loops, branches and nets each have their color" {
+  set_time_limit(120s)
+  tab = open_lab()
+  match each(Shape.chain, :ring, :branched, :net) {
+    :ring => expect hue_of_shape(tab, grow(tab, :loops, 8), :ring) == :pink
+    :branched => expect hue_of_shape(tab, grow(tab, :net, 5), :branched) == :green
+    :net => {
+      twin = grow(tab, :net, 14)
+      expect hue_of_shape(tab, twin, :net) == :violet
+      expect hue_of_beads(tab, twin, (bead, _) => bead.partners.size == 3) == :white
+    }
+    else => {
+      twin = grow(tab, :short_chains, 2)
+      expect hue_of_beads(tab, twin, (bead, _) => bead.kind == :stopper) == :red
+    }
+  }
+}
+
+test "a new bath's chart has every bead in its first bar" {
+  tab = open_tab("/")
+  tab.click("A net")
+  expect tab.texts(css(".bars b")) == ["964", "0", "0", "0", "0", "0", "0", "0", "0"]
+  expect tab.texts(css(".legend li"))
+    == ["Single 964", "Chains 0", "Loops 0", "Branched 0", "Nets 0"]
+  expect figures(tab) == ["964", "4", "1", "0:00"]
+}
+
+test "the chart follows the bath, and stands still while that's paused" {
+  set_time_limit(120s)
+  tab = open_lab()
+  twin = grow(tab, :loops, 6)
+  watch(tab, 2s)
+  chart = Chart(twin.bath.census)
+  tips = twin.bath.bonds.beads.count(bead => bead.is_tip)
+  expect tab.texts(css(".bars span")) == Bar.all.map(bar => "{bar.label}")
+  expect tab.texts(css(".bars b")) == Bar.all.map(bar => "{chart.beads_in_bar(bar)}")
+  expect tab.texts(css(".legend .shape-ring")) == ["Loops {chart.beads_of_shape(:ring)}"]
+  expect figures(tab)[..3] == ["880", "{tips}", "{twin.bath.census.largest_size()}"]
+
+  track = tab.bounding_box(css(".bars li:nth-child(4) .track"))
+  block = tab.bounding_box(css(".bars li:nth-child(4) .shape-chain"))
+  expect (block.width / track.width * 880.0 - F64(chart.beads_in_block(:from_10, :chain))).abs()
+    < 2.0
+}
+
+test "a new bath keeps the warmth, and has its own coiling" {
+  tab = open_tab("/")
+  tab.type("Warmth", "80")
+  tab.type("Coiling", "40")
+  tab.click("Loops")
+  expect tab.value("Warmth") == "80" and tab.value("Coiling") == "90"
+}
+
+test "the bath is still there after the GPU is lost" {
+  set_time_limit(120s)
+  tab = open_lab()
+  twin = grow(tab, :long_chains, 3)
+  tab.lose_gpu(missing_for: 1s)
+  watch(tab, 3s)
+  expect hue_of_shape(tab, twin, :chain) == :blue_green
 }

@@ -1,7 +1,7 @@
 // The bath brings the rules and the motion together: tips swim, and react with what they touch.
 import math { tau }
 import random { Rng }
-import shading { Vec2, direction, mix, sin, vec2 }
+import shading { Vec2, direction, mix, sin, smoothstep, vec2 }
 import ./body { Body }
 import ./bonds { BeadId, Bonds, Kind }
 import ./census { Census }
@@ -15,7 +15,7 @@ pub const capacity = 1500
 // Two tips meet when they bump, but a tip can stretch a little farther for a loose bead.
 const meeting_distance: F32 = 2.1
 const taking_distance: F32 = 2.7
-const sight: F32 = 7
+const sight: F32 = 10
 
 pub type Bath {
   pub readonly bonds: Bonds,
@@ -64,6 +64,7 @@ pub fn Bath.step(edit self) {
   @time += step_seconds
   near = Neighbors(@bodies)
   @coil()
+  @wriggle()
   for id in 0..@bodies.size {
     if @bonds.beads[id].is_tip { @swim(id, near) }
   }
@@ -80,21 +81,45 @@ fn Bath.coil(edit self) {
 
   for id, member in @census.members {
     middle = sums[member.root] / F32(@census.by_root[member.root].size)
-    pull: F32 = if @bonds.beads[id].is_tip { 90 } else { 5 }
+    pull: F32 = if @bonds.beads[id].is_tip { 130 } else { 5 }
     inward = (middle - @bodies[id].at).normalize_or_zero()
-    @bodies[id].velocity += inward * (pull * @conditions.coiling.powi(2) * step_seconds)
+    @bodies[id].velocity += inward * (pull * @coiling_of(id).powi(2) * step_seconds)
   }
 }
 
-// A tip weaves from side to side, and heads for the nearest bead that it could react with.
+// A chain of only a few beads is too stiff to coil.
+fn Bath.coiling_of(self, id: BeadId) -> F32 {
+  @conditions.coiling * smoothstep(4, 14, F32(@census.molecule_of(id).size))
+}
+
+// Waves run along each chain, as they do along an eel.
+fn Bath.wriggle(edit self) {
+  for id, bead in @bonds.beads {
+    [a, b] = bead.partners else continue
+    side = (@bodies[b].at - @bodies[a].at).perpendicular()
+    wave = sin(F32(@census.members[id].steps) * 0.6 + @time * 3)
+    @bodies[id].velocity += side * (wave * 16 * @conditions.warmth * step_seconds)
+  }
+}
+
+// A tip weaves from side to side, and heads for the nearest loose bead. It shies away from other
+// tips, or most would stop before they had grown. But a coiling chain is drawn to its own.
 fn Bath.swim(edit self, tip: BeadId, near: Neighbors) {
-  body = @bodies[tip]
-  var way = body.heading.rotate(direction(sin(@time * 3 + F32(tip)) * 1.2))
-  if @nearest(tip, near, sight, other => @bonds.reaction(tip, other) is not none) is some(prey) {
-    way = way * 0.4 + (@bodies[prey].at - body.at).normalize_or_zero()
+  var way = @bodies[tip].heading.rotate(direction(sin(@time * 3 + F32(tip)) * 1.2)) * 0.6
+  if @nearest(tip, near, sight, other => @bonds.reaction(tip, other) == :takes) is some(loose) {
+    way += @toward(tip, loose)
+  }
+
+  if @nearest(tip, near, sight / 2, other => @bonds.reaction(tip, other) == :meets) is some(rival) {
+    is_own = @census.members[tip].root == @census.members[rival].root
+    way += @toward(tip, rival) * (if is_own { mix(-0.6, 2, @coiling_of(tip)) } else { -1.2 })
   }
 
   @bodies[tip].velocity += way * (70 * step_seconds)
+}
+
+fn Bath.toward(self, from: BeadId, to: BeadId) -> Vec2 {
+  (@bodies[to].at - @bodies[from].at).normalize_or_zero()
 }
 
 fn Bath.react(edit self, near: Neighbors) {
@@ -125,8 +150,8 @@ fn Bath.can_touch(self, tip: BeadId, other: BeadId) -> Bool {
   gap = @bodies[other].at - body.at
   match @bonds.reaction(tip, other) {
     some(:meets) => gap.length() < meeting_distance
-    some(:takes) =>
-      body.rested > mix(1.0, 0.15, @conditions.warmth.sqrt()) and gap.dot(body.heading) > 0
+    some(:takes) => body.rested > mix(1.0, 0.15, @conditions.warmth.sqrt())
+      and gap.dot(body.heading) > gap.length() * 0.3
     none => false
   }
 }

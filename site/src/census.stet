@@ -58,3 +58,5 @@ pub fn Census.new(bonds: Bonds) -> Census {
 pub fn Census.molecule_of(self, id: BeadId) -> Molecule { @by_root[@members[id].root] }
 
 pub fn Census.molecules(self) -> List<Molecule> { @by_root.filter(molecule => molecule.size > 0) }
+
+pub fn Census.largest_size(self) -> Int { @by_root.map(molecule => molecule.size).max() else 0 }

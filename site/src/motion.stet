@@ -12,6 +12,8 @@ pub const gravity: F32 = 70
 
 // How near two beads can come before they push each other away.
 const elbow_room: F32 = 2
+const loose_spacing: F32 = 3.6
+const chain_spacing: F32 = 4.6
 
 // Both run from 0 to 1.
 pub data Conditions { warmth: F32 = 0.5, coiling: F32 = 0.3 }
@@ -25,15 +27,16 @@ pub fn step(
   edit rng: Rng,
 ) {
   before = bodies.map(body => body.at)
-  for edit body in bodies { drift(edit body, conditions.warmth, time, edit rng) }
+  for id, edit body in bodies {
+    drift(edit body, beads[id].is_loose(), conditions.warmth, time, edit rng)
+  }
 
   make_room(edit bodies, beads, near)
-  straighten(edit bodies, beads, mix(0.3, 0.08, conditions.coiling))
+  straighten(edit bodies, beads, mix(0.14, 0.06, conditions.coiling))
   for _ in 0..4 { tighten(edit bodies, beads) }
 
   for id, edit body in bodies {
-    body.at.x = clamp(body.at.x, bead_radius - tank.half_width, tank.half_width - bead_radius)
-    body.at.y = min(body.at.y, tank.depth - bead_radius)
+    body.at = confined(body.at, before[id].y >= 0)
     body.velocity = (body.at - before[id]) / step_seconds
     body.age += step_seconds
     body.rested += step_seconds
@@ -42,13 +45,14 @@ pub fn step(
   for id, bead in beads { bodies[id].heading = next_heading(bodies, id, bead) }
 }
 
-// In the liquid a bead is carried by the current and jostled by heat. In the air it falls.
-fn drift(edit body: Body, warmth: F32, time: F32, edit rng: Rng) {
+// In the liquid a bead is carried by the current and jostled by heat, and in the air it falls.
+// Chains keep farther from the walls than loose beads do, or they'd lie flat along them.
+fn drift(edit body: Body, is_loose: Bool, warmth: F32, time: F32, edit rng: Rng) {
   if body.at.y < 0 {
     body.velocity.y += gravity * step_seconds
   } else {
     (x, y) = rng.float32_pair()
-    off_the_walls = (tank.nearest_inside(body.at, 2) - body.at) * 3
+    off_the_walls = (tank.nearest_inside(body.at, if is_loose { 4 } else { 6 }) - body.at) * 1.5
     flow = tank.current(body.at, time) * mix(0.3, 4.5, warmth) + off_the_walls
     body.velocity = body.velocity.mix(flow, 0.05) + (vec2(x, y) - 0.5) * mix(0.5, 5, warmth)
   }
@@ -56,15 +60,26 @@ fn drift(edit body: Body, warmth: F32, time: F32, edit rng: Rng) {
   body.at += body.velocity * step_seconds
 }
 
-// Chains keep each other out firmly, but a loose bead can slip through one, as it would go round it
-// in a real bath. Otherwise each chain would be a fence that starved the tips behind it.
+// The walls stop every bead, and the skin of the liquid stops those that are under it.
+fn confined(at: Vec2, is_under_skin: Bool) -> Vec2 {
+  inside = tank.nearest_inside(at, bead_radius)
+  if is_under_skin { inside } else { vec2(inside.x, min(at.y, inside.y)) }
+}
+
+// Beads spread out gently, and chains keep each other out firmly too. But a loose bead slips
+// through a chain, as it would go round one in a real bath. Otherwise each chain would be a fence
+// that starved the tips behind it.
 fn make_room(edit bodies: [Body], beads: [Bead], near: Neighbors) {
-  for id, bead in beads {
+  are_loose = beads.map(bead => bead.is_loose())
+  for id, is_loose in are_loose {
     at = bodies[id].at
-    near.visit_near(at, elbow_room, other => {
-      if other <= id { return }
-      is_soft = bead.partners.is_empty() or beads[other].partners.is_empty()
-      nudge(edit bodies, id, other, elbow_room, if is_soft { 0.03 } else { 0.4 })
+    spacing = if is_loose { loose_spacing } else { chain_spacing }
+    near.visit_near(at, spacing, other => {
+      if other <= id or are_loose[other] != is_loose { return }
+      nudge(edit bodies, id, other, spacing, 0.009)
+      if not is_loose and (bodies[other].at - at).length() < elbow_room {
+        nudge(edit bodies, id, other, elbow_room, 0.4)
+      }
     })
   }
 }

@@ -1,13 +1,13 @@
 // Baths that are ready to run, each of which grows into something different.
 import ./bath { Bath }
 
-const plain_beads = 950
+const plain_beads = 850
 
 pub table Recipe | label: Str     | starters: Size | stoppers: Size | branchers: Size | coiling: F32 {
   long_chains    | "Long chains"  | 7              | 0              | 0               | 0.1
-  net            | "A net"        | 5              | 0              | 70              | 0.2
-  loops          | "Loops"        | 26             | 0              | 0               | 0.9
-  short_chains   | "Short chains" | 60             | 170            | 0               | 0.2
+  net            | "A net"        | 4              | 0              | 110             | 0.2
+  loops          | "Loops"        | 30             | 0              | 0               | 0.9
+  short_chains   | "Short chains" | 70             | 260            | 0               | 0.2
   only_beads     | "Only beads"   | 0              | 0              | 0               | 0.2
 }
 

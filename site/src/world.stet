@@ -5,9 +5,16 @@ import ./colors
 import ./recipes { Recipe }
 
 // `dyes` has each bead's color, which lags behind its molecule's so that a change washes over it.
-pub type World { pub bath: Bath, pub readonly dyes: List<Rgb> = [] }
+pub type World { pub bath: Bath, pub readonly dyes: List<Rgb> = [], seed: Int = 1 }
 
-pub fn World.new(recipe: Recipe, seed: Int) -> World { World { bath: recipe.mix(seed) } }
+pub fn World.new(recipe: Recipe) -> World { World { bath: recipe.mix(1) } }
+
+// Each new bath has its own seed. The hot plate stays as it was set.
+pub fn World.refill(edit self, recipe: Recipe) {
+  var mixed = recipe.mix(@seed + 1)
+  mixed.conditions.warmth = @bath.conditions.warmth
+  self = World { bath: mixed, seed: @seed + 1 }
+}
 
 pub fn World.step(edit self) {
   @bath.step()

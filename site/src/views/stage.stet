@@ -2,9 +2,9 @@
 import browser
 import gpu
 import graphics
-import ./art/scene
-import ./lab
-import ./motion
+import ../art/scene
+import ../lab
+import ../motion
 
 const step_seconds = F64(motion.step_seconds)
 

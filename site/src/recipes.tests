@@ -1,0 +1,25 @@
+import ./census { Shape }
+import ./chart { Chart }
+import ./helpers { run }
+import ./tank
+
+// The shape that has the most beads, apart from the single ones.
+fn main_shape(grown: Bath) -> Shape? {
+  chart = Chart(grown.census)
+  Shape.all.filter(shape => shape != :single).max_by(shape => chart.beads_of_shape(shape))
+}
+
+test "each recipe grows what it's named for, and keeps it in the tank" {
+  set_time_limit(120s)
+  recipe = each(Recipe.all)
+  var grown = recipe.mix(1)
+  run(edit grown, 15)
+  expect grown.bodies.all(body => tank.is_in_liquid(body.at))
+  match recipe {
+    :long_chains => expect main_shape(grown) == :chain and grown.census.largest_size() >= 50
+    :short_chains => expect main_shape(grown) == :chain and grown.census.largest_size() < 40
+    :loops => expect main_shape(grown) == :ring
+    :net => expect main_shape(grown) == :net
+    :only_beads => expect grown.census.largest_size() == 1
+  }
+}

@@ -1,0 +1,44 @@
+// The controls for the bath as a whole.
+import icons { Icon }
+import ../lab
+import ../recipes { Recipe }
+
+pub view PauseButton() {
+  <button
+    class="icon ghost"
+    aria-label={if lab.is_paused { "Resume" } else { "Pause" }}
+    on.click={lab.toggle_pause()}
+  >
+    <Icon name={if lab.is_paused { icons.play } else { icons.pause }}/>
+  </button>
+}
+
+pub view Dials() {
+  <section class="dials">
+    <Dial label="Warmth" level={lab.world.bath.conditions.warmth} on.turn={lab.set_warmth(value)}/>
+    <Dial
+      label="Coiling"
+      level={lab.world.bath.conditions.coiling}
+      on.turn={lab.set_coiling(value)}
+    />
+  </section>
+}
+
+view Dial(label: Str, level: F32, on.turn: Int) {
+  live percent: Int = (level * 100).round().to_int_clamped(0, 100)
+
+  <label>
+    {label} <input type="range" min="0" max="100" value={@percent} on.input={on.turn(value)}/>
+  </label>
+}
+
+pub view Recipes() {
+  <section>
+    <h2>"Mix a new bath"</h2>
+    <div class="recipes">
+      for recipe in Recipe.all {
+        <button class="small" on.click={lab.refill(recipe)}>{recipe.label}</button>
+      }
+    </div>
+  </section>
+}

@@ -1,0 +1,48 @@
+// Shows the length chart, and the figures that go with it.
+import ../census { Shape }
+import ../chart { Bar }
+import ../lab
+
+pub view LengthChart() {
+  live tips = lab.world.bath.bonds.beads.count(bead => bead.is_tip)
+  live largest = lab.world.bath.census.largest_size()
+
+  <section class="chart">
+    <h2>"Beads, by the length of their molecule"</h2>
+    <ol class="bars">
+      for bar in Bar.all { <BarRow bar={bar}/> }
+    </ol>
+    <ul class="legend">
+      for shape in Shape.all {
+        <li class="shape-{shape.name}">"{shape.label} {lab.lengths.beads_of_shape(shape)}"</li>
+      }
+    </ul>
+    <dl class="figures">
+      <div><dt>"Beads in all"</dt><dd>{lab.lengths.total()}</dd></div>
+      <div><dt>"Active tips"</dt><dd>{@tips}</dd></div>
+      <div><dt>"Longest"</dt><dd>{@largest}</dd></div>
+      <div><dt>"Time"</dt><dd><BathClock seconds={F64(lab.world.bath.time)}/></dd></div>
+    </dl>
+  </section>
+}
+
+// A full track would be every bead in the bath.
+view BarRow(bar: Bar) {
+  <li>
+    <span>{bar.label}</span>
+    <div class="track">
+      for shape in Shape.all {
+        percent =
+          F64(lab.lengths.beads_in_block(bar, shape)) * 100.0 / F64(max(lab.lengths.total(), 1))
+        <div class="shape-{shape.name}" style.width="{percent}%"></div>
+      }
+    </div>
+    <b>{lab.lengths.beads_in_bar(bar)}</b>
+  </li>
+}
+
+view BathClock(seconds: F64) {
+  live whole = seconds.to_int_clamped()
+
+  <time datetime="PT{seconds.to_fixed(3)}S">"{@whole / 60}:{(@whole % 60).zero_pad(2)}"</time>
+}
