@@ -10,6 +10,10 @@ body { margin: 0; background: #0e121b; }
 .shape-ring { --dye: #ff78b4; }
 .shape-branched { --dye: #a4e250; }
 .shape-net { --dye: #b085ff; }
+.tool-starters { --dye: #ffc93c; }
+.tool-stoppers { --dye: #ff5140; }
+.tool-branchers { --dye: #f4f1e4; }
+.tool-beads { --dye: #6484a3; }
 
 .lab {
   --faint: #97a3b8;
@@ -23,8 +27,16 @@ body { margin: 0; background: #0e121b; }
 }
 
 .stage { grid-area: stage; position: relative; overflow: hidden; }
-.stage canvas { position: absolute; inset: 0; width: 100%; height: 100%; touch-action: none; }
+.stage canvas { position: absolute; inset: 0; width: 100%; height: 100%; touch-action: none; cursor: crosshair; }
 .stage .alert { position: absolute; inset: 40% 1rem auto; }
+
+.toolbar { grid-area: tools; padding: 10px 12px 8px; border-top: 1px solid var(--rule); }
+.tools { display: flex; flex-wrap: wrap; justify-content: center; gap: 6px; }
+.tools button { display: flex; align-items: center; gap: 7px; width: auto; padding: 8px 13px; border: 1px solid var(--rule); border-radius: 20px; background: #151b28; cursor: pointer; }
+.tools button:hover { background: #202939; }
+.tools button[aria-pressed="true"] { border-color: var(--dye, #cfe3f5); background: #2a3550; }
+.tools svg { color: var(--dye, #cfe3f5); fill: var(--dye, none); }
+.hint { min-height: 1lh; margin: 7px 0 0; font-size: 13px; text-align: center; color: var(--faint); }
 
 .panel { grid-area: panel; padding: 10px 18px; overflow-y: auto; border-left: 1px solid var(--rule); }
 .panel header { display: flex; align-items: center; justify-content: space-between; }
@@ -54,4 +66,5 @@ body { margin: 0; background: #0e121b; }
 @media (max-width: 800px) {
   .lab { grid-template: "stage" min(90vw, 75dvh) "tools" auto "panel" auto / minmax(0, 1fr); height: auto; }
   .panel { border-left: 0; }
+  .hint { min-height: 2lh; }
 }

@@ -2,10 +2,12 @@
 import ./views/controls { Dials, PauseButton, Recipes }
 import ./views/length_chart { LengthChart }
 import ./views/stage { Stage }
+import ./views/toolbar { Toolbar }
 
 view Page() {
   <main class="lab dark">
     <Stage/>
+    <Toolbar/>
     <aside class="panel">
       <header><h1>"Chains Joining Hands"</h1><PauseButton/></header>
       <LengthChart/>

@@ -31,11 +31,27 @@ fn watch(tab: BrowserTab, time: Duration) {
 
 type Hue = dark | gray | white | gold | red | pink | violet | green | blue_green
 
-fn hue_at(tab: BrowserTab, at: Vec2) -> Hue {
+fn pixel_of(tab: BrowserTab, at: Vec2) -> (F64, F64) {
   box = tab.bounding_box(css("canvas"))
   shown = camera.framing(F32(box.width / box.height))
   uv = ((at - shown.top_left) / shown.size).to_f64()
-  color = tab.color_at(css("canvas"), uv.x * box.width, uv.y * box.height)
+  (uv.x * box.width, uv.y * box.height)
+}
+
+fn point(tab: BrowserTab, at: Vec2) {
+  (x, y) = pixel_of(tab, at)
+  tab.point_at(css("canvas"), x, y)
+}
+
+fn tap(tab: BrowserTab, at: Vec2) {
+  point(tab, at)
+  tab.pointer_down()
+  tab.pointer_up()
+}
+
+fn hue_at(tab: BrowserTab, at: Vec2) -> Hue {
+  (x, y) = pixel_of(tab, at)
+  color = tab.color_at(css("canvas"), x, y)
   hue_of(Int(color.r), Int(color.g), Int(color.b))
 }
 
@@ -171,4 +187,37 @@ test "the bath is still there after the GPU is lost" {
   tab.lose_gpu(missing_for: 1s)
   watch(tab, 3s)
   expect hue_of_shape(tab, twin, :chain) == :blue_green
+}
+
+test "a painted starter appears under the pointer, and grows a chain" {
+  set_time_limit(120s)
+  tab = open_lab()
+  tab.click("Only beads")
+  tap(tab, vec2(30, 20))
+  watch(tab, 600ms)
+
+  var twin = World(:long_chains)
+  twin.refill(:only_beads)
+  twin.bath.add(:starter, [vec2(30, 20)])
+  catch_up(edit twin, tab)
+  expect hue_of_beads(tab, twin, (bead, _) => bead.kind == :starter) == :gold
+  expect hue_at(tab, vec2(37, 20)) == :gold  // This is the brush's ring.
+
+  watch(tab, 3s)
+  expect figures(tab)[..2] == ["851", "2"]
+  expect figures(tab)[2].to_int() is some(longest) and longest >= 6
+}
+
+test "the chosen brush paints, until the bath says that it's full" {
+  set_time_limit(120s)
+  tab = open_tab("/")
+  tab.click("Short chains")
+  tab.click("Beads")
+  expect tab.attribute("Beads", "aria-pressed") == "true"
+  expect tab.is_visible("Paint in more two-handed beads, to feed the chains.")
+  tap(tab, vec2(0, 70))
+  expect figures(tab)[0] == "1192"
+  for _ in 0..27 { tap(tab, vec2(0, 70)) }
+  expect figures(tab)[0] == "1500"
+  expect tab.is_visible("The bath is full. Mix a new one to paint some more.")
 }

@@ -17,6 +17,8 @@ const meeting_distance: F32 = 2.1
 const taking_distance: F32 = 2.7
 const sight: F32 = 10
 
+const fastest_stir: F32 = 70
+
 pub type Bath {
   pub readonly bonds: Bonds,
   pub readonly bodies: List<Body>,
@@ -58,6 +60,18 @@ pub fn Bath.scatter(edit self, kind: Kind, count: Size) {
   }
 
   @add(kind, places)
+}
+
+pub fn Bath.is_full(self) -> Bool { @bodies.size == capacity }
+
+// A spoon sweeps the beads near it along, and swirls them round itself.
+pub fn Bath.stir(edit self, at: Vec2, radius: F32, velocity: Vec2) {
+  sweep = velocity / max(1, velocity.length() / fastest_stir)
+  for edit body in @bodies {
+    offset = body.at - at
+    grip = smoothstep(radius * 1.4, 0, offset.length()) * 0.2
+    body.velocity = body.velocity.mix(sweep + offset.perpendicular() * 3 - offset, grip)
+  }
 }
 
 pub fn Bath.step(edit self) {

@@ -1,11 +1,19 @@
 // Everything on the bench. It's all plain values, so it outlives a GPU that the browser takes away.
-import shading { Rgb }
+import shading { Rgb, Vec2 }
 import ./bath { Bath }
 import ./colors
 import ./recipes { Recipe }
+import ./tools { Stroke, Tool }
 
 // `dyes` has each bead's color, which lags behind its molecule's so that a change washes over it.
-pub type World { pub bath: Bath, pub readonly dyes: List<Rgb> = [], seed: Int = 1 }
+pub type World {
+  pub bath: Bath,
+  pub tool: Tool = :starters,
+  pub pointer: Vec2? = none,
+  pub readonly dyes: List<Rgb> = [],
+  stroke: Stroke? = none,
+  seed: Int = 1,
+}
 
 pub fn World.new(recipe: Recipe) -> World { World { bath: recipe.mix(1) } }
 
@@ -13,10 +21,18 @@ pub fn World.new(recipe: Recipe) -> World { World { bath: recipe.mix(1) } }
 pub fn World.refill(edit self, recipe: Recipe) {
   var mixed = recipe.mix(@seed + 1)
   mixed.conditions.warmth = @bath.conditions.warmth
-  self = World { bath: mixed, seed: @seed + 1 }
+  self = World { bath: mixed, tool: @tool, pointer: @pointer, seed: @seed + 1 }
 }
 
+pub fn World.press(edit self, at: Vec2) {
+  @pointer = at
+  @stroke = Stroke.begin(@tool, at, edit @bath)
+}
+
+pub fn World.release(edit self) { @stroke = none }
+
 pub fn World.step(edit self) {
+  if edit @stroke is some(stroke) and @pointer is some(at) { stroke.extend(at, edit @bath) }
   @bath.step()
   @dye_beads()
 }

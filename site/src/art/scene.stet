@@ -4,6 +4,7 @@ import graphics { Frame }
 import shading { black }
 import ../camera
 import ../world { World }
+import ./cursor
 import ./figures { Figures }
 import ./glow { Glow }
 import ./ink { Viewpoint }
@@ -19,5 +20,6 @@ pub fn draw(world: World, canvas: HTMLCanvasElement) {
     pass.fill(pixel => room.color_at(pixel.position_2d(), viewpoint))
     Glow(world.bath, world.dyes).draw(edit pass)
     Figures(world.bath, world.dyes).draw(edit pass, viewpoint)
+    if world.pointer is some(at) { cursor.draw(edit pass, world.tool, at, viewpoint) }
   })
 }

@@ -2,6 +2,7 @@
 import browser
 import gpu
 import graphics
+import shading { Vec2, vec2 }
 import ../art/scene
 import ../lab
 import ../motion
@@ -44,12 +45,23 @@ task play {
   }
 }
 
+fn pixel_of(event: PointerEvent) -> Vec2 { vec2(F32(event.x), F32(event.y)) }
+
+fn size_of(event: PointerEvent) -> Vec2 {
+  vec2(F32(event.width), F32(event.height)).max(vec2(1, 1))
+}
+
 pub view Stage() {
   <div class="stage">
     <canvas
       role="img"
       aria-label="A glass tank, in which two-handed beads link into chains, loops and nets."
       on.mount={@screen = element}
+      on.pointerdown={if event.button == 0 { lab.press(pixel_of(event), size_of(event)) }}
+      on.pointermove={lab.point(pixel_of(event), size_of(event))}
+      on.pointerup={lab.release()}
+      on.pointercancel={lab.release()}
+      on.pointerleave={lab.leave()}
     ></canvas>
     if @has_gpu == false {
       <p class="alert">"This page needs a browser that has WebGPU."</p>

@@ -1,0 +1,52 @@
+// What a pupil can hold, and what each thing does to the bath.
+import shading { Vec2, direction, fract, sqrt }
+import ./bath { Bath }
+import ./bonds { Kind }
+import ./motion { step_seconds }
+
+// A brush puts down `dab_size` beads of one kind at a time, within its radius.
+pub table Tool | label: Str  | radius: F32 | paints: Kind? | dab_size: Size {
+  starters     | "Starters"  | 7           | :starter      | 1
+  stoppers     | "Stoppers"  | 6           | :stopper      | 4
+  branchers    | "Branchers" | 6           | :brancher     | 2
+  beads        | "Beads"     | 7           | :plain        | 12
+  stir         | "Stir"      | 12          | none          | 0
+}
+
+// A brush makes another dab when it has moved this far, or been held this long.
+const dab_spacing: F32 = 11
+const dab_seconds: F32 = 0.45
+
+// One use of a tool, from the press to the release. `progress` counts up to 1 between dabs.
+pub type Stroke { tool: Tool, at: Vec2, progress: F32 = 0, painted: Int = 0 }
+
+pub fn Stroke.begin(tool: Tool, at: Vec2, edit bath: Bath) -> Stroke {
+  var stroke = Stroke { tool, at }
+  stroke.dab(edit bath)
+  stroke
+}
+
+// Carries the stroke on for one step, to where the pointer is now.
+pub fn Stroke.extend(edit self, to: Vec2, edit bath: Bath) {
+  moved = to - @at
+  @at = to
+  if @tool == :stir { bath.stir(to, @tool.radius, moved / step_seconds) }
+
+  @progress += moved.length() / dab_spacing + step_seconds / dab_seconds
+  if @progress >= 1 {
+    @progress = 0
+    @dab(edit bath)
+  }
+}
+
+// The first bead lands right under the pointer, and the rest fall like the seeds of a sunflower.
+fn Stroke.dab(edit self, edit bath: Bath) {
+  kind = @tool.paints else return
+  places = List.filled_by(@tool.dab_size, index => {
+    seed = F32(@painted + index)
+    @at + direction(seed * 2.4) * (sqrt(fract(seed * 0.755)) * @tool.radius)
+  })
+
+  bath.add(kind, places)
+  @painted += places.size
+}
