@@ -74,6 +74,30 @@ pub fn Bath.stir(edit self, at: Vec2, radius: F32, velocity: Vec2) {
   }
 }
 
+// Cuts each bond whose middle is under the blade. A bead that has only just gained or lost a bond
+// is spared, so that one snip makes one cut and doesn't shred the chain.
+pub fn Bath.snip(edit self, is_under_blade: fn(Vec2) -> Bool) {
+  for id in 0..@bodies.size {
+    invariant @bodies.size == @bonds.beads.size == old @bodies.size
+
+    found = @bonds.beads[id].partners.first_where(partner => {
+      min(@bodies[id].rested, @bodies[partner].rested) > 0.5
+        and is_under_blade(@bodies[id].at.mix(@bodies[partner].at, 0.5))
+    })
+
+    other = found else continue
+    @bonds.cut(id, other)
+
+    // The ends spring apart, or they'd join again at once.
+    gap = @bodies[other].at - @bodies[id].at
+    recoil = gap * 0.3 + gap.perpendicular() * 0.6
+    @bodies[id].spring_back(-recoil)
+    @bodies[other].spring_back(recoil)
+  }
+
+  @census = Census(@bonds)
+}
+
 pub fn Bath.step(edit self) {
   @time += step_seconds
   near = Neighbors(@bodies)

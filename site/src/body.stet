@@ -11,3 +11,9 @@ pub data Body {
   // Seconds since it last gained or lost a bond.
   rested: F32 = 10,
 }
+
+pub fn Body.spring_back(edit self, recoil: Vec2) {
+  @at += recoil
+  @velocity += recoil * 30
+  @rested = 0
+}

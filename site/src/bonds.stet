@@ -100,6 +100,27 @@ fn Bead.hold(edit self, partner: BeadId, reaction: Reaction) {
   @is_tip = reaction == :takes and @free_hands() > 0
 }
 
+// Breaks the bond between two beads. This is the only way that a bond is lost.
+pub fn Bonds.cut(edit self, a: BeadId, b: BeadId) {
+  require a < @beads.size and @beads[a].partners.has(b)
+  claim @beads[a].partners == (old @beads)[a].partners.filter(other => other != b)
+  claim @beads[b].partners == (old @beads)[b].partners.filter(other => other != a)
+  claim differ_only_at(old @beads, @beads, a, b)
+
+  // A cut end is a tip again, and a bead that's cut free is as it was when it was new.
+  claim every end in [@beads[a], @beads[b]] {
+    end.is_tip == (end.partners.size > 0 or end.kind == :starter)
+  }
+
+  @beads[a].let_go(b)
+  @beads[b].let_go(a)
+}
+
+fn Bead.let_go(edit self, partner: BeadId) {
+  @partners.retain(other => other != partner)
+  @is_tip = not @partners.is_empty() or @kind == :starter
+}
+
 // The lists have the same kinds of bead in the same order, and all but two beads are unchanged.
 spec fn differ_only_at(before: [Bead], after: [Bead], a: Int, b: Int) -> Bool {
   after.size == before.size and every id, bead in before {

@@ -41,3 +41,11 @@ test "a tip doesn't meet itself, or a tip whose hand it already holds" {
   expect bonds.touch(0, 0) is none
   expect bonds.touch(1, 0) is none
 }
+
+test "a cut wakes both ends, but a bead that's cut free is loose" {
+  var bonds = joined([:starter, :plain, :plain, :stopper], [(0, 1), (1, 2), (2, 3)])
+  bonds.cut(1, 2)
+  expect tips(bonds) == [true, true, true, false]
+  bonds.cut(3, 2)
+  expect bonds.beads[2].is_loose() and bonds.beads[3].is_loose()
+}

@@ -2,6 +2,7 @@
 import shading { Vec2, direction, fract, sqrt }
 import ./bath { Bath }
 import ./bonds { Kind }
+import ./geometry { distance_to_segment }
 import ./motion { step_seconds }
 
 // A brush puts down `dab_size` beads of one kind at a time, within its radius.
@@ -11,6 +12,7 @@ pub table Tool | label: Str  | radius: F32 | paints: Kind? | dab_size: Size {
   branchers    | "Branchers" | 6           | :brancher     | 2
   beads        | "Beads"     | 7           | :plain        | 12
   stir         | "Stir"      | 12          | none          | 0
+  snip         | "Snip"      | 1.6         | none          | 0
 }
 
 // A brush makes another dab when it has moved this far, or been held this long.
@@ -23,12 +25,14 @@ pub type Stroke { tool: Tool, at: Vec2, progress: F32 = 0, painted: Int = 0 }
 pub fn Stroke.begin(tool: Tool, at: Vec2, edit bath: Bath) -> Stroke {
   var stroke = Stroke { tool, at }
   stroke.dab(edit bath)
+  if tool == :snip { snip_along(at, at, edit bath) }
   stroke
 }
 
 // Carries the stroke on for one step, to where the pointer is now.
 pub fn Stroke.extend(edit self, to: Vec2, edit bath: Bath) {
   moved = to - @at
+  if @tool == :snip { snip_along(@at, to, edit bath) }
   @at = to
   if @tool == :stir { bath.stir(to, @tool.radius, moved / step_seconds) }
 
@@ -49,4 +53,8 @@ fn Stroke.dab(edit self, edit bath: Bath) {
 
   bath.add(kind, places)
   @painted += places.size
+}
+
+fn snip_along(from: Vec2, to: Vec2, edit bath: Bath) {
+  bath.snip(middle => distance_to_segment(middle, from, to) < Tool.snip.radius)
 }

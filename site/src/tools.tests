@@ -1,4 +1,6 @@
 import shading { vec2 }
+import ./helpers { run }
+import ./recipes { Recipe }
 import ./tank
 
 fn kinds(bath: Bath) -> List<Kind> { bath.bonds.beads.map(bead => bead.kind) }
@@ -36,4 +38,26 @@ test "stirring sweeps the nearby beads along, and adds none" {
   var stroke = Stroke.begin(:stir, vec2(-1, 30), edit bath)
   stroke.extend(vec2(0, 30), edit bath)
   expect bath.bodies.map(body => body.velocity.x > 5) == [true, false]
+}
+
+test "one snip parts a chain into two, which stay apart" {
+  var bath = Recipe.long_chains.mix(1)
+  run(edit bath, 4)
+  [left, right] = copy bath.bonds.beads[0].partners else panic("the starter has a free hand")
+  (far_left, far_right) = (bath.bonds.beads[left].partners[1], bath.bonds.beads[right].partners[1])
+  before = bath.census.molecules().size
+
+  _ = Stroke.begin(:snip, bath.bodies[0].at, edit bath)
+  expect bath.census.molecules().size == before + 1
+  run(edit bath, 1)
+  expect bath.census.members[far_left].root != bath.census.members[far_right].root
+}
+
+test "a quick slash cuts what lay between two places of the pointer" {
+  var bath = Recipe.long_chains.mix(1)
+  run(edit bath, 4)
+  (at, before) = (bath.bodies[0].at, bath.census.molecule_of(0).size)
+  var stroke = Stroke.begin(:snip, at - vec2(0, 200), edit bath)
+  stroke.extend(at + vec2(0, 200), edit bath)
+  expect bath.census.molecule_of(0).size < before
 }

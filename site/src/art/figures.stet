@@ -8,6 +8,7 @@ import shading {
 import ../bath { Bath }
 import ../bonds { BeadId, Kind }
 import ../colors
+import ../geometry { distance_to_segment }
 import ../tank { bead_radius }
 import ./ink { Viewpoint, bump }
 
@@ -101,9 +102,7 @@ pub fn Figures.draw(self, edit pass: RenderPass, viewpoint: Viewpoint) {
 }
 
 fn Arm.color_at(self, at: Vec2, viewpoint: Viewpoint) -> Rgba {
-  span = @hand - @shoulder
-  along = saturate((at - @shoulder).dot(span) / max(span.length_squared(), 0.0001))
-  limb = (at - @shoulder - span * along).length() - @thickness
+  limb = distance_to_segment(at, @shoulder, @hand) - @thickness
   mitten = (at - @hand).length() - @thickness * 1.8
   (@color * mix(0.55, 1, viewpoint.cover(mitten))).with_alpha(viewpoint.cover(min(limb, mitten)))
 }

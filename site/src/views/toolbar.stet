@@ -9,6 +9,7 @@ table hint(tool: Tool) -> Str {
   :branchers => "Paint in branchers. Each has three hands, and turns one tip into two."
   :beads     => "Paint in more two-handed beads, to feed the chains."
   :stir      => "Drag through the bath to stir it, or hold still to make a whirlpool."
+  :snip      => "Drag across a chain to cut it. Both of the cut ends become active tips."
 }
 
 table icon(tool: Tool) -> icons.Drawing {
@@ -17,6 +18,7 @@ table icon(tool: Tool) -> icons.Drawing {
   :branchers => icons.triangle
   :beads     => icons.circle
   :stir      => icons.tornado
+  :snip      => icons.scissors
 }
 
 pub view Toolbar() {
