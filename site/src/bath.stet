@@ -98,6 +98,20 @@ pub fn Bath.snip(edit self, is_under_blade: fn(Vec2) -> Bool) {
   @census = Census(@bonds)
 }
 
+// Lets a rod pull on each bead of the molecules that are stuck to it. Those are found afresh each
+// time, so a piece that's snipped off falls, and a bead that joins on is carried too.
+pub fn Bath.carry(edit self, stuck: [BeadId], pull: fn(BeadId, edit Body)) {
+  roots = Set.of(stuck.map(id => @census.members[id].root))
+  for id, edit body in @bodies {
+    body.is_carried = roots.has(@census.members[id].root)
+    if body.is_carried { pull(id, edit body) }
+  }
+}
+
+pub fn Bath.drop_all(edit self) {
+  for edit body in @bodies { body.is_carried = false }
+}
+
 pub fn Bath.step(edit self) {
   @time += step_seconds
   near = Neighbors(@bodies)

@@ -10,6 +10,8 @@ pub data Body {
   age: F32 = 0,
   // Seconds since it last gained or lost a bond.
   rested: F32 = 10,
+  // Whether its molecule is stuck to the rod.
+  is_carried: Bool = false,
 }
 
 pub fn Body.spring_back(edit self, recoil: Vec2) {

@@ -36,7 +36,7 @@ pub fn step(
   for _ in 0..4 { tighten(edit bodies, beads) }
 
   for id, edit body in bodies {
-    body.at = confined(body.at, before[id].y >= 0)
+    body.at = confined(body.at, before[id].y >= 0 and not body.is_carried)
     body.velocity = (body.at - before[id]) / step_seconds
     body.age += step_seconds
     body.rested += step_seconds
@@ -66,18 +66,31 @@ fn confined(at: Vec2, is_under_skin: Bool) -> Vec2 {
   if is_under_skin { inside } else { vec2(inside.x, min(at.y, inside.y)) }
 }
 
-// Beads spread out gently, and chains keep each other out firmly too. But a loose bead slips
-// through a chain, as it would go round one in a real bath. Otherwise each chain would be a fence
-// that starved the tips behind it.
+// A real bath is deep enough for things to pass each other, so a bead bumps only those in its own
+// layer. Otherwise each chain would be a fence, which starved the tips behind it.
+type Layer = loose | linked | carried
+
+fn layer_of(body: Body, bead: Bead) -> Layer {
+  if body.is_carried { :carried } else if bead.is_loose() { :loose } else { :linked }
+}
+
+// Beads in the liquid spread out gently, and all but the loose ones keep each other out firmly.
 fn make_room(edit bodies: [Body], beads: [Bead], near: Neighbors) {
-  are_loose = beads.map(bead => bead.is_loose())
-  for id, is_loose in are_loose {
+  layers = List.filled_by(beads.size, id => layer_of(bodies[id], beads[id]))
+  for id, layer in layers {
     at = bodies[id].at
-    spacing = if is_loose { loose_spacing } else { chain_spacing }
+    spacing = if layer == :carried or at.y < 0 {
+      elbow_room
+    } else if layer == :loose {
+      loose_spacing
+    } else {
+      chain_spacing
+    }
+
     near.visit_near(at, spacing, other => {
-      if other <= id or are_loose[other] != is_loose { return }
+      if other <= id or layers[other] != layer { return }
       nudge(edit bodies, id, other, spacing, 0.009)
-      if not is_loose and (bodies[other].at - at).length() < elbow_room {
+      if layer != :loose and (bodies[other].at - at).length() < elbow_room {
         nudge(edit bodies, id, other, elbow_room, 0.4)
       }
     })

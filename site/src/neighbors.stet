@@ -6,9 +6,9 @@ import ./tank
 
 // The grid covers the tank and the air above it. Anything beyond that goes in the nearest cell.
 const cell_size: F32 = 2.5
-const top: F32 = -80
+const top: F32 = -100
 const columns = 52
-const rows = 64
+const rows = 72
 
 // The beads in cell c are `ids[starts[c]..starts[c + 1]]`, and `places` is in the same order.
 pub type Neighbors { starts: List<Size>, ids: List<BeadId>, places: List<Vec2> }

@@ -1,0 +1,122 @@
+// A glass rod that dips into the bath, holds up what sticks to it, and lets that fall back.
+import shading { Vec2, exp, mix, sin, smoothstep, sqrt, vec2 }
+import ./bath { Bath }
+import ./body { Body }
+import ./bonds { BeadId }
+import ./geometry { distance_to_segment }
+import ./motion { gravity, step_seconds }
+import ./sample { Material, Sample }
+import ./tank
+
+// When each part of a dip begins, in seconds.
+const gathers_at: F32 = 1.1
+const lifts_at: F32 = 2.4
+const shows_at: F32 = 6.5
+const lets_go_at: F32 = 11
+const gone_at: F32 = 13.5
+
+const out_of_sight: F32 = -130
+const wet_length: F32 = 16
+const reach: F32 = 8
+
+// `sample` is none until the rod has reached `spot`.
+pub type Rod {
+  pub readonly tip: Vec2,
+  pub readonly sample: Sample? = none,
+  spot: Vec2,
+  age: F32 = 0,
+}
+
+pub fn Rod.new(toward: Vec2) -> Rod {
+  spot = tank.nearest_inside(toward, 9)
+  Rod { tip: vec2(spot.x, out_of_sight), spot }
+}
+
+pub fn Rod.is_showing(self) -> Bool { shows_at <= @age < lets_go_at }
+
+pub fn Rod.is_gone(self) -> Bool { @age >= gone_at }
+
+pub fn Rod.step(edit self, edit bath: Bath) {
+  @age += step_seconds
+  if @age >= gathers_at and @sample is none { @sample = Sample(bath.census, @touched(bath.bodies)) }
+
+  velocity = (@place() - @tip) / step_seconds
+  @tip = @place()
+  sample = @sample else return
+  if @age >= lets_go_at {
+    bath.drop_all()
+    return
+  }
+
+  bath.carry(sample.stuck, (id, edit body) => {
+    @pull(edit body, sample, velocity)
+    if sample.material == :fiber and sample.stuck.has(id) { body.at = body.at.mix(@tip, 0.3) }
+  })
+}
+
+// The beads along the wet end of the rod, starting with those nearest to its tip.
+fn Rod.touched(self, bodies: [Body]) -> List<BeadId> {
+  var found = List<BeadId>()
+  for id, body in bodies {
+    if distance_to_segment(body.at, @spot, @spot - vec2(0, wet_length)) < reach { found.push(id) }
+  }
+
+  found.sorted_by(id => (bodies[id].at - @spot).length())
+}
+
+// The tip comes down, circles as it gathers, rises over the middle of the tank, and leaves.
+fn Rod.place(self) -> Vec2 {
+  lowered = vec2(@spot.x, mix(out_of_sight, @spot.y, smoothstep(-gathers_at, gathers_at, @age)))
+  sample = @sample else return lowered
+  circling = vec2(sin((@age - gathers_at) * 7) * 2 * smoothstep(lifts_at + 1, lifts_at, @age), 0)
+  raised = vec2(@spot.x * 0.4, -lift_height(sample) + @shake(sample.material))
+  held = (lowered + circling).mix(raised, smoothstep(lifts_at, shows_at, @age))
+  vec2(held.x, mix(held.y, out_of_sight, smoothstep(lets_go_at + 0.6, gone_at, @age)))
+}
+
+// Longer chains spin a longer fiber, and a lump has to clear the liquid.
+fn lift_height(sample: Sample) -> F32 {
+  match sample.material {
+    :drip => 36
+    :fiber => min(24 + F32(sample.largest.size) * 0.3, 64)
+    :lump => 2 * ball_radius(sample) + 14
+  }
+}
+
+fn ball_radius(sample: Sample) -> F32 {
+  if sample.material == :drip { 6 } else { sqrt(F32(sample.largest.size)) }
+}
+
+// A lump gets a few shakes, to show how it bounces.
+fn Rod.shake(self, material: Material) -> F32 {
+  since = max(@age - shows_at, 0)
+  if material == :lump { sin(since * 5.5) * since * exp(-since) * 9 } else { 0 }
+}
+
+// The middle of a drop or a lump. A drop sags until it falls.
+fn Rod.ball_center(self, sample: Sample) -> Vec2 {
+  sag = if sample.material == :drip {
+    smoothstep(lifts_at, lets_go_at + 1, @age).powi(2) * 12
+  } else {
+    -2
+  }
+
+  @tip + vec2(0, ball_radius(sample) + sag)
+}
+
+// The film of liquid on a sample bears its weight and shapes it. It squeezes a fiber toward the
+// line below the rod, and anything else into a ball.
+fn Rod.pull(self, edit body: Body, sample: Sample, rod_velocity: Vec2) {
+  if body.at.y < 0 { body.velocity.y -= gravity * step_seconds }
+
+  if sample.material == :fiber {
+    inward = vec2((@tip.x - body.at.x) * 5, 6)
+    body.velocity = body.velocity.mix(rod_velocity + inward, smoothstep(8, -6, body.at.y) * 0.12)
+  } else {
+    gap = @ball_center(sample) - body.at
+    inward = gap * (26 / max(gap.length(), ball_radius(sample)))
+    wobble = vec2(gap.x, -gap.y) * (@shake(sample.material) * 0.3)
+    body.velocity =
+      body.velocity.mix(rod_velocity + inward + wobble, if body.at.y < 0 { 0.07 } else { 0.12 })
+  }
+}
