@@ -30,6 +30,12 @@ body { margin: 0; background: #0e121b; }
 .stage canvas { position: absolute; inset: 0; width: 100%; height: 100%; touch-action: none; cursor: crosshair; }
 .stage .alert { position: absolute; inset: 40% 1rem auto; }
 
+.verdict { position: absolute; top: 9%; left: 4%; width: min(230px, 32%); pointer-events: none; text-shadow: 0 1px 8px #0e121b; animation: appear 0.5s; }
+.verdict.on-right { right: 4%; left: auto; text-align: right; }
+.verdict h2 { margin: 0; font-size: clamp(16px, 2.4vw, 30px); }
+.verdict p { margin: 4px 0 0; font-size: clamp(11px, 1.3vw, 16px); color: #c0cadb; }
+@keyframes appear { from { opacity: 0; } }
+
 .toolbar { grid-area: tools; padding: 10px 12px 8px; border-top: 1px solid var(--rule); }
 .tools { display: flex; flex-wrap: wrap; justify-content: center; gap: 6px; }
 .tools button { display: flex; align-items: center; gap: 7px; width: auto; padding: 8px 13px; border: 1px solid var(--rule); border-radius: 20px; background: #151b28; cursor: pointer; }

@@ -31,26 +31,33 @@ fn watch(tab: BrowserTab, time: Duration) {
 
 type Hue = dark | gray | white | gold | red | pink | violet | green | blue_green
 
-fn pixel_of(tab: BrowserTab, at: Vec2) -> (F64, F64) {
+fn pixel_of(tab: BrowserTab, at: Vec2, rise: F32 = 0) -> (F64, F64) {
   box = tab.bounding_box(css("canvas"))
-  shown = camera.framing(F32(box.width / box.height))
+  shown = camera.framing(F32(box.width / box.height), rise)
   uv = ((at - shown.top_left) / shown.size).to_f64()
   (uv.x * box.width, uv.y * box.height)
 }
 
-fn point(tab: BrowserTab, at: Vec2) {
+// Points at the nearest whole pixel, and returns exactly where that is. A twin needs to know, since
+// the least difference soon grows.
+fn point(tab: BrowserTab, at: Vec2) -> Vec2 {
   (x, y) = pixel_of(tab, at)
-  tab.point_at(css("canvas"), x, y)
+  tab.point_at(css("canvas"), x.round(), y.round())
+  box = tab.bounding_box(css("canvas"))
+  size = vec2(F32(box.width), F32(box.height))
+  shown = camera.framing(size.x / size.y, 0)
+  shown.top_left + vec2(F32(x.round()), F32(y.round())) / size * shown.size
 }
 
-fn tap(tab: BrowserTab, at: Vec2) {
-  point(tab, at)
+fn tap(tab: BrowserTab, at: Vec2) -> Vec2 {
+  tapped = point(tab, at)
   tab.pointer_down()
   tab.pointer_up()
+  tapped
 }
 
-fn hue_at(tab: BrowserTab, at: Vec2) -> Hue {
-  (x, y) = pixel_of(tab, at)
+fn hue_at(tab: BrowserTab, at: Vec2, rise: F32 = 0) -> Hue {
+  (x, y) = pixel_of(tab, at, rise)
   color = tab.color_at(css("canvas"), x, y)
   hue_of(Int(color.r), Int(color.g), Int(color.b))
 }
@@ -90,7 +97,7 @@ fn hue_of_beads(tab: BrowserTab, twin: World, is_wanted: fn(Bead, Shape) -> Bool
   var hues = List<Hue>()
   for id, bead in twin.bath.bonds.beads {
     if hues.size < 3 and is_wanted(bead, twin.bath.census.molecule_of(id).shape()) {
-      hues.push(hue_at(tab, twin.bath.bodies[id].at))
+      hues.push(hue_at(tab, twin.bath.bodies[id].at, twin.camera_rise))
     }
   }
 
@@ -193,12 +200,12 @@ test "a painted starter appears under the pointer, and grows a chain" {
   set_time_limit(120s)
   tab = open_lab()
   tab.click("Only beads")
-  tap(tab, vec2(30, 20))
+  tapped = tap(tab, vec2(30, 20))
   watch(tab, 600ms)
 
   var twin = World(:long_chains)
   twin.refill(:only_beads)
-  twin.bath.add(:starter, [vec2(30, 20)])
+  twin.bath.add(:starter, [tapped])
   catch_up(edit twin, tab)
   expect hue_of_beads(tab, twin, (bead, _) => bead.kind == :starter) == :gold
   expect hue_at(tab, vec2(37, 20)) == :gold  // This is the brush's ring.
@@ -215,9 +222,41 @@ test "the chosen brush paints, until the bath says that it's full" {
   tab.click("Beads")
   expect tab.attribute("Beads", "aria-pressed") == "true"
   expect tab.is_visible("Paint in more two-handed beads, to feed the chains.")
-  tap(tab, vec2(0, 70))
+  _ = tap(tab, vec2(0, 70))
   expect figures(tab)[0] == "1192"
-  for _ in 0..27 { tap(tab, vec2(0, 70)) }
+  for _ in 0..27 { _ = tap(tab, vec2(0, 70)) }
   expect figures(tab)[0] == "1500"
   expect tab.is_visible("The bath is full. Mix a new one to paint some more.")
+}
+
+test "the rod draws out a drip, a fiber or a lump, and the page says which" {
+  set_time_limit(240s)
+  (recipe, seconds, verdict, hue) = each(
+    (Recipe.only_beads, 1, "A drip", Hue.blue_green),
+    (:long_chains, 14, "A fiber", :blue_green),
+    (:net, 14, "A rubbery lump", :violet),
+  )
+  tab = open_lab()
+  var twin = grow(tab, recipe, seconds)
+  tab.click("Dip the rod")
+  twin.dip(tap(tab, twin.bath.thickest_spot()))
+  watch(tab, 10s)
+  catch_up(edit twin, tab)
+
+  rod = twin.rod else panic("the rod has gone")
+  size = rod.sample?.largest.size else 0
+  expect tab.texts(css(".verdict h2")) == [verdict]
+  expect tab.has_text(
+    css(".verdict p"),
+    if size == 1 { "runs like water" } else { " of {size} beads" },
+  )
+  expect hue_at(tab, rod.tip + vec2(-1.4, -8), twin.camera_rise) == :gray
+  expect hue_at(tab, rod.tip + vec2(-4, -8), twin.camera_rise) == :dark
+  if rod.hanging_drop() is some(drop) {
+    expect hue_at(tab, rod.tip.mix(drop, 0.5), twin.camera_rise) == hue
+  } else {
+    // A recipe adds its plain beads last, and only those take their molecule's color.
+    aloft = twin.bath.bodies.filter(body => body.at.y < -12).reversed()[..9]
+    expect aloft.count(body => hue_at(tab, body.at, twin.camera_rise) == hue) >= 5
+  }
 }

@@ -64,6 +64,18 @@ pub fn Bath.scatter(edit self, kind: Kind, count: Size) {
 
 pub fn Bath.is_full(self) -> Bool { @bodies.size == capacity }
 
+// Where the largest molecule comes nearest to the middle of the tank.
+pub fn Bath.thickest_spot(self) -> Vec2 {
+  middle = vec2(0, tank.depth / 2)
+  largest = @census.largest_size()
+  var places = List<Vec2>()
+  for id, body in @bodies {
+    if @census.molecule_of(id).size == largest { places.push(body.at) }
+  }
+
+  places.min_by(at => (at - middle).length()) else middle
+}
+
 // A spoon sweeps the beads near it along, and swirls them round itself.
 pub fn Bath.stir(edit self, at: Vec2, radius: F32, velocity: Vec2) {
   sweep = velocity / max(1, velocity.length() / fastest_stir)
@@ -196,9 +208,11 @@ fn Bath.react(edit self, near: Neighbors) {
   @census = Census(@bonds)
 }
 
-// A tip takes only what's in front of it, and has to rest between one bead and the next.
+// A tip takes only what's in front of it, and has to rest between one bead and the next. What
+// the rod is carrying passes in front of everything else, and so touches none of it.
 fn Bath.can_touch(self, tip: BeadId, other: BeadId) -> Bool {
   body = @bodies[tip]
+  if body.is_carried != @bodies[other].is_carried { return false }
   gap = @bodies[other].at - body.at
   match @bonds.reaction(tip, other) {
     some(:meets) => gap.length() < meeting_distance

@@ -6,13 +6,21 @@ import ./chart { Chart }
 import ./recipes { Recipe }
 import ./world { World }
 
+// `uv` runs from (0, 0) to (1, 1) across a picture, whose width over its height is `aspect`.
+pub data Pointer { uv: Vec2, aspect: F32 }
+
 pub var world = World(:long_chains)
 pub var is_paused = false
+var pointer: Pointer? = none
 
 pub live lengths = Chart(@world.bath.census)
 
 pub fn step() {
-  if not @is_paused { @world.step() }
+  if @is_paused { return }
+  @world.step()
+
+  // The camera may have moved under a pointer that's still.
+  if @pointer is some(seen) { point(seen) }
 }
 
 pub fn toggle_pause() { @is_paused = not @is_paused }
@@ -28,19 +36,21 @@ pub fn set_coiling(percent: Int) { @world.bath.conditions.coiling = F32(percent)
 
 pub fn choose(tool: Tool) { @world.tool = tool }
 
-// Here and below, a pixel is counted from the top left of a picture of this size.
-pub fn point(pixel: Vec2, size: Vec2) { @world.pointer = place_of(pixel, size) }
+pub fn point(seen: Pointer) {
+  @pointer = seen
+  @world.pointer = place_of(seen)
+}
 
-pub fn press(pixel: Vec2, size: Vec2) {
-  @is_paused = false
-  @world.press(place_of(pixel, size))
+pub fn press(seen: Pointer) {
+  (@pointer, @is_paused) = (seen, false)
+  @world.press(place_of(seen))
 }
 
 pub fn release() { @world.release() }
 
-pub fn leave() { @world.pointer = none }
+pub fn leave() { (@pointer, @world.pointer) = (none, none) }
 
-fn place_of(pixel: Vec2, size: Vec2) -> Vec2 {
-  shown = camera.framing(size.x / size.y)
-  shown.top_left + pixel / size * shown.size
+fn place_of(seen: Pointer) -> Vec2 {
+  shown = camera.framing(seen.aspect, @world.camera_rise)
+  shown.top_left + seen.uv * shown.size
 }

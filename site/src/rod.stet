@@ -17,7 +17,7 @@ const gone_at: F32 = 13.5
 
 const out_of_sight: F32 = -130
 const wet_length: F32 = 16
-const reach: F32 = 8
+pub const reach: F32 = 8
 
 // `sample` is none until the rod has reached `spot`.
 pub type Rod {
@@ -34,7 +34,15 @@ pub fn Rod.new(toward: Vec2) -> Rod {
 
 pub fn Rod.is_showing(self) -> Bool { shows_at <= @age < lets_go_at }
 
+pub fn Rod.has_let_go(self) -> Bool { @age >= lets_go_at }
+
 pub fn Rod.is_gone(self) -> Bool { @age >= gone_at }
+
+// The middle of the drop, if one is hanging from the rod.
+pub fn Rod.hanging_drop(self) -> Vec2? {
+  sample = try @sample
+  if sample.material == :drip and not @has_let_go() { @ball_center(sample) } else { none }
+}
 
 pub fn Rod.step(edit self, edit bath: Bath) {
   @age += step_seconds
@@ -43,16 +51,21 @@ pub fn Rod.step(edit self, edit bath: Bath) {
   velocity = (@place() - @tip) / step_seconds
   @tip = @place()
   sample = @sample else return
-  if @age >= lets_go_at {
+  if @has_let_go() {
     bath.drop_all()
     return
   }
 
   bath.carry(sample.stuck, (id, edit body) => {
     @pull(edit body, sample, velocity)
-    if sample.material == :fiber and sample.stuck.has(id) { body.at = body.at.mix(@tip, 0.3) }
+    if sample.material != :drip and sample.stuck.has(id) {
+      body.velocity = (@tip - body.at) * mix(3, 50, @grip())
+    }
   })
 }
+
+// The rod's hold tightens from 0 to 1 as it gathers and begins to lift.
+fn Rod.grip(self) -> F32 { smoothstep(gathers_at, lifts_at + 3, @age) }
 
 // The beads along the wet end of the rod, starting with those nearest to its tip.
 fn Rod.touched(self, bodies: [Body]) -> List<BeadId> {
@@ -77,14 +90,14 @@ fn Rod.place(self) -> Vec2 {
 // Longer chains spin a longer fiber, and a lump has to clear the liquid.
 fn lift_height(sample: Sample) -> F32 {
   match sample.material {
-    :drip => 36
+    :drip => 42
     :fiber => min(24 + F32(sample.largest.size) * 0.3, 64)
     :lump => 2 * ball_radius(sample) + 14
   }
 }
 
 fn ball_radius(sample: Sample) -> F32 {
-  if sample.material == :drip { 6 } else { sqrt(F32(sample.largest.size)) }
+  if sample.material == :drip { 3 } else { sqrt(F32(sample.largest.size)) }
 }
 
 // A lump gets a few shakes, to show how it bounces.
@@ -96,7 +109,7 @@ fn Rod.shake(self, material: Material) -> F32 {
 // The middle of a drop or a lump. A drop sags until it falls.
 fn Rod.ball_center(self, sample: Sample) -> Vec2 {
   sag = if sample.material == :drip {
-    smoothstep(lifts_at, lets_go_at + 1, @age).powi(2) * 12
+    smoothstep(lifts_at, lets_go_at + 1, @age).powi(2) * 17
   } else {
     -2
   }
@@ -109,14 +122,17 @@ fn Rod.ball_center(self, sample: Sample) -> Vec2 {
 fn Rod.pull(self, edit body: Body, sample: Sample, rod_velocity: Vec2) {
   if body.at.y < 0 { body.velocity.y -= gravity * step_seconds }
 
+  // The liquid drags on a bead, so one that's still in it has to be pulled harder to keep up.
+  haul = rod_velocity * (if body.at.y < 0 { 1 } else { 1.5 })
+
   if sample.material == :fiber {
     inward = vec2((@tip.x - body.at.x) * 5, 6)
-    body.velocity = body.velocity.mix(rod_velocity + inward, smoothstep(8, -6, body.at.y) * 0.12)
+    body.velocity = body.velocity.mix(haul + inward, smoothstep(8, -6, body.at.y) * 0.12)
   } else {
     gap = @ball_center(sample) - body.at
-    inward = gap * (26 / max(gap.length(), ball_radius(sample)))
+    outside = max(gap.length() - ball_radius(sample), 0)
+    inward = gap * ((6 + min(outside * 5, 40)) / max(gap.length(), ball_radius(sample)))
     wobble = vec2(gap.x, -gap.y) * (@shake(sample.material) * 0.3)
-    body.velocity =
-      body.velocity.mix(rod_velocity + inward + wobble, if body.at.y < 0 { 0.07 } else { 0.12 })
+    body.velocity = body.velocity.mix(haul + inward + wobble, mix(0.01, 0.1, @grip()))
   }
 }

@@ -11,8 +11,9 @@ pub table Material | label: Str {
 // Molecules that are shorter than this slide past each other, and run like a liquid.
 const tangling_length = 40
 
-// A drop stops gathering molecules once it has this many beads.
-const drop_size = 36
+// Smaller molecules fill a drop up to this many beads, and a fiber has at most this many chains.
+const drop_size = 20
+const fiber_strands = 2
 
 fn material_of(molecule: Molecule) -> Material {
   if molecule.size < tangling_length { return :drip }
@@ -41,17 +42,17 @@ pub fn Sample.new(census: Census, touched: [BeadId]) -> Sample {
 
 fn stuck_with(leader: BeadId, census: Census, touched: [BeadId]) -> List<BeadId> {
   material = material_of(census.molecule_of(leader))
-  var stuck = List<BeadId>()
+  var stuck: List<BeadId> = [leader]
   for id in touched {
-    root = census.members[id].root
-    if stuck.any(other => census.members[other].root == root) { continue }
-    has_room = match material {
-      :drip => stuck.sum(other => census.molecule_of(other).size) < drop_size
-      :fiber => material_of(census.molecule_of(id)) == :fiber
+    if stuck.any(other => census.members[other].root == census.members[id].root) { continue }
+    molecule = census.molecule_of(id)
+    comes_too = match material {
+      :drip => stuck.sum(other => census.molecule_of(other).size) + molecule.size <= drop_size
+      :fiber => material_of(molecule) == :fiber and stuck.size < fiber_strands
       :lump => false
     }
 
-    if has_room or root == census.members[leader].root { stuck.push(id) }
+    if comes_too { stuck.push(id) }
   }
 
   stuck

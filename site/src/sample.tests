@@ -31,5 +31,5 @@ test "a long molecule is rubbery only once it's a net" {
 test "a drop holds only so many beads" {
   var bonds = Bonds()
   for _ in 0..100 { bonds.add(:plain) }
-  expect Sample(Census(bonds), List.filled_by(100, id => id)).stuck.size == 36
+  expect Sample(Census(bonds), List.filled_by(100, id => id)).stuck.size == 20
 }

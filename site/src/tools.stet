@@ -4,15 +4,17 @@ import ./bath { Bath }
 import ./bonds { Kind }
 import ./geometry { distance_to_segment }
 import ./motion { step_seconds }
+import ./rod
 
 // A brush puts down `dab_size` beads of one kind at a time, within its radius.
-pub table Tool | label: Str  | radius: F32 | paints: Kind? | dab_size: Size {
-  starters     | "Starters"  | 7           | :starter      | 1
-  stoppers     | "Stoppers"  | 6           | :stopper      | 4
-  branchers    | "Branchers" | 6           | :brancher     | 2
-  beads        | "Beads"     | 7           | :plain        | 12
-  stir         | "Stir"      | 12          | none          | 0
-  snip         | "Snip"      | 1.6         | none          | 0
+pub table Tool | label: Str    | radius: F32 | paints: Kind? | dab_size: Size {
+  starters     | "Starters"    | 7           | :starter      | 1
+  stoppers     | "Stoppers"    | 6           | :stopper      | 4
+  branchers    | "Branchers"   | 6           | :brancher     | 2
+  beads        | "Beads"       | 7           | :plain        | 12
+  stir         | "Stir"        | 12          | none          | 0
+  snip         | "Snip"        | 1.6         | none          | 0
+  rod          | "Dip the rod" | rod.reach   | none          | 0
 }
 
 // A brush makes another dab when it has moved this far, or been held this long.

@@ -1,8 +1,10 @@
 // Everything on the bench. It's all plain values, so it outlives a GPU that the browser takes away.
-import shading { Rgb, Vec2 }
+import shading { Rgb, Vec2, mix }
 import ./bath { Bath }
+import ./camera
 import ./colors
 import ./recipes { Recipe }
+import ./rod { Rod }
 import ./tools { Stroke, Tool }
 
 // `dyes` has each bead's color, which lags behind its molecule's so that a change washes over it.
@@ -11,6 +13,8 @@ pub type World {
   pub tool: Tool = :starters,
   pub pointer: Vec2? = none,
   pub readonly dyes: List<Rgb> = [],
+  pub readonly rod: Rod? = none,
+  pub readonly camera_rise: F32 = 0,
   stroke: Stroke? = none,
   seed: Int = 1,
 }
@@ -26,15 +30,38 @@ pub fn World.refill(edit self, recipe: Recipe) {
 
 pub fn World.press(edit self, at: Vec2) {
   @pointer = at
-  @stroke = Stroke.begin(@tool, at, edit @bath)
+  if @tool == :rod { @dip(at) } else { @stroke = Stroke.begin(@tool, at, edit @bath) }
+}
+
+// There's one rod, so a dip has to end before the next can begin.
+pub fn World.dip(edit self, at: Vec2) {
+  if @rod is none { @rod = Rod(at) }
 }
 
 pub fn World.release(edit self) { @stroke = none }
 
 pub fn World.step(edit self) {
   if edit @stroke is some(stroke) and @pointer is some(at) { stroke.extend(at, edit @bath) }
+  @move_rod()
+  @follow_rod()
   @bath.step()
   @dye_beads()
+}
+
+fn World.move_rod(edit self) {
+  if edit @rod is some(rod) {
+    rod.step(edit @bath)
+    if rod.is_gone() { @rod = none }
+  }
+}
+
+fn World.follow_rod(edit self) {
+  var wanted: F32 = 0
+  if @rod is some(rod) and rod.sample is not none and not rod.has_let_go() {
+    wanted = max(camera.resting_top - rod.tip.y + 18, 0)
+  }
+
+  @camera_rise = mix(@camera_rise, wanted, if wanted > @camera_rise { 0.06 } else { 0.02 })
 }
 
 fn World.dye_beads(edit self) {

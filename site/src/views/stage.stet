@@ -2,10 +2,11 @@
 import browser
 import gpu
 import graphics
-import shading { Vec2, vec2 }
+import shading { vec2 }
 import ../art/scene
 import ../lab
 import ../motion
+import ./findings { Verdict }
 
 const step_seconds = F64(motion.step_seconds)
 
@@ -45,10 +46,9 @@ task play {
   }
 }
 
-fn pixel_of(event: PointerEvent) -> Vec2 { vec2(F32(event.x), F32(event.y)) }
-
-fn size_of(event: PointerEvent) -> Vec2 {
-  vec2(F32(event.width), F32(event.height)).max(vec2(1, 1))
+fn pointer_of(event: PointerEvent) -> lab.Pointer {
+  size = vec2(F32(event.width), F32(event.height)).max(vec2(1, 1))
+  lab.Pointer { uv: vec2(F32(event.x), F32(event.y)) / size, aspect: size.x / size.y }
 }
 
 pub view Stage() {
@@ -57,12 +57,13 @@ pub view Stage() {
       role="img"
       aria-label="A glass tank, in which two-handed beads link into chains, loops and nets."
       on.mount={@screen = element}
-      on.pointerdown={if event.button == 0 { lab.press(pixel_of(event), size_of(event)) }}
-      on.pointermove={lab.point(pixel_of(event), size_of(event))}
+      on.pointerdown={if event.button == 0 { lab.press(pointer_of(event)) }}
+      on.pointermove={lab.point(pointer_of(event))}
       on.pointerup={lab.release()}
       on.pointercancel={lab.release()}
       on.pointerleave={lab.leave()}
     ></canvas>
+    <Verdict/>
     if @has_gpu == false {
       <p class="alert">"This page needs a browser that has WebGPU."</p>
     }

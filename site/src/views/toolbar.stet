@@ -10,6 +10,7 @@ table hint(tool: Tool) -> Str {
   :beads     => "Paint in more two-handed beads, to feed the chains."
   :stir      => "Drag through the bath to stir it, or hold still to make a whirlpool."
   :snip      => "Drag across a chain to cut it. Both of the cut ends become active tips."
+  :rod       => "Tap the bath to dip the rod there. Will it draw out a drip, a fiber or a lump?"
 }
 
 table icon(tool: Tool) -> icons.Drawing {
@@ -19,6 +20,7 @@ table icon(tool: Tool) -> icons.Drawing {
   :beads     => icons.circle
   :stir      => icons.tornado
   :snip      => icons.scissors
+  :rod       => icons.pipette
 }
 
 pub view Toolbar() {
