@@ -3,9 +3,11 @@ import shading { Rgb, Vec2, mix }
 import ./bath { Bath }
 import ./camera
 import ./colors
+import ./motion { step_seconds }
 import ./recipes { Recipe }
 import ./rod { Rod }
 import ./tools { Stroke, Tool }
+import ./waves { Waves }
 
 // `dyes` has each bead's color, which lags behind its molecule's so that a change washes over it.
 pub type World {
@@ -15,6 +17,7 @@ pub type World {
   pub readonly dyes: List<Rgb> = [],
   pub readonly rod: Rod? = none,
   pub readonly camera_rise: F32 = 0,
+  pub readonly waves: Waves = Waves(),
   stroke: Stroke? = none,
   seed: Int = 1,
 }
@@ -45,12 +48,18 @@ pub fn World.step(edit self) {
   @move_rod()
   @follow_rod()
   @bath.step()
+  @waves.step(@bath.bodies)
   @dye_beads()
 }
 
 fn World.move_rod(edit self) {
   if edit @rod is some(rod) {
+    before = rod.tip
     rod.step(edit @bath)
+    if 0 < rod.tip.y < 8 {
+      @waves.splash(rod.tip.x, (rod.tip.y - before.y) / step_seconds)
+    }
+
     if rod.is_gone() { @rod = none }
   }
 }

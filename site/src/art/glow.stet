@@ -1,7 +1,7 @@
 // The light that chains and their tips shed into the liquid.
 import gpu
 import graphics { RenderPass }
-import shading { Quad, Rgb, Vec2, sin, smoothstep }
+import shading { Quad, Rgb, Vec2, exp, sin, smoothstep }
 import ../bath { Bath }
 import ../colors
 
@@ -21,7 +21,9 @@ pub fn Glow.new(bath: Bath, dyes: [Rgb]) -> Glow {
         color: colors.tip * 0.32,
       })
     } else if not bead.is_loose() {
-      halos.push(Halo { at, radius: 4, color: dye * 0.045 })
+      // A bead that has just joined hands flares for a moment.
+      flare = exp(-bath.bodies[id].rested * 3)
+      halos.push(Halo { at, radius: 4 + flare * 2, color: dye * (0.045 + flare * 0.15) })
     }
   }
 

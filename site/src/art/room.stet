@@ -1,6 +1,10 @@
 // The wall, the bench, the hot plate and the tank of liquid that stands on it.
-import shading { Rgb, Vec2, abs, exp, fract, noise, rgb, saturate, sin, smoothstep, step, vec2 }
+import gpu
+import shading {
+  Rgb, Vec2, abs, exp, fract, mix, noise, rgb, saturate, sin, smoothstep, step, vec2,
+}
 import ../tank { depth, half_width, rim_y }
+import ../waves
 import ./ink { Viewpoint, bump, rounded_box }
 
 const glass_thickness: F32 = 1.3
@@ -10,16 +14,24 @@ const bench_y = plate_y + 3.6
 const glint = rgb(0.45, 0.75, 0.9)
 const ember = rgb(1, 0.24, 0.04)
 
-pub data Room { time: F32, warmth: F32 }
+pub data Room { time: F32, warmth: F32, wave_levels: gpu.Buffer<F32> }
 
 pub fn Room.color_at(self, at: Vec2, viewpoint: Viewpoint) -> Rgb {
   inside = rounded_box(at, vec2(-half_width, -500), vec2(half_width, depth), 1.5)
-  below_surface = at.y - sin(at.x * 0.2 + @time * 1.3) * 0.12 + exp(min(inside, 0) * 0.8) * 0.9
+  meniscus = exp(min(inside, 0) * 0.8) * 0.9
+  below_surface = at.y - @surface_at(at.x) + meniscus
 
   var color = wall(at).mix(@bench(at), viewpoint.cover(bench_y - at.y))
   color = color.mix(@hot_plate(at), viewpoint.cover(plate_edge(at)))
   color = color.mix(@liquid(at, below_surface), viewpoint.cover(max(inside, -below_surface)))
   color + glint * glass(at, inside, viewpoint)
+}
+
+fn Room.surface_at(self, x: F32) -> F32 {
+  column = waves.column_at(x)
+  left = column.to_int_clamped(0, waves.column_count - 2)
+  levels = @wave_levels.items()
+  mix(levels[left], levels[left + 1], fract(column)) + sin(x * 0.2 + @time * 1.3) * 0.12
 }
 
 // Dark tiles, under a lamp that hangs over the tank.
