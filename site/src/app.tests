@@ -260,3 +260,18 @@ test "the rod draws out a drip, a fiber or a lump, and the page says which" {
     expect aloft.count(body => hue_at(tab, body.at, twin.camera_rise) == hue) >= 5
   }
 }
+
+test "the lens enlarges a bead and describes it, and leaves the bath paused" {
+  set_time_limit(120s)
+  tab = open_lab()
+  twin = grow(tab, :long_chains, 3)
+  tab.click("Lens")
+  center = tap(tab, twin.bath.bodies[0].at)
+  watch(tab, 200ms)
+
+  size = twin.bath.census.molecule_of(0).size
+  expect tab.is_visible("A starter in a chain of {size}, with 2 of 2 hands held.")
+  expect tab.is_visible("Resume")
+  expect hue_at(tab, center + vec2(2, 0)) == :gold and hue_at(tab, center - vec2(2, 0)) == :gold
+  expect hue_at(tab, center + vec2(0.6, -0.8) * 21.45) == :gold  // This is the brass rim.
+}

@@ -42,7 +42,10 @@ pub fn point(seen: Pointer) {
 }
 
 pub fn press(seen: Pointer) {
-  (@pointer, @is_paused) = (seen, false)
+  @pointer = seen
+
+  // Only the lens is of any use on a bath that's standing still.
+  if @world.tool != :lens { @is_paused = false }
   @world.press(place_of(seen))
 }
 

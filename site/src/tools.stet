@@ -14,6 +14,7 @@ pub table Tool | label: Str    | radius: F32 | paints: Kind? | dab_size: Size {
   beads        | "Beads"       | 7           | :plain        | 12
   stir         | "Stir"        | 12          | none          | 0
   snip         | "Snip"        | 1.6         | none          | 0
+  lens         | "Lens"        | 6.5         | none          | 0
   rod          | "Dip the rod" | rod.reach   | none          | 0
 }
 

@@ -1,6 +1,7 @@
 // Everything on the bench. It's all plain values, so it outlives a GPU that the browser takes away.
 import shading { Rgb, Vec2, mix }
 import ./bath { Bath }
+import ./bonds { BeadId }
 import ./camera
 import ./colors
 import ./motion { step_seconds }
@@ -42,6 +43,13 @@ pub fn World.dip(edit self, at: Vec2) {
 }
 
 pub fn World.release(edit self) { @stroke = none }
+
+pub fn World.bead_under_pointer(self) -> BeadId? {
+  at = try @pointer
+  distances = @bath.bodies.map(body => (body.at - at).length())
+  nearest = try distances.min()
+  if nearest < 3 { distances.find(nearest) } else { none }
+}
 
 pub fn World.step(edit self) {
   if edit @stroke is some(stroke) and @pointer is some(at) { stroke.extend(at, edit @bath) }

@@ -13,7 +13,15 @@ import ../tank { bead_radius }
 import ./ink { Viewpoint, bump }
 
 // `lobes` and `lobe_depth` give each kind its own outline, so that color isn't the only clue.
-data Figure { at: Vec2, heading: Vec2, radius: F32, color: Rgb, lobes: F32, lobe_depth: F32 }
+data Figure {
+  at: Vec2,
+  heading: Vec2,
+  radius: F32,
+  color: Rgb,
+  lobes: F32,
+  lobe_depth: F32,
+  is_tip: Bool,
+}
 
 data Arm { shoulder: Vec2, hand: Vec2, thickness: F32, color: Rgb }
 
@@ -51,7 +59,15 @@ fn figure_of(bath: Bath, id: BeadId, dye: Rgb) -> Figure {
   swell = if bead.is_loose() { 0.7 } else { 1 + bump(body.rested - 0.1, 0.12) * 0.3 }
   radius = bead_radius * size * swell * smoothstep(-0.05, 0.4, body.age)
   color = colors.of_bead(bead.kind, if bead.is_tip { colors.tip } else { dye })
-  Figure { at: body.at, heading: body.heading, radius, color, lobes, lobe_depth }
+  Figure {
+    at: body.at,
+    heading: body.heading,
+    radius,
+    color,
+    lobes,
+    lobe_depth,
+    is_tip: bead.is_tip,
+  }
 }
 
 // Each partner draws its own half of a bond, and their hands meet in the middle.
@@ -115,5 +131,18 @@ fn Figure.color_at(self, at: Vec2, viewpoint: Viewpoint) -> Rgba {
   bulge = sqrt(saturate(1 - extent * extent))
   light = 0.25 + saturate(bulge * 0.7 - offset.dot(vec2(0.3, 0.42))) * 0.9
   shine = bump((offset + vec2(0.35, 0.48)).length(), 0.2) * 0.6
-  (@color * light).mix(white, shine).with_alpha(viewpoint.cover((extent - 1) * @radius))
+
+  // A face would be only a smudge on a bead that's a few pixels wide.
+  ink = viewpoint.cover(face(offset, @is_tip) * @radius)
+    * smoothstep(9, 12, @radius / viewpoint.pixel_size)
+  lit = (@color * light).mix(white, shine) * (1 - ink * 0.97)
+  lit.with_alpha(viewpoint.cover((extent - 1) * @radius))
+}
+
+// Two eyes and a smile, or a hungry mouth for a tip. It's measured in the bead's radius.
+fn face(at: Vec2, is_hungry: Bool) -> F32 {
+  eyes = (vec2(at.x.abs(), at.y) - vec2(0.3, -0.12)).length() - 0.11
+  open_mouth = (at - vec2(0, 0.32)).length() - 0.2
+  smile = max((at.length() - 0.42).abs() - 0.05, 0.28 - at.y)
+  min(eyes, if is_hungry { open_mouth } else { smile })
 }
