@@ -57,6 +57,11 @@ body { margin: 0; background: #0e121b; }
 .track { display: flex; height: 12px; overflow: hidden; border-radius: 3px; background: #171d2a; }
 .track div { flex: none; background: var(--dye); }
 
+.panel .bars { margin-bottom: 10px; }
+.history { display: block; width: 100%; height: 48px; border-radius: 3px; background: #171d2a; }
+.history path { fill: var(--dye); }
+.history .shape-single { opacity: 0.45; }
+
 .panel .legend { display: grid; grid-template-columns: 1.2fr 1fr 1fr; margin: 10px 0; font-size: 11.5px; color: var(--faint); }
 .legend li { margin: 0; white-space: nowrap; }
 .legend li::before { content: ""; display: inline-block; width: 8px; height: 8px; margin-right: 5px; border-radius: 50%; background: var(--dye); }
@@ -68,6 +73,12 @@ body { margin: 0; background: #0e121b; }
 .dials { display: grid; grid-template-columns: 1fr 1fr; gap: 18px; }
 .dials input { width: 100%; min-width: 0; }
 .recipes { display: flex; flex-wrap: wrap; gap: 6px; }
+
+.nothing-yet { margin: 0; font-size: 12px; color: var(--faint); }
+.findings { display: grid; grid-template-columns: repeat(4, minmax(0, 1fr)); gap: 6px; font-size: 11px; line-height: 1.2; text-align: center; }
+.findings li { margin: 0; animation: appear 0.8s; }
+.findings svg { display: block; width: 100%; margin-bottom: 4px; border-radius: 6px; background: #171d2a; stroke: var(--dye); stroke-width: 1.1; stroke-linecap: round; }
+.findings .rod { stroke: #9db7c2; stroke-width: 3; }
 
 @media (max-width: 800px) {
   .lab { grid-template: "stage" min(90vw, 75dvh) "tools" auto "panel" auto / minmax(0, 1fr); height: auto; }

@@ -1,5 +1,6 @@
 // The page: the tank, and a panel beside it.
 import ./views/controls { Dials, PauseButton, Recipes }
+import ./views/findings { Findings }
 import ./views/length_chart { LengthChart }
 import ./views/stage { Stage }
 import ./views/toolbar { Toolbar }
@@ -13,6 +14,7 @@ view Page() {
       <LengthChart/>
       <Dials/>
       <Recipes/>
+      <Findings/>
     </aside>
   </main>
 }

@@ -246,6 +246,7 @@ test "the rod draws out a drip, a fiber or a lump, and the page says which" {
   rod = twin.rod else panic("the rod has gone")
   size = rod.sample?.largest.size else 0
   expect tab.texts(css(".verdict h2")) == [verdict]
+  expect tab.texts(css(".findings li")) == [verdict]
   expect tab.has_text(
     css(".verdict p"),
     if size == 1 { "runs like water" } else { " of {size} beads" },

@@ -4,7 +4,9 @@ import ./bath { Bath }
 import ./bonds { BeadId }
 import ./camera
 import ./colors
+import ./history { History }
 import ./motion { step_seconds }
+import ./notebook { Notebook }
 import ./recipes { Recipe }
 import ./rod { Rod }
 import ./tools { Stroke, Tool }
@@ -19,6 +21,8 @@ pub type World {
   pub readonly rod: Rod? = none,
   pub readonly camera_rise: F32 = 0,
   pub readonly waves: Waves = Waves(),
+  pub readonly history: History = History(),
+  pub readonly notebook: Notebook = Notebook(),
   stroke: Stroke? = none,
   seed: Int = 1,
 }
@@ -29,7 +33,14 @@ pub fn World.new(recipe: Recipe) -> World { World { bath: recipe.mix(1) } }
 pub fn World.refill(edit self, recipe: Recipe) {
   var mixed = recipe.mix(@seed + 1)
   mixed.conditions.warmth = @bath.conditions.warmth
-  self = World { bath: mixed, tool: @tool, pointer: @pointer, seed: @seed + 1 }
+  self = World {
+    bath: mixed,
+    tool: @tool,
+    pointer: @pointer,
+    camera_rise: @camera_rise,
+    notebook: @notebook,
+    seed: @seed + 1,
+  }
 }
 
 pub fn World.press(edit self, at: Vec2) {
@@ -57,15 +68,20 @@ pub fn World.step(edit self) {
   @follow_rod()
   @bath.step()
   @waves.step(@bath.bodies)
+  @history.step(@bath.census)
   @dye_beads()
 }
 
 fn World.move_rod(edit self) {
   if edit @rod is some(rod) {
-    before = rod.tip
+    (before, was_showing) = (rod.tip, rod.is_showing())
     rod.step(edit @bath)
     if 0 < rod.tip.y < 8 {
       @waves.splash(rod.tip.x, (rod.tip.y - before.y) / step_seconds)
+    }
+
+    if rod.is_showing() and not was_showing and rod.sample is some(sample) {
+      @notebook.note(sample, @bath, rod.tip)
     }
 
     if rod.is_gone() { @rod = none }

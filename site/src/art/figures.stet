@@ -77,7 +77,7 @@ fn add_held_arms(edit arms: List<Arm>, bath: Bath, id: BeadId, color: Rgb) {
     arms.push(Arm {
       shoulder,
       hand: shoulder.mix(bath.bodies[other].at, 0.5),
-      thickness: 0.17,
+      thickness: 0.12,
       color,
     })
   }

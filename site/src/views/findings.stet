@@ -1,5 +1,7 @@
 // What the rod has found.
+import shading { Vec2 }
 import ../lab
+import ../notebook { Entry }
 import ../sample { Sample }
 
 fn explain(sample: Sample) -> Text {
@@ -22,3 +24,35 @@ pub view Verdict() {
     }
   </div>
 }
+
+pub view Findings() {
+  live entries = lab.world.notebook.entries
+
+  <section>
+    <h2>"Drawn out by the rod"</h2>
+    if @entries.is_empty() {
+      <p class="nothing-yet">"Nothing yet. Let some chains grow, and then dip the rod."</p>
+    }
+    <ol class="findings">
+      for entry in @entries { <Finding entry={entry}/> }
+    </ol>
+  </section>
+}
+
+view Finding(entry: Entry) {
+  live side = max(entry.sketch.map(line => line.0.y).max() else 0, 16).to_int_clamped() + 10
+
+  <li class="shape-{entry.sample.largest.shape().name}">
+    <svg viewBox="{-@side / 2} -6 {@side} {@side}" aria-hidden="true">
+      <path class="rod" d="M0 -6 V0"/>
+      <path d={path_of(entry.sketch)}/>
+    </svg>
+    {entry.sample.material.label}
+  </li>
+}
+
+fn path_of(lines: [(Vec2, Vec2)]) -> Text {
+  lines.map(((from, to)) => "M{coordinates(from)} L{coordinates(to)}").join(" ")
+}
+
+fn coordinates(at: Vec2) -> Text { "{F64(at.x).to_fixed(1)} {F64(at.y).to_fixed(1)}" }

@@ -2,6 +2,7 @@
 import ../census { Shape }
 import ../chart { Bar }
 import ../lab
+import ./history_chart { HistoryChart }
 
 pub view LengthChart() {
   live tips = lab.world.bath.bonds.beads.count(bead => bead.is_tip)
@@ -12,6 +13,8 @@ pub view LengthChart() {
     <ol class="bars">
       for bar in Bar.all { <BarRow bar={bar}/> }
     </ol>
+    <h2>"Their shapes, over time"</h2>
+    <HistoryChart/>
     <ul class="legend">
       for shape in Shape.all {
         <li class="shape-{shape.name}">"{shape.label} {lab.lengths.beads_of_shape(shape)}"</li>
