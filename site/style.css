@@ -30,6 +30,10 @@ body { margin: 0; background: #0e121b; }
 .stage canvas { position: absolute; inset: 0; width: 100%; height: 100%; touch-action: none; cursor: crosshair; }
 .stage .alert { position: absolute; inset: 40% 1rem auto; }
 
+.caption { position: absolute; inset: 1.8% 12px auto; max-width: none; margin: 0; font-size: clamp(12px, 1.2vw, 17px); text-align: center; color: #d3dcec; pointer-events: none; }
+.caption, .stage canvas { transition: opacity 0.5s; }
+.faded { opacity: 0; }
+
 .verdict { position: absolute; top: 9%; left: 4%; width: min(230px, 32%); pointer-events: none; text-shadow: 0 1px 8px #0e121b; animation: appear 0.5s; }
 .verdict.on-right { right: 4%; left: auto; text-align: right; }
 .verdict h2 { margin: 0; font-size: clamp(16px, 2.4vw, 30px); }
@@ -72,6 +76,7 @@ body { margin: 0; background: #0e121b; }
 
 .dials { display: grid; grid-template-columns: 1fr 1fr; gap: 18px; }
 .dials input { width: 100%; min-width: 0; }
+.demonstration { margin-top: 10px; font-size: 13px; }
 .recipes { display: flex; flex-wrap: wrap; gap: 6px; }
 
 .nothing-yet { margin: 0; font-size: 12px; color: var(--faint); }

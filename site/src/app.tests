@@ -276,3 +276,33 @@ test "the lens enlarges a bead and describes it, and leaves the bath paused" {
   expect hue_at(tab, center + vec2(2, 0)) == :gold and hue_at(tab, center - vec2(2, 0)) == :gold
   expect hue_at(tab, center + vec2(0.6, -0.8) * 21.45) == :gold  // This is the brass rim.
 }
+
+test "the demonstration runs until a pupil paints, and can be started again" {
+  tab = open_tab("/")
+  expect tab.has_text(css(".caption"), "A few starters share all the beads")
+  _ = tap(tab, vec2(0, 70))
+  expect not tab.is_checked("Demonstrate them in turn") and figures(tab)[0] == "858"
+  tab.click("Demonstrate them in turn")
+  expect tab.is_checked("Demonstrate them in turn") and figures(tab)[0] == "857"
+}
+
+test "a page that's left alone goes on to the next lesson" {
+  set_time_limit(240s)
+  tab = open_lab()
+  watch(tab, 57s)
+  expect tab.texts(css(".findings li")) == ["A fiber"]
+  expect tab.has_text(css(".caption"), "tie a net") and figures(tab)[0] == "964"
+}
+
+test "a bath that has no tips says what it needs" {
+  tab = open_tab("/")
+  tab.click("Only beads")
+  expect tab.is_visible("No tip is active. Paint in a starter, or snip a chain.")
+}
+
+test "the page fits a phone" {
+  tab = open_tab("/")
+  tab.resize(390, 800)
+  expect not tab.overflows_horizontally(css("html"))
+  expect tab.bounding_box(css("canvas")).height > 300.0
+}

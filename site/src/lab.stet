@@ -1,22 +1,28 @@
 // The page's state, and all the ways to change it.
 import shading { Vec2 }
 import ./camera
-import ./tools { Tool }
 import ./chart { Chart }
+import ./lessons { Lesson }
 import ./recipes { Recipe }
+import ./tools { Tool }
 import ./world { World }
 
 // `uv` runs from (0, 0) to (1, 1) across a picture, whose width over its height is `aspect`.
 pub data Pointer { uv: Vec2, aspect: F32 }
 
-pub var world = World(:long_chains)
+pub var world = World(Lesson.growing.recipe)
+pub var lesson: Lesson? = Lesson.growing
 pub var is_paused = false
 var pointer: Pointer? = none
 
 pub live lengths = Chart(@world.bath.census)
 
+pub live is_changing_bath =
+  not @is_paused and @lesson is some(current) and current.seconds_left(@world) < 0.5
+
 pub fn step() {
   if @is_paused { return }
+  if @lesson is some(current) { @lesson = current.teach(edit @world) }
   @world.step()
 
   // The camera may have moved under a pointer that's still.
@@ -26,8 +32,13 @@ pub fn step() {
 pub fn toggle_pause() { @is_paused = not @is_paused }
 
 pub fn refill(recipe: Recipe) {
-  @is_paused = false
+  (@is_paused, @lesson) = (false, none)
   @world.refill(recipe)
+}
+
+pub fn set_demonstrating(is_on: Bool) {
+  if is_on { refill(Lesson.growing.recipe) }
+  @lesson = if is_on { Lesson.growing } else { none }
 }
 
 pub fn set_warmth(percent: Int) { @world.bath.conditions.warmth = F32(percent) / 100 }
@@ -44,8 +55,8 @@ pub fn point(seen: Pointer) {
 pub fn press(seen: Pointer) {
   @pointer = seen
 
-  // Only the lens is of any use on a bath that's standing still.
-  if @world.tool != :lens { @is_paused = false }
+  // A pupil who does more than look has taken over, and will want to see what happens.
+  if @world.tool != :lens { (@is_paused, @lesson) = (false, none) }
   @world.press(place_of(seen))
 }
 

@@ -40,5 +40,14 @@ pub view Recipes() {
         <button class="small" on.click={lab.refill(recipe)}>{recipe.label}</button>
       }
     </div>
+    <label class="demonstration">
+      <input
+        type="checkbox"
+        role="switch"
+        checked={lab.lesson is not none}
+        on.change={lab.set_demonstrating(checked)}
+      />
+      "Demonstrate them in turn"
+    </label>
   </section>
 }

@@ -6,6 +6,7 @@ import shading { vec2 }
 import ../art/scene
 import ../lab
 import ../motion
+import ./caption { Caption }
 import ./findings { Verdict }
 
 const step_seconds = F64(motion.step_seconds)
@@ -54,6 +55,7 @@ fn pointer_of(event: PointerEvent) -> lab.Pointer {
 pub view Stage() {
   <div class="stage">
     <canvas
+      class.faded={lab.is_changing_bath}
       role="img"
       aria-label="A glass tank, in which two-handed beads link into chains, loops and nets."
       on.mount={@screen = element}
@@ -63,6 +65,7 @@ pub view Stage() {
       on.pointercancel={lab.release()}
       on.pointerleave={lab.leave()}
     ></canvas>
+    <Caption/>
     <Verdict/>
     if @has_gpu == false {
       <p class="alert">"This page needs a browser that has WebGPU."</p>
