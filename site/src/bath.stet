@@ -1,21 +1,18 @@
 // The bath brings the rules and the motion together: tips swim, and react with what they touch.
 import math { tau }
 import random { Rng }
-import shading { Vec2, direction, mix, sin, smoothstep, vec2 }
+import shading { Vec2, direction, smoothstep, vec2 }
 import ./body { Body }
-import ./bonds { BeadId, Bonds, Kind }
+import ./bonds { Bead, BeadId, Bonds, Kind }
 import ./census { Census }
+import ./contacts
 import ./motion { Conditions, step_seconds }
 import ./neighbors { Neighbors }
 import ./tank
+import ./urges
 
 // Any more beads than this would have no room to move.
 pub const capacity = 1500
-
-// Two tips meet when they bump, but a tip can stretch a little farther for a loose bead.
-const meeting_distance: F32 = 2.1
-const taking_distance: F32 = 2.7
-const sight: F32 = 10
 
 const fastest_stir: F32 = 70
 
@@ -125,79 +122,22 @@ pub fn Bath.drop_all(edit self) {
 }
 
 pub fn Bath.step(edit self) {
+  claim has_only_grown(old @bonds.beads, @bonds.beads)
+
   @time += step_seconds
   near = Neighbors(@bodies)
-  @coil()
-  @wriggle()
-  for id in 0..@bodies.size {
-    if @bonds.beads[id].is_tip { @swim(id, near) }
-  }
+  for id, urge in urges.of_beads(self, near) { @bodies[id].velocity += urge * step_seconds }
 
-  @react(near)
+  @react(contacts.find(self, near))
   motion.step(edit @bodies, @bonds.beads, near, @conditions, @time, edit @rng)
 }
 
-// A chain that dislikes the liquid shrinks toward its own middle. Its tips turn inward most of all,
-// and that's how they find each other and close a loop.
-fn Bath.coil(edit self) {
-  var sums = List.filled(@bodies.size, Vec2.zero())
-  for id, member in @census.members { sums[member.root] += @bodies[id].at }
-
-  for id, member in @census.members {
-    middle = sums[member.root] / F32(@census.by_root[member.root].size)
-    pull: F32 = if @bonds.beads[id].is_tip { 130 } else { 5 }
-    inward = (middle - @bodies[id].at).normalize_or_zero()
-    @bodies[id].velocity += inward * (pull * @coiling_of(id).powi(2) * step_seconds)
-  }
-}
-
-// A chain of only a few beads is too stiff to coil.
-fn Bath.coiling_of(self, id: BeadId) -> F32 {
-  @conditions.coiling * smoothstep(4, 14, F32(@census.molecule_of(id).size))
-}
-
-// Waves run along each chain, as they do along an eel.
-fn Bath.wriggle(edit self) {
-  for id, bead in @bonds.beads {
-    [a, b] = bead.partners else continue
-    side = (@bodies[b].at - @bodies[a].at).perpendicular()
-    wave = sin(F32(@census.members[id].steps) * 0.6 + @time * 3)
-    @bodies[id].velocity += side * (wave * 16 * @conditions.warmth * step_seconds)
-  }
-}
-
-// A tip weaves from side to side, and heads for the nearest loose bead. It shies away from other
-// tips, or most would stop before they had grown. But a coiling chain is drawn to its own.
-fn Bath.swim(edit self, tip: BeadId, near: Neighbors) {
-  var way = @bodies[tip].heading.rotate(direction(sin(@time * 3 + F32(tip)) * 1.2)) * 0.6
-  if @nearest(tip, near, sight, other => @bonds.reaction(tip, other) == :takes) is some(loose) {
-    way += @toward(tip, loose)
-  }
-
-  if @nearest(tip, near, sight / 2, other => @bonds.reaction(tip, other) == :meets) is some(rival) {
-    is_own = @census.members[tip].root == @census.members[rival].root
-    way += @toward(tip, rival) * (if is_own { mix(-0.6, 2, @coiling_of(tip)) } else { -1.2 })
-  }
-
-  @bodies[tip].velocity += way * (70 * step_seconds)
-}
-
-fn Bath.toward(self, from: BeadId, to: BeadId) -> Vec2 {
-  (@bodies[to].at - @bodies[from].at).normalize_or_zero()
-}
-
-fn Bath.react(edit self, near: Neighbors) {
-  var touches = List<(BeadId, BeadId)>()
-  for id, bead in @bonds.beads {
-    if not bead.is_tip { continue }
-    if @nearest(id, near, taking_distance, other => @can_touch(id, other)) is some(touched) {
-      touches.push((id, touched))
-    }
-  }
+fn Bath.react(edit self, touches: [(BeadId, BeadId)]) {
+  claim has_only_grown(old @bonds.beads, @bonds.beads)
 
   if touches.is_empty() { return }
   for (tip, other) in touches {
-    invariant @bodies.size == @bonds.beads.size <= capacity
+    invariant @bodies.size == @bonds.beads.size and has_only_grown(old @bonds.beads, @bonds.beads)
 
     // When two tips want the same bead, the first gets it.
     if @bodies[tip].rested == 0 or @bodies[other].rested == 0 { continue }
@@ -208,33 +148,10 @@ fn Bath.react(edit self, near: Neighbors) {
   @census = Census(@bonds)
 }
 
-// A tip takes only what's in front of it, and has to rest between one bead and the next. What
-// the rod is carrying passes in front of everything else, and so touches none of it.
-fn Bath.can_touch(self, tip: BeadId, other: BeadId) -> Bool {
-  body = @bodies[tip]
-  if body.is_carried != @bodies[other].is_carried { return false }
-  gap = @bodies[other].at - body.at
-  match @bonds.reaction(tip, other) {
-    some(:meets) => gap.length() < meeting_distance
-    some(:takes) => body.rested > mix(1.0, 0.15, @conditions.warmth.sqrt())
-      and gap.dot(body.heading) > gap.length() * 0.3
-    none => false
+// No bead has appeared, vanished or lost a bond, and one that had stopped growing is as it was.
+spec fn has_only_grown(before: [Bead], after: [Bead]) -> Bool {
+  after.size == before.size and every id, bead in before {
+    (every other in bead.partners { after[id].partners.has(other) })
+      and (bead.is_tip or bead.partners.size == 0 or identical(after[id], bead))
   }
-}
-
-fn Bath.nearest(
-  self,
-  id: BeadId,
-  near: Neighbors,
-  radius: F32,
-  is_wanted: fn(BeadId) -> Bool,
-) -> BeadId? {
-  at = @bodies[id].at
-  var best: BeadId? = none, best_distance = radius
-  near.visit_near(at, radius, other => {
-    distance = (@bodies[other].at - at).length()
-    if distance < best_distance and is_wanted(other) { (best, best_distance) = (other, distance) }
-  })
-
-  best
 }

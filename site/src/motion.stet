@@ -87,7 +87,7 @@ fn make_room(edit bodies: [Body], beads: [Bead], near: Neighbors) {
       chain_spacing
     }
 
-    near.visit_near(at, spacing, other => {
+    near.visit_near(at, spacing, (other, _) => {
       if other <= id or layers[other] != layer { return }
       nudge(edit bodies, id, other, spacing, 0.009)
       if layer != :loose and (bodies[other].at - at).length() < elbow_room {

@@ -38,12 +38,24 @@ pub fn Neighbors.new(bodies: [Body]) -> Neighbors {
   Neighbors { starts, ids, places }
 }
 
-// Visits each bead that was within `radius` of the place when the grid was made.
-pub fn Neighbors.visit_near(self, at: Vec2, radius: F32, visit: fn(BeadId)) {
+// Visits each bead that was within `radius` of the place when the grid was made, and says where.
+pub fn Neighbors.visit_near(self, at: Vec2, radius: F32, visit: fn(BeadId, Vec2)) {
   (left, right) = (column_at(at.x - radius), column_at(at.x + radius))
   for row in row_at(at.y - radius)..=row_at(at.y + radius) {
     for entry in @starts[row * columns + left]..@starts[row * columns + right + 1] {
-      if (@places[entry] - at).length_squared() <= radius * radius { visit(@ids[entry]) }
+      if (@places[entry] - at).length_squared() <= radius * radius {
+        visit(@ids[entry], @places[entry])
+      }
     }
   }
+}
+
+pub fn Neighbors.nearest(self, at: Vec2, radius: F32, is_wanted: fn(BeadId) -> Bool) -> BeadId? {
+  var best: BeadId? = none, best_distance = radius
+  @visit_near(at, radius, (id, place) => {
+    distance = (place - at).length()
+    if distance < best_distance and is_wanted(id) { (best, best_distance) = (id, distance) }
+  })
+
+  best
 }

@@ -9,7 +9,7 @@ test "the grid finds the beads that a look at all of them does" (
   bodies = places.map(place => Body { at: vec2(F32(place.0), F32(place.1)), heading: vec2(1, 0) })
   (center, reach) = (vec2(F32(x), F32(y)), F32(radius) + 0.5)
   var found = List<BeadId>(), expected = List<BeadId>()
-  Neighbors(bodies).visit_near(center, reach, id => found.push(id))
+  Neighbors(bodies).visit_near(center, reach, (id, _) => found.push(id))
   for id, body in bodies {
     if (body.at - center).length() <= reach { expected.push(id) }
   }
