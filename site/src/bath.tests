@@ -41,3 +41,11 @@ test "a full bath takes no more beads" {
   bath.scatter(:plain, 2000)
   expect bath.bodies.size == 1500
 }
+
+test "chains grow faster in a warm bath" {
+  var cold = Recipe.long_chains.mix(1), warm = Recipe.long_chains.mix(1)
+  (cold.conditions.warmth, warm.conditions.warmth) = (0, 1)
+  run(edit cold, 4)
+  run(edit warm, 4)
+  expect warm.census.largest_size() >= 2 * cold.census.largest_size()
+}

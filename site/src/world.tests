@@ -1,4 +1,6 @@
 import shading { vec2 }
+import ./chart { Chart }
+import ./tank
 
 fn run(edit world: World, seconds: Int) {
   for _ in 0..seconds * 60 { world.step() }
@@ -28,4 +30,42 @@ test "a second dip is ignored while the rod is out" {
   world.dip(vec2(-30, 30))
   world.dip(vec2(30, 30))
   expect world.rod?.tip.x == -30
+}
+
+type Move = press(Tool, i8, i8) | drag(i8, i8) | lift | warm(u8) | coil(u8)
+
+fn play(edit world: World, move: Move) {
+  match move {
+    :press(tool, x, y) => {
+      world.tool = tool
+      world.press(vec2(F32(x), F32(y) + 38))
+    }
+    :drag(x, y) => world.pointer = vec2(F32(x), F32(y) + 38)
+    :lift => world.release()
+    :warm(level) => world.bath.conditions.warmth = F32(level) / 255
+    :coil(level) => world.bath.conditions.coiling = F32(level) / 255
+  }
+}
+
+test "whatever a pupil does, every bead is charted and ends up back in the liquid" (
+  moves: [Move; 12],
+) {
+  set_time_limit(120s)
+  var world = small_world()
+  world.bath.scatter(:starter, 3)
+  for move in moves {
+    play(edit world, move)
+    run(edit world, 1)
+    expect Chart(world.bath.census).total() == world.bath.bodies.size
+  }
+
+  world.release()
+  while world.rod is not none { world.step() }
+  run(edit world, 4)
+  for id, body in world.bath.bodies {
+    expect tank.is_in_liquid(body.at)
+    expect world.bath.bonds.beads[id].partners.all(
+      other => (world.bath.bodies[other].at - body.at).length() < 3
+    )
+  }
 }
