@@ -1,5 +1,6 @@
 // The length chart: how many beads are in molecules of each length and shape.
-import ./census { Census, Molecule, Shape }
+import ./census { Census, Shape }
+import ./grouping { Membership }
 
 // A bar holds the lengths from `shortest` up to, but not including, the next bar's.
 pub table Bar | shortest: Int | label: Str {
@@ -23,15 +24,10 @@ fn bar_for(length: Int) -> Bar {
   Bar.all.last_where(bar => bar.shortest <= length) else :one
 }
 
-// A bar is a stack of blocks, with one for each shape.
-const block_count = Bar.all.size * Shape.all.size
-
-fn block_at(bar: Bar, shape: Shape) -> Int { Int(bar) * Shape.all.size + Int(shape) }
-
-fn block_for(molecule: Molecule) -> Int { block_at(bar_for(molecule.size), molecule.shape()) }
-
-pub type Chart { blocks: List<Int> }
-  claim @blocks.size == block_count
+// Each bar is a stack of blocks, with one for each shape.
+pub type Chart { bars: List<List<Int>> }
+  claim @bars.size == Bar.all.size
+  claim every blocks in @bars { blocks.size == Shape.all.size }
 
 pub fn Chart.new(census: Census) -> Chart {
   // The chart accounts for every bead exactly once.
@@ -39,40 +35,50 @@ pub fn Chart.new(census: Census) -> Chart {
 
   // Each bead is counted under the length and the shape of its own molecule.
   claim every bar: Bar {
+    result.beads_in_bar(bar) == census.members.count(member => is_in_bar(census, member, bar))
+  }
+
+  claim every bar: Bar {
     every shape: Shape {
-      result.beads_in_block(bar, shape) == census.members.count(member => {
-        molecule = census.by_root[member.root]
-        bar_for(molecule.size) == bar and molecule.shape() == shape
-      })
+      result.beads_in_block(bar, shape)
+        == census.members.count(member => is_in_block(census, member, bar, shape))
     }
   }
 
-  var blocks = List.filled(block_count, 0)
+  var bars = List.filled(Bar.all.size, List.filled(Shape.all.size, 0))
   for id, member in census.members {
-    invariant blocks.size == block_count and blocks.sum() == id
+    invariant bars.size == Bar.all.size and bars.sum(blocks => blocks.sum()) == id
+    invariant every blocks in bars { blocks.size == Shape.all.size }
+    invariant every bar: Bar {
+      bars[Int(bar)].sum() == census.members[..id].count(earlier => is_in_bar(census, earlier, bar))
+    }
+
     invariant every bar: Bar {
       every shape: Shape {
-        blocks[block_at(bar, shape)] == census.members[..id].count(earlier => {
-          molecule = census.by_root[earlier.root]
-          bar_for(molecule.size) == bar and molecule.shape() == shape
-        })
+        bars[Int(bar)][Int(shape)]
+          == census.members[..id].count(earlier => is_in_block(census, earlier, bar, shape))
       }
     }
 
-    blocks[block_for(census.by_root[member.root])] += 1
+    molecule = census.by_root[member.root]
+    bars[Int(bar_for(molecule.size))][Int(molecule.shape())] += 1
   }
 
-  Chart { blocks }
+  Chart { bars }
 }
 
-pub fn Chart.total(self) -> Int { @blocks.sum() }
-
-pub fn Chart.beads_in_block(self, bar: Bar, shape: Shape) -> Int { @blocks[block_at(bar, shape)] }
-
-pub fn Chart.beads_in_bar(self, bar: Bar) -> Int {
-  Shape.all.sum(shape => @beads_in_block(bar, shape))
+spec fn is_in_bar(census: Census, member: Membership, bar: Bar) -> Bool {
+  census.by_root.get(member.root) is some(molecule) and bar_for(molecule.size) == bar
 }
 
-pub fn Chart.beads_of_shape(self, shape: Shape) -> Int {
-  Bar.all.sum(bar => @beads_in_block(bar, shape))
+spec fn is_in_block(census: Census, member: Membership, bar: Bar, shape: Shape) -> Bool {
+  is_in_bar(census, member, bar) and census.by_root[member.root].shape() == shape
 }
+
+pub fn Chart.total(self) -> Int { @bars.sum(blocks => blocks.sum()) }
+
+pub fn Chart.beads_in_bar(self, bar: Bar) -> Int { @bars[Int(bar)].sum() }
+
+pub fn Chart.beads_in_block(self, bar: Bar, shape: Shape) -> Int { @bars[Int(bar)][Int(shape)] }
+
+pub fn Chart.beads_of_shape(self, shape: Shape) -> Int { @bars.sum(blocks => blocks[Int(shape)]) }
