@@ -50,7 +50,7 @@ body { margin: 0; background: #0e121b; }
 
 .panel { grid-area: panel; padding: 10px 18px; overflow-y: auto; border-left: 1px solid var(--rule); }
 .panel header { display: flex; align-items: center; justify-content: space-between; }
-.panel section { margin-top: 12px; padding-top: 12px; border-top: 1px solid var(--rule); }
+.panel section { margin-top: 9px; padding-top: 9px; border-top: 1px solid var(--rule); }
 .panel h1 { margin: 0; font-size: 19px; }
 .panel h2 { margin: 0 0 8px; font-size: 13px; }
 .panel :is(ol, ul, dl, dd) { margin: 0; padding: 0; list-style: none; }
@@ -89,4 +89,6 @@ body { margin: 0; background: #0e121b; }
   .lab { grid-template: "stage" min(90vw, 75dvh) "tools" auto "panel" auto / minmax(0, 1fr); height: auto; }
   .panel { border-left: 0; }
   .hint { min-height: 2lh; }
+  .tools { display: grid; grid-template-columns: repeat(4, minmax(0, 1fr)); }
+  .tools button { flex-direction: column; gap: 2px; padding: 7px 0 4px; border-radius: 10px; font-size: 12px; }
 }

@@ -109,7 +109,7 @@ fn Rod.shake(self, material: Material) -> F32 {
 // The middle of a drop or a lump. A drop sags until it falls.
 fn Rod.ball_center(self, sample: Sample) -> Vec2 {
   sag = if sample.material == :drip {
-    smoothstep(lifts_at, lets_go_at + 1, @age).powi(2) * 17
+    smoothstep(gathers_at, lets_go_at + 1, @age) * 16
   } else {
     -2
   }
@@ -117,22 +117,27 @@ fn Rod.ball_center(self, sample: Sample) -> Vec2 {
   @tip + vec2(0, ball_radius(sample) + sag)
 }
 
-// The film of liquid on a sample bears its weight and shapes it. It squeezes a fiber toward the
-// line below the rod, and anything else into a ball.
+// The film of liquid on a sample bears its weight and shapes it.
 fn Rod.pull(self, edit body: Body, sample: Sample, rod_velocity: Vec2) {
   if body.at.y < 0 { body.velocity.y -= gravity * step_seconds }
+  match sample.material {
+    :fiber => @spin(edit body, rod_velocity)
+    :drip | :lump => @ball_up(edit body, sample, rod_velocity)
+  }
+}
 
+// As a chain leaves the liquid, it's squeezed toward the line below the rod, and drawn taut.
+fn Rod.spin(self, edit body: Body, rod_velocity: Vec2) {
+  wanted = rod_velocity + vec2((@tip.x - body.at.x) * 5, 12)
+  body.velocity = body.velocity.mix(wanted, smoothstep(8, -6, body.at.y) * 0.12)
+}
+
+fn Rod.ball_up(self, edit body: Body, sample: Sample, rod_velocity: Vec2) {
   // The liquid drags on a bead, so one that's still in it has to be pulled harder to keep up.
   haul = rod_velocity * (if body.at.y < 0 { 1 } else { 1.5 })
-
-  if sample.material == :fiber {
-    inward = vec2((@tip.x - body.at.x) * 5, 6)
-    body.velocity = body.velocity.mix(haul + inward, smoothstep(8, -6, body.at.y) * 0.12)
-  } else {
-    gap = @ball_center(sample) - body.at
-    outside = max(gap.length() - ball_radius(sample), 0)
-    inward = gap * ((6 + min(outside * 5, 40)) / max(gap.length(), ball_radius(sample)))
-    wobble = vec2(gap.x, -gap.y) * (@shake(sample.material) * 0.3)
-    body.velocity = body.velocity.mix(haul + inward + wobble, mix(0.01, 0.1, @grip()))
-  }
+  gap = @ball_center(sample) - body.at
+  outside = max(gap.length() - ball_radius(sample), 0)
+  inward = gap * ((6 + min(outside * 5, 40)) / max(gap.length(), ball_radius(sample)))
+  wobble = vec2(gap.x, -gap.y) * (@shake(sample.material) * 0.3)
+  body.velocity = body.velocity.mix(haul + inward + wobble, mix(0.01, 0.1, @grip()))
 }
