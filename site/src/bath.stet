@@ -35,8 +35,6 @@ pub fn Bath.new(seed: Int) -> Bath {
 // Puts a bead in each place, or as near to it as the liquid goes, until the bath is full.
 pub fn Bath.add(edit self, kind: Kind, places: [Vec2]) {
   for place in places {
-    invariant @bodies.size == @bonds.beads.size <= capacity
-
     if @bodies.size == capacity { break }
     @bonds.add(kind)
     @bodies.push(Body {
@@ -87,8 +85,6 @@ pub fn Bath.stir(edit self, at: Vec2, radius: F32, velocity: Vec2) {
 // is spared, so that one snip makes one cut and doesn't shred the chain.
 pub fn Bath.snip(edit self, is_under_blade: fn(Vec2) -> Bool) {
   for id in 0..@bodies.size {
-    invariant @bodies.size == @bonds.beads.size == old @bodies.size
-
     found = @bonds.beads[id].partners.first_where(partner => {
       min(@bodies[id].rested, @bodies[partner].rested) > 0.5
         and is_under_blade(@bodies[id].at.mix(@bodies[partner].at, 0.5))

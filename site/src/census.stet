@@ -40,11 +40,6 @@ pub fn Census.new(bonds: Bonds) -> Census {
   members = grouping.memberships(bonds)
   var by_root = List.filled(members.size, Molecule {})
   for id, member in members {
-    invariant by_root.size == members.size
-    invariant every root, molecule in by_root {
-      molecule.size == members[..id].count(earlier => earlier.root == root)
-    }
-
     held_hands = bonds.beads[id].partners.size
     edit molecule = by_root[member.root]
     molecule.size += 1

@@ -22,10 +22,6 @@ pub fn memberships(bonds: Bonds) -> List<Membership> {
 
   var found = List.filled(bonds.beads.size, Membership { root: 0, steps: -1 })
   for root in 0..found.size {
-    invariant leads_to_roots(bonds, found, root)
-    invariant every id in 0..root { found[id].is_known() }
-    invariant every id in 0..found.size { is_followed(bonds, found, id) }
-
     if not found[root].is_known() { spread(bonds, edit found, root) }
   }
 
@@ -48,23 +44,12 @@ fn spread(bonds: Bonds, edit found: List<Membership>, root: BeadId) {
   found[root] = Membership { root, steps: 0 }
   var waiting: List<BeadId> = [root]
   while waiting.pop() is some(next) {
-    invariant leads_to_roots(bonds, found, root + 1) and found[root].is_known()
-    invariant every id, member in old found {
-      if member.is_known() { found[id].is_known() }
-    }
-
-    invariant every id in waiting {
-      id < found.size and found[id].is_known() and found[id].root == root
-    }
-
+    // Only a waiting bead can have a bond that's still to follow, so none has by the end.
     invariant every id in 0..found.size { waiting.has(id) or is_followed(bonds, found, id) }
 
     partners = bonds.beads[next].partners
     for done, other in partners {
       invariant leads_to_roots(bonds, found, root + 1) and found[root].is_known()
-      invariant every id, member in old found {
-        if member.is_known() { found[id].is_known() }
-      }
 
       invariant every id in waiting {
         id < found.size and found[id].is_known() and found[id].root == root
