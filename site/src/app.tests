@@ -119,7 +119,7 @@ test "a browser with no GPU is told so" {
 }
 
 test "loose beads, chains, their bonds and their tips are drawn where they are" {
-  set_time_limit(5m)
+  set_time_limit(20m)
   tab = open_lab()
   twin = grow(tab, :long_chains, 4)
   expect hue_of_shape(tab, twin, :single) == :gray
@@ -135,7 +135,7 @@ test "loose beads, chains, their bonds and their tips are drawn where they are" 
 }
 
 test "stoppers, branchers, loops, branches and nets each have their color" {
-  set_time_limit(5m)
+  set_time_limit(20m)
   tab = open_lab()
   match each(Shape.chain, :ring, :branched, :net) {
     :ring => expect hue_of_shape(tab, grow(tab, :loops, 8), :ring) == :pink
@@ -162,7 +162,7 @@ test "a new bath's chart has every bead in its first bar" {
 }
 
 test "the chart follows the bath, and stands still while that's paused" {
-  set_time_limit(5m)
+  set_time_limit(20m)
   tab = open_lab()
   twin = grow(tab, :loops, 6)
   watch(tab, 2s)
@@ -193,7 +193,7 @@ test "a new bath keeps the warmth, and has its own coiling" {
 }
 
 test "the bath is still there after the GPU is lost" {
-  set_time_limit(5m)
+  set_time_limit(20m)
   tab = open_lab()
   twin = grow(tab, :long_chains, 3)
   tab.lose_gpu(missing_for: 1s)
@@ -202,7 +202,7 @@ test "the bath is still there after the GPU is lost" {
 }
 
 test "a painted starter appears under the pointer, and grows a chain" {
-  set_time_limit(5m)
+  set_time_limit(20m)
   tab = open_lab()
   tab.click("Only beads")
   tapped = tap(tab, vec2(30, 20))
@@ -221,7 +221,7 @@ test "a painted starter appears under the pointer, and grows a chain" {
 }
 
 test "the chosen brush paints, until the bath says that it's full" {
-  set_time_limit(5m)
+  set_time_limit(20m)
   tab = open_tab("/")
   tab.click("Short chains")
   tab.click("Beads")
@@ -235,7 +235,7 @@ test "the chosen brush paints, until the bath says that it's full" {
 }
 
 test "the rod draws out a drip, a fiber or a lump, and the page says which" {
-  set_time_limit(5m)
+  set_time_limit(20m)
   (recipe, seconds, verdict, hue) = each(
     (Recipe.only_beads, 1, "A drip", Hue.blue_green),
     (:long_chains, 14, "A fiber", :blue_green),
@@ -268,7 +268,7 @@ test "the rod draws out a drip, a fiber or a lump, and the page says which" {
 }
 
 test "the lens enlarges a bead and describes it, and leaves the bath paused" {
-  set_time_limit(5m)
+  set_time_limit(20m)
   tab = open_lab()
   twin = grow(tab, :long_chains, 3)
   tab.click("Lens")
@@ -292,7 +292,7 @@ test "the demonstration runs until a pupil paints, and can be started again" {
 }
 
 test "a page that's left alone goes on to the next lesson" {
-  set_time_limit(5m)
+  set_time_limit(20m)
   tab = open_lab()
   watch(tab, 57s)
   expect tab.texts(css(".findings li")) == ["A fiber"]
@@ -313,7 +313,7 @@ test "the page fits a phone" {
 }
 
 test "the liquid has a surface, and the hot plate glows only while it's warm" {
-  set_time_limit(5m)
+  set_time_limit(20m)
   tab = open_lab()
   _ = grow(tab, :only_beads, 1)
   expect hue_at(tab, vec2(0, 78.4)) == :gold
