@@ -16,6 +16,13 @@ pub data Molecule { size: Int = 0, held_hands: Int = 0, forks: Int = 0 }
 // A molecule closes on itself once it has as many bonds as beads. A net does so, and has several
 // forks too.
 pub fn Molecule.shape(self) -> Shape {
+  spec is_linked = @size != 1
+  spec has_a_bond_per_bead = @held_hands >= 2 * @size
+  claim (result == :single) == not is_linked
+  claim (result == :chain) == (is_linked and @forks == 0 and not has_a_bond_per_bead)
+  claim (result == :ring) == (is_linked and @forks == 0 and has_a_bond_per_bead)
+  claim (result == :net) == (is_linked and @forks >= 4 and has_a_bond_per_bead)
+
   is_closed = @held_hands >= 2 * @size
   if @size == 1 { return :single }
   if @forks == 0 {
@@ -37,9 +44,20 @@ pub type Census { pub readonly members: List<Membership>, pub readonly by_root: 
 pub fn Census.new(bonds: Bonds) -> Census {
   claim result.members == grouping.memberships(bonds)
 
+  // The counts that decide a molecule's shape are those of its own beads' bonds.
+  claim every root, molecule in result.by_root {
+    molecule.held_hands == hands_held(bonds, result.members, root, bonds.beads.size)
+      and molecule.forks == forks_among(bonds, result.members, root, bonds.beads.size)
+  }
+
   members = grouping.memberships(bonds)
   var by_root = List.filled(members.size, Molecule {})
   for id, member in members {
+    invariant every root, counted in by_root {
+      counted.held_hands == hands_held(bonds, members, root, id)
+        and counted.forks == forks_among(bonds, members, root, id)
+    }
+
     held_hands = bonds.beads[id].partners.size
     edit molecule = by_root[member.root]
     molecule.size += 1
@@ -50,8 +68,35 @@ pub fn Census.new(bonds: Bonds) -> Census {
   Census { members, by_root }
 }
 
-pub fn Census.molecule_of(self, id: BeadId) -> Molecule { @by_root[@members[id].root] }
+// Each of these counts over the beads before `end` that belong to the root's molecule.
+spec fn hands_held(bonds: Bonds, members: [Membership], root: Int, end: Int) -> Int {
+  require 0 <= end <= members.size and members.size == bonds.beads.size
+
+  range_list(0, end)
+    .sum(id => if members[id].root == root { bonds.beads[id].partners.size } else { 0 })
+}
+
+spec fn forks_among(bonds: Bonds, members: [Membership], root: Int, end: Int) -> Int {
+  require 0 <= end <= members.size and members.size == bonds.beads.size
+
+  range_list(0, end).count(id => members[id].root == root and bonds.beads[id].partners.size > 2)
+}
+
+pub fn Census.molecule_of(self, id: BeadId) -> Molecule {
+  claim result.size == @members.count(member => member.root == @members[id].root)
+
+  @by_root[@members[id].root]
+}
 
 pub fn Census.molecules(self) -> List<Molecule> { @by_root.filter(molecule => molecule.size > 0) }
 
-pub fn Census.largest_size(self) -> Int { @by_root.map(molecule => molecule.size).max() else 0 }
+pub fn Census.largest_size(self) -> Int {
+  claim every molecule in @by_root { molecule.size <= result }
+  claim if @members.is_empty() {
+    result == 0
+  } else {
+    any molecule in @by_root { molecule.size == result }
+  }
+
+  @by_root.map(molecule => molecule.size).max() else 0
+}

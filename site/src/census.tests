@@ -1,5 +1,6 @@
+import random
 import ./bonds { Kind }
-import ./helpers { chain_of, joined, tangle }
+import ./helpers { add_molecule, chain_of, joined, tangle }
 
 fn describe(bonds: Bonds) -> List<Text> {
   Census(bonds).molecules().map(molecule => "{molecule.shape().noun} of {molecule.size}")
@@ -33,6 +34,20 @@ test "a molecule with four forks is a net once it closes on itself" {
   expect describe(bonds) == ["net of 10"]
 }
 
+test "three forks are too few for a net" {
+  (forks, open, closed) = each(
+    (0, "chain", "loop"),
+    (1, "branched chain", "branched chain"),
+    (3, "branched chain", "branched chain"),
+    (4, "branched chain", "net"),
+    (5, "branched chain", "net"),
+  )
+  var bonds = Bonds()
+  add_molecule(edit bonds, 14, forks: forks)
+  add_molecule(edit bonds, 12, forks: forks, is_closed: true)
+  expect describe(bonds) == ["{open} of 14", "{closed} of 12"]
+}
+
 // A slow model, which adds the partners of all that it has until it can't have missed any.
 fn connected_to(bonds: Bonds, id: BeadId) -> Set<BeadId> {
   var reached = Set.of([id])
@@ -54,4 +69,50 @@ test "each molecule is as large as a slow search finds" (
   for id in 0..bonds.beads.size {
     expect census.molecule_of(id).size == connected_to(bonds, id).size
   }
+}
+
+// A molecule closes on itself if something is left once its loose ends have all been nibbled away.
+fn closes_on_itself(bonds: Bonds, molecule: Set<BeadId>) -> Bool {
+  var left = List<BeadId>()
+  for id in molecule { left.push(id) }
+  for _ in 0..molecule.size {
+    left = left.filter(id => bonds.beads[id].partners.count(other => left.has(other)) >= 2)
+  }
+
+  not left.is_empty()
+}
+
+// Grows a few molecules from a mix that's rich in branchers. Unlike a `tangle`, it often has a net.
+fn thicket(seed: Int) -> Bonds {
+  var rng = random.new(seed), bonds = joined([:starter, :starter], [])
+  for _ in 0..22 {
+    bonds.add([Kind.brancher, :brancher, :plain, :stopper][rng.below(4)])
+  }
+
+  for _ in 0..rng.below(900) { _ = bonds.touch(rng.below(24), rng.below(24)) }
+  bonds
+}
+
+test "each molecule has the shape that a slow search finds" {
+  var seen = Set<Shape>()
+  for seed in 0..150 {
+    bonds = thicket(seed)
+    census = Census(bonds)
+    for id in 0..bonds.beads.size {
+      molecule = connected_to(bonds, id)
+      var forks = 0
+      for other in molecule { forks += Int(bonds.beads[other].partners.size == 3) }
+      expected: Shape = match (forks, closes_on_itself(bonds, molecule)) {
+        (0, false) => if molecule.size == 1 { :single } else { :chain }
+        (0, true) => :ring
+        (1..=3, _) | (_, false) => :branched
+        else => :net
+      }
+
+      expect census.molecule_of(id).shape() == expected
+      seen.add(expected)
+    }
+  }
+
+  expect seen.size == Shape.all.size
 }

@@ -27,6 +27,27 @@ pub fn tangle(kinds: [Kind], touches: [(u8, u8)]) -> Bonds {
   all
 }
 
+// Adds a molecule of this size, whose first bead is a starter. Each fork holds a stopper, and the
+// two ends are tips unless they've met.
+pub fn add_molecule(edit bonds: Bonds, size: Size, forks: Size = 0, is_closed: Bool = false) {
+  first = bonds.beads.size
+  bonds.add(:starter)
+  var tip = first
+  for place in 1..size - forks {
+    tip = attach(edit bonds, tip, if place <= forks { :brancher } else { :plain })
+    if place <= forks { _ = attach(edit bonds, tip, :stopper) }
+  }
+
+  if is_closed { _ = bonds.touch(tip, first) else panic("the ends didn't meet") }
+}
+
+fn attach(edit bonds: Bonds, tip: BeadId, kind: Kind) -> BeadId {
+  added = bonds.beads.size
+  bonds.add(kind)
+  _ = bonds.touch(tip, added) else panic("the touch made no bond")
+  added
+}
+
 pub fn run(edit bath: Bath, seconds: Int) {
   for _ in 0..seconds * 60 { bath.step() }
 }
