@@ -38,7 +38,9 @@ pub fn add_molecule(edit bonds: Bonds, size: Size, forks: Size = 0, is_closed: B
     if place <= forks { _ = attach(edit bonds, tip, :stopper) }
   }
 
-  if is_closed { _ = bonds.touch(tip, first) else panic("the ends didn't meet") }
+  if is_closed {
+    _ = bonds.touch(tip, first) else panic("the ends didn't meet")
+  }
 }
 
 fn attach(edit bonds: Bonds, tip: BeadId, kind: Kind) -> BeadId {

@@ -34,6 +34,42 @@ pub fn Sample.new(census: Census, touched: [BeadId]) -> Sample {
     any id in touched { census.molecule_of(id).shape() == :net }
   }
 
+  // `largest` is the largest molecule that it touches. It comes out, and decides the material.
+  claim every id in touched { census.molecule_of(id).size <= result.largest.size }
+  claim if touched.is_empty() {
+    result.largest.size == 0
+  } else {
+    result.stuck.size > 0 and result.largest == census.molecule_of(result.stuck[0])
+  }
+
+  claim (result.material == :lump) == (result.largest.size >= 40 and result.largest.shape() == :net)
+
+  // Nothing comes out that the rod didn't touch, and no molecule comes out twice.
+  claim every id in result.stuck { touched.has(id) }
+  claim are_of_different_molecules(census, result.stuck)
+
+  // A lump is one net.
+  claim if result.material == :lump { result.stuck.size == 1 }
+
+  // A fiber is one or two long strands, and it's one only if the rod touches no other.
+  claim if result.material == :fiber {
+    result.stuck.size <= 2 and every id in result.stuck { is_strand(census.molecule_of(id)) }
+  }
+
+  claim if result.material == :fiber and result.stuck.size == 1 {
+    every id in touched {
+      comes_out(census, result.stuck, id) or not is_strand(census.molecule_of(id))
+    }
+  }
+
+  // A drop is one molecule or at most 20 beads, and leaves behind only what wouldn't fit.
+  claim if result.material == :drip {
+    (result.stuck.size == 1 or beads_in(census, result.stuck) <= 20) and every id in touched {
+      comes_out(census, result.stuck, id)
+        or beads_in(census, result.stuck) + census.molecule_of(id).size > 20
+    }
+  }
+
   leader = touched.max_by(id => census.molecule_of(id).size)
     else return Sample { material: :drip, largest: Molecule {}, stuck: [] }
   largest = census.molecule_of(leader)
@@ -56,4 +92,27 @@ fn stuck_with(leader: BeadId, census: Census, touched: [BeadId]) -> List<BeadId>
   }
 
   stuck
+}
+
+spec fn is_strand(molecule: Molecule) -> Bool { molecule.size >= 40 and molecule.shape() != :net }
+
+// Whether this bead is in the same molecule as one that's stuck.
+spec fn comes_out(census: Census, stuck: [BeadId], id: BeadId) -> Bool {
+  require id < census.members.size and every other in stuck { other < census.members.size }
+
+  any other in stuck { census.members[other].root == census.members[id].root }
+}
+
+spec fn are_of_different_molecules(census: Census, ids: [BeadId]) -> Bool {
+  require every id in ids { id < census.members.size }
+
+  every later in 0..ids.size {
+    every earlier in 0..later {
+      census.members[ids[earlier]].root != census.members[ids[later]].root
+    }
+  }
+}
+
+spec fn beads_in(census: Census, stuck: [BeadId]) -> Int {
+  stuck.sum(id => census.molecule_of(id).size)
 }

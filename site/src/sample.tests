@@ -1,5 +1,5 @@
 import ./bonds { Bonds }
-import ./helpers { chain_of }
+import ./helpers { add_molecule, chain_of }
 
 expect Sample(Census(Bonds()), []).material == :drip
 expect Sample(Census(chain_of(39)), [5]).material == :drip
@@ -32,4 +32,43 @@ test "a drop holds only so many beads" {
   var bonds = Bonds()
   for _ in 0..100 { bonds.add(:plain) }
   expect Sample(Census(bonds), List.filled_by(100, id => id)).stuck.size == 20
+}
+
+type Piece = chain(Size) | net(Size)
+
+// The rod touches these in order. The result has the sizes of those that come out.
+fn draw_out(pieces: [Piece]) -> (Material, List<Int>) {
+  var bonds = Bonds(), touched = List<BeadId>()
+  for piece in pieces {
+    touched.push(bonds.beads.size)
+    match piece {
+      :chain(size) => add_molecule(edit bonds, size)
+      :net(size) => add_molecule(edit bonds, size, forks: 4, is_closed: true)
+    }
+  }
+
+  census = Census(bonds)
+  drawn = Sample(census, touched)
+  (drawn.material, drawn.stuck.map(id => census.molecule_of(id).size))
+}
+
+test "a fiber's second strand is the nearest other that's long, and isn't a net" {
+  expect draw_out([:chain(39), :chain(60)]) == (:fiber, [60])
+  expect draw_out([:net(45), :chain(60)]) == (:fiber, [60])
+  expect draw_out([:chain(39), :chain(40), :chain(50), :chain(60)]) == (:fiber, [60, 40])
+}
+
+test "a net makes a lump only if it's long, and the largest that's touched" {
+  expect draw_out([:net(39)]) == (:drip, [39])
+  expect draw_out([:net(40)]) == (:lump, [40])
+  expect draw_out([:chain(59), :net(50), :net(60)]) == (:lump, [60])
+}
+
+test "of two molecules that are as large, the nearer decides" {
+  expect draw_out([:net(50), :chain(50)]) == (:lump, [50])
+  expect draw_out([:chain(50), :net(50)]) == (:fiber, [50])
+}
+
+test "a drop passes over a molecule that won't fit, and takes a smaller one" {
+  expect draw_out([:chain(9), :chain(12), :chain(8), :chain(1)]) == (:drip, [12, 8])
 }
