@@ -5,6 +5,7 @@ import shading { Vec2, direction, smoothstep, vec2 }
 import ./body { Body }
 import ./bonds { Bead, BeadId, Bonds, Kind }
 import ./census { Census }
+import ./changes { carries_the_same, has_only_grown, keeps_carried_apart, only_tips_have_bonded }
 import ./contacts
 import ./motion { Conditions, step_seconds }
 import ./neighbors { Neighbors }
@@ -118,7 +119,11 @@ pub fn Bath.drop_all(edit self) {
 }
 
 pub fn Bath.step(edit self) {
+  claim @bonds.beads.size == old @bonds.beads.size
   claim has_only_grown(old @bonds.beads, @bonds.beads)
+  claim only_tips_have_bonded(old @bonds.beads, @bonds.beads)
+  claim keeps_carried_apart(old @bonds.beads, @bonds.beads, @bodies)
+  claim carries_the_same(old @bodies, @bodies)
 
   @time += step_seconds
   near = Neighbors(@bodies)
@@ -129,11 +134,18 @@ pub fn Bath.step(edit self) {
 }
 
 fn Bath.react(edit self, touches: [(BeadId, BeadId)]) {
+  proved require every touch in touches { contacts.is_possible(self, touch.0, touch.1) }
   claim has_only_grown(old @bonds.beads, @bonds.beads)
+  claim only_tips_have_bonded(old @bonds.beads, @bonds.beads)
+  claim keeps_carried_apart(old @bonds.beads, @bonds.beads, old @bodies)
+  claim carries_the_same(old @bodies, @bodies)
 
   if touches.is_empty() { return }
   for (tip, other) in touches {
     invariant @bodies.size == @bonds.beads.size and has_only_grown(old @bonds.beads, @bonds.beads)
+    invariant only_tips_have_bonded(old @bonds.beads, @bonds.beads)
+    invariant keeps_carried_apart(old @bonds.beads, @bonds.beads, old @bodies)
+    invariant carries_the_same(old @bodies, @bodies)
 
     // When two tips want the same bead, the first gets it.
     if @bodies[tip].rested == 0 or @bodies[other].rested == 0 { continue }
@@ -142,12 +154,4 @@ fn Bath.react(edit self, touches: [(BeadId, BeadId)]) {
   }
 
   @census = Census(@bonds)
-}
-
-// No bead has appeared, vanished or lost a bond, and one that had stopped growing is as it was.
-spec fn has_only_grown(before: [Bead], after: [Bead]) -> Bool {
-  after.size == before.size and every id, bead in before {
-    (every other in bead.partners { after[id].partners.has(other) })
-      and (bead.is_tip or bead.partners.size == 0 or identical(after[id], bead))
-  }
 }

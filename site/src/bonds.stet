@@ -1,5 +1,6 @@
 // Who holds hands with whom. These are the rules of the chemistry, and they know nothing of where a
 // bead is. Other modules can read the bonds, but can change them only by the methods here.
+import ./changes { has_only_gained_beads }
 
 pub table Kind | hands: Int {
   plain        | 2
@@ -36,6 +37,14 @@ pub type Bonds { pub readonly beads: List<Bead> }
       other < @beads.size and other != id and @beads[other].partners.has(id)
     }
   }
+  // Two beads never share more than one bond.
+  claim every bead in @beads {
+    every later in 0..bead.partners.size {
+      every earlier in 0..later { bead.partners[earlier] != bead.partners[later] }
+    }
+  }
+  // Only a touch makes a bond, and only a cut breaks one.
+  claim every pub method except [touch, cut] { has_only_gained_beads(old @beads, @beads) }
 
 pub fn Bonds.new() -> Bonds { Bonds { beads: [] } }
 

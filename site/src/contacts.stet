@@ -10,6 +10,8 @@ const taking_distance: F32 = 2.7
 
 // Each pair is a tip, and the nearest bead that it touches.
 pub fn find(bath: Bath, near: Neighbors) -> List<(BeadId, BeadId)> {
+  claim every touch in result { is_possible(bath, touch.0, touch.1) }
+
   var touches = List<(BeadId, BeadId)>()
   for tip, bead in bath.bonds.beads {
     if not bead.is_tip { continue }
@@ -33,4 +35,12 @@ fn can_touch(bath: Bath, tip: BeadId, other: BeadId) -> Bool {
     some(:takes) => body.rested > rest_seconds and gap.dot(body.heading) > gap.length() * 0.3
     none => false
   }
+}
+
+// The first bead is a tip, and the rod is carrying both of them or neither.
+pub spec fn is_possible(bath: Bath, tip: BeadId, other: BeadId) -> Bool {
+  tip < bath.bodies.size
+    and other < bath.bodies.size
+    and bath.bonds.beads[tip].is_tip
+    and bath.bodies[tip].is_carried == bath.bodies[other].is_carried
 }
