@@ -5,7 +5,10 @@ import shading { Vec2, direction, smoothstep, vec2 }
 import ./body { Body }
 import ./bonds { Bead, BeadId, Bonds, Kind }
 import ./census { Census }
-import ./changes { carries_the_same, has_only_grown, keeps_carried_apart, only_tips_have_bonded }
+import ./changes {
+  carries_the_same, has_only_been_cut, has_only_gained_beads, has_only_grown, keeps_carried_apart,
+  only_tips_have_bonded,
+}
 import ./contacts
 import ./motion { Conditions, step_seconds }
 import ./neighbors { Neighbors }
@@ -26,8 +29,13 @@ pub type Bath {
   rng: Rng,
 }
   // Every bead has a body, and the census is never out of date.
-  claim @bodies.size == @bonds.beads.size <= capacity
+  claim @bodies.size == @bonds.beads.size <= 1500
   claim identical(@census, Census(@bonds))
+  // Only a step or a snip changes a bond or a tip, and only adding beads makes more of them.
+  claim every pub method except [step, snip] {
+    has_only_gained_beads(old @bonds.beads, @bonds.beads)
+  }
+  claim every pub method except [add, scatter] { @bonds.beads.size == old @bonds.beads.size }
 
 pub fn Bath.new(seed: Int) -> Bath {
   Bath { bonds: Bonds(), bodies: [], census: Census(Bonds()), rng: random.new(seed) }
@@ -35,6 +43,9 @@ pub fn Bath.new(seed: Int) -> Bath {
 
 // Puts a bead in each place, or as near to it as the liquid goes, until the bath is full.
 pub fn Bath.add(edit self, kind: Kind, places: [Vec2]) {
+  claim @bonds.beads.size == min(old @bonds.beads.size + places.size, 1500)
+  claim every id in old @bonds.beads.size..@bonds.beads.size { @bonds.beads[id].kind == kind }
+
   for place in places {
     if @bodies.size == capacity { break }
     @bonds.add(kind)
@@ -85,7 +96,11 @@ pub fn Bath.stir(edit self, at: Vec2, radius: F32, velocity: Vec2) {
 // Cuts each bond whose middle is under the blade. A bead that has only just gained or lost a bond
 // is spared, so that one snip makes one cut and doesn't shred the chain.
 pub fn Bath.snip(edit self, is_under_blade: fn(Vec2) -> Bool) {
+  claim has_only_been_cut(old @bonds.beads, @bonds.beads)
+
   for id in 0..@bodies.size {
+    invariant has_only_been_cut(old @bonds.beads, @bonds.beads)
+
     found = @bonds.beads[id].partners.first_where(partner => {
       min(@bodies[id].rested, @bodies[partner].rested) > 0.5
         and is_under_blade(@bodies[id].at.mix(@bodies[partner].at, 0.5))
@@ -119,7 +134,6 @@ pub fn Bath.drop_all(edit self) {
 }
 
 pub fn Bath.step(edit self) {
-  claim @bonds.beads.size == old @bonds.beads.size
   claim has_only_grown(old @bonds.beads, @bonds.beads)
   claim only_tips_have_bonded(old @bonds.beads, @bonds.beads)
   claim keeps_carried_apart(old @bonds.beads, @bonds.beads, @bodies)

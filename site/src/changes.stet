@@ -30,6 +30,17 @@ pub spec fn has_only_grown(before: [Bead], after: [Bead]) -> Bool {
   }
 }
 
+// No bead has appeared or gained a bond. One that has lost a bond is a tip, unless that left it
+// alone and it isn't a starter. The rest are as they were.
+pub spec fn has_only_been_cut(before: [Bead], after: [Bead]) -> Bool {
+  after.size == before.size and keeps_beads(before, after) and every id, bead in after {
+    (every other in bead.partners { before[id].partners.has(other) })
+      and (identical(bead, before[id])
+        or (bead.partners.size < before[id].partners.size
+          and bead.is_tip == (bead.partners.size > 0 or bead.kind == :starter)))
+  }
+}
+
 // Each new bond was made by a tip, and if it joins two tips, then both have stopped.
 pub spec fn only_tips_have_bonded(before: [Bead], after: [Bead]) -> Bool {
   every id, bead in after {

@@ -5,7 +5,7 @@ import ./body { Body }
 import ./bonds { BeadId }
 import ./geometry { distance_to_segment }
 import ./motion { gravity, step_seconds }
-import ./sample { Material, Sample }
+import ./sample { Material, Sample, comes_out }
 import ./tank
 
 // When each part of a dip begins, in seconds.
@@ -45,6 +45,22 @@ pub fn Rod.hanging_drop(self) -> Vec2? {
 }
 
 pub fn Rod.step(edit self, edit bath: Bath) {
+  claim identical(bath.bonds, old bath.bonds)
+
+  // It takes one sample, from the bath as it then is, and keeps to that.
+  claim if old @sample is not none {
+    identical(@sample, old @sample)
+  } else if @sample is some(taken) {
+    identical(taken, Sample(old bath.census, (old self).touched(old bath.bodies)))
+  }
+
+  // Until it lets go, it carries the whole of each molecule that's stuck to it, and nothing else.
+  claim if @sample is some(held) {
+    every id, body in bath.bodies {
+      body.is_carried == (not @has_let_go() and comes_out(bath.census, held.stuck, id))
+    }
+  }
+
   @age += step_seconds
   if @age >= gathers_at and @sample is none { @sample = Sample(bath.census, @touched(bath.bodies)) }
 

@@ -39,3 +39,22 @@ test "a rod that's aimed outside an empty tank comes up with an empty drip" {
   expect tank.is_in_liquid(rod.tip)
   expect rod.sample is some(sample) and sample.material == :drip and sample.stuck.is_empty()
 }
+
+test "a rod touches the beads along its wet end, and the nearest to its tip come first" {
+  inside = [vec2(10, 16.1), vec2(17.9, 25), vec2(10, 47.9), vec2(11, 40)]
+  outside = [vec2(10, 15.9), vec2(18.1, 25), vec2(1.9, 40), vec2(10, 48.1)]
+  bodies = (outside[..] + inside).map(at => Body { at, heading: vec2(1, 0) })
+  expect Rod(vec2(10, 40)).touched(bodies) == [7, 6, 5, 4]
+}
+
+test "a piece that's snipped from a fiber is no longer carried" {
+  var bath = Recipe.long_chains.mix(1)
+  run(edit bath, 4)
+  var rod = Rod(bath.thickest_spot())
+  dip_until(edit rod, edit bath, 5)
+  before = bath.bodies.count(body => body.is_carried)
+
+  bath.snip(middle => (middle.y - rod.tip.y - 10).abs() < 1.6)
+  rod.step(edit bath)
+  expect 0 < bath.bodies.count(body => body.is_carried) < before
+}

@@ -97,7 +97,7 @@ fn stuck_with(leader: BeadId, census: Census, touched: [BeadId]) -> List<BeadId>
 spec fn is_strand(molecule: Molecule) -> Bool { molecule.size >= 40 and molecule.shape() != :net }
 
 // Whether this bead is in the same molecule as one that's stuck.
-spec fn comes_out(census: Census, stuck: [BeadId], id: BeadId) -> Bool {
+pub spec fn comes_out(census: Census, stuck: [BeadId], id: BeadId) -> Bool {
   require id < census.members.size and every other in stuck { other < census.members.size }
 
   any other in stuck { census.members[other].root == census.members[id].root }

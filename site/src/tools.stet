@@ -1,7 +1,8 @@
 // What a pupil can hold, and what each thing does to the bath.
 import shading { Vec2, direction, fract, sqrt }
 import ./bath { Bath }
-import ./bonds { Kind }
+import ./bonds { Bead, Kind }
+import ./changes { has_only_been_cut, has_only_gained_beads }
 import ./geometry { distance_to_segment }
 import ./motion { step_seconds }
 import ./rod
@@ -18,14 +19,34 @@ pub table Tool | label: Str    | radius: F32 | paints: Kind? | dab_size: Size {
   rod          | "Dip the rod" | rod.reach   | none          | 0
 }
 
+// Only the scissors cut, a brush only adds beads of its own kind, and the rest change nothing.
+pub spec fn Tool.may_do(self, before: [Bead], after: [Bead]) -> Bool {
+  match self {
+    :starters => has_only_painted(:starter, before, after)
+    :stoppers => has_only_painted(:stopper, before, after)
+    :branchers => has_only_painted(:brancher, before, after)
+    :beads => has_only_painted(:plain, before, after)
+    :snip => has_only_been_cut(before, after)
+    :stir | :lens | :rod => identical(after, before)
+  }
+}
+
+spec fn has_only_painted(kind: Kind, before: [Bead], after: [Bead]) -> Bool {
+  has_only_gained_beads(before, after)
+    and every id in before.size..after.size { after[id].kind == kind }
+}
+
 // A brush makes another dab when it has moved this far, or been held this long.
 const dab_spacing: F32 = 11
 const dab_seconds: F32 = 0.45
 
 // One use of a tool, from the press to the release. `progress` counts up to 1 between dabs.
-pub type Stroke { tool: Tool, at: Vec2, progress: F32 = 0, painted: Int = 0 }
+pub type Stroke { pub readonly tool: Tool, at: Vec2, progress: F32 = 0, painted: Int = 0 }
+  claim every method { @tool == old @tool }
 
 pub fn Stroke.begin(tool: Tool, at: Vec2, edit bath: Bath) -> Stroke {
+  claim result.tool == tool and tool.may_do(old bath.bonds.beads, bath.bonds.beads)
+
   var stroke = Stroke { tool, at }
   stroke.dab(edit bath)
   if tool == :snip { snip_along(at, at, edit bath) }
@@ -34,6 +55,8 @@ pub fn Stroke.begin(tool: Tool, at: Vec2, edit bath: Bath) -> Stroke {
 
 // Carries the stroke on for one step, to where the pointer is now.
 pub fn Stroke.extend(edit self, to: Vec2, edit bath: Bath) {
+  claim @tool.may_do(old bath.bonds.beads, bath.bonds.beads)
+
   moved = to - @at
   if @tool == :snip { snip_along(@at, to, edit bath) }
   @at = to

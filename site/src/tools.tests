@@ -61,3 +61,29 @@ test "a quick slash cuts what lay between two places of the pointer" {
   stroke.extend(at + vec2(0, 200), edit bath)
   expect bath.census.molecule_of(0).size < before
 }
+
+// Two beads that have held hands for a second, and the middle of their bond.
+fn bonded_pair() -> (Bath, Vec2) {
+  var bath = Bath(1)
+  bath.add(:starter, [vec2(0, 38), vec2(1.5, 38)])
+  run(edit bath, 1)
+  middle = bath.bodies[0].at.mix(bath.bodies[1].at, 0.5)
+  (bath, middle)
+}
+
+test "only the scissors cut the bond that they're dragged over" {
+  tool = each(Tool.all)
+  (pair, middle) = bonded_pair()
+  var bath = pair
+  var stroke = Stroke.begin(tool, middle - vec2(0, 4), edit bath)
+  for y in -3..=4 { stroke.extend(middle + vec2(0, F32(y)), edit bath) }
+  expect bath.bonds.beads[0].partners.has(1) == (tool != :snip)
+}
+
+test "the scissors miss a bond whose middle is beyond their reach" {
+  (distance, is_cut) = each((1.5, true), (1.7, false))
+  (pair, middle) = bonded_pair()
+  var bath = pair
+  _ = Stroke.begin(:snip, middle + direction(F32(each(0..6))) * F32(distance), edit bath)
+  expect bath.bonds.beads[0].partners.is_empty() == is_cut
+}
