@@ -210,7 +210,8 @@ test "a painted starter appears under the pointer, and grows a chain" {
 
   var twin = World(:long_chains)
   twin.refill(:only_beads)
-  twin.bath.add(:starter, [tapped])
+  twin.press(tapped)
+  twin.release()
   catch_up(edit twin, tab)
   expect hue_of_beads(tab, twin, (bead, _) => bead.kind == :starter) == :gold
   expect hue_at(tab, vec2(37, 20)) == :gold  // This is the brush's ring.

@@ -41,9 +41,9 @@ pub fn set_demonstrating(is_on: Bool) {
   @lesson = if is_on { Lesson.growing } else { none }
 }
 
-pub fn set_warmth(percent: Int) { @world.bath.conditions.warmth = F32(percent) / 100 }
+pub fn set_warmth(percent: Int) { @world.set_warmth(F32(percent) / 100) }
 
-pub fn set_coiling(percent: Int) { @world.bath.conditions.coiling = F32(percent) / 100 }
+pub fn set_coiling(percent: Int) { @world.set_coiling(F32(percent) / 100) }
 
 pub fn choose(tool: Tool) { @world.tool = tool }
 

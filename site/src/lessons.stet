@@ -18,6 +18,9 @@ pub fn Lesson.seconds_left(self, world: World) -> F32 {
 
 // Does whatever is due, and returns the lesson that's then under way.
 pub fn Lesson.teach(self, edit world: World) -> Lesson {
+  // Within a lesson, the demonstration changes no bead or bond.
+  claim if result == self { identical(world.bath.bonds, old world.bath.bonds) }
+
   if @growing_seconds <= world.bath.time < @growing_seconds + 1 {
     world.dip(world.bath.thickest_spot())
   }

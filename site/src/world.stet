@@ -3,6 +3,7 @@ import shading { Rgb, Vec2, mix }
 import ./bath { Bath }
 import ./bonds { BeadId }
 import ./camera
+import ./changes { has_only_grown, keeps_beads, keeps_carried_apart, only_tips_have_bonded }
 import ./colors
 import ./history { History }
 import ./motion { step_seconds }
@@ -14,7 +15,7 @@ import ./waves { Waves }
 
 // `dyes` has each bead's color, which lags behind its molecule's so that a change washes over it.
 pub type World {
-  pub bath: Bath,
+  pub readonly bath: Bath,
   pub tool: Tool = :starters,
   pub pointer: Vec2? = none,
   pub readonly dyes: List<Rgb> = [],
@@ -26,11 +27,17 @@ pub type World {
   stroke: Stroke? = none,
   seed: Int = 1,
 }
+  // Only a step, a press or a new bath changes a bead or a bond.
+  claim every method except [step, press, refill] { identical(@bath.bonds, old @bath.bonds) }
+  // A tool is in use only from a press until the release.
+  claim every method except [press, release, refill] { @stroke?.tool == old @stroke?.tool }
 
 pub fn World.new(recipe: Recipe) -> World { World { bath: recipe.mix(1) } }
 
 // Each new bath has its own seed. The hot plate stays as it was set.
 pub fn World.refill(edit self, recipe: Recipe) {
+  claim @stroke is none and @rod is none
+
   var mixed = recipe.mix(@seed + 1)
   mixed.conditions.warmth = @bath.conditions.warmth
   self = World {
@@ -43,7 +50,14 @@ pub fn World.refill(edit self, recipe: Recipe) {
   }
 }
 
+pub fn World.set_warmth(edit self, level: F32) { @bath.conditions.warmth = level }
+
+pub fn World.set_coiling(edit self, level: F32) { @bath.conditions.coiling = level }
+
 pub fn World.press(edit self, at: Vec2) {
+  claim (old @tool).may_do(old @bath.bonds.beads, @bath.bonds.beads)
+  claim @stroke?.tool == if old @tool == :rod { old @stroke?.tool } else { some(old @tool) }
+
   @pointer = at
   if @tool == :rod { @dip(at) } else { @stroke = Stroke.begin(@tool, at, edit @bath) }
 }
@@ -53,7 +67,11 @@ pub fn World.dip(edit self, at: Vec2) {
   if @rod is none { @rod = Rod(at) }
 }
 
-pub fn World.release(edit self) { @stroke = none }
+pub fn World.release(edit self) {
+  claim @stroke is none
+
+  @stroke = none
+}
 
 pub fn World.bead_under_pointer(self) -> BeadId? {
   at = try @pointer
@@ -63,6 +81,22 @@ pub fn World.bead_under_pointer(self) -> BeadId? {
 }
 
 pub fn World.step(edit self) {
+  spec before = old @bath.bonds.beads
+  spec in_use = old @stroke?.tool
+
+  // No bead is ever lost, and only a brush adds one.
+  claim keeps_beads(before, @bath.bonds.beads)
+  claim if in_use is not some(:starters | :stoppers | :branchers | :beads) {
+    @bath.bonds.beads.size == before.size
+  }
+
+  // Unless the scissors are in use, no bond breaks, nothing wakes and only tips make bonds.
+  claim if in_use != :snip {
+    has_only_grown(before, @bath.bonds.beads) and only_tips_have_bonded(before, @bath.bonds.beads)
+  }
+
+  claim keeps_carried_apart(before, @bath.bonds.beads, @bath.bodies)
+
   if edit @stroke is some(stroke) and @pointer is some(at) { stroke.extend(at, edit @bath) }
   @move_rod()
   @follow_rod()

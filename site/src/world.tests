@@ -42,8 +42,8 @@ fn play(edit world: World, move: Move) {
     }
     :drag(x, y) => world.pointer = vec2(F32(x), F32(y) + 38)
     :lift => world.release()
-    :warm(level) => world.bath.conditions.warmth = F32(level) / 255
-    :coil(level) => world.bath.conditions.coiling = F32(level) / 255
+    :warm(level) => world.set_warmth(F32(level) / 255)
+    :coil(level) => world.set_coiling(F32(level) / 255)
   }
 }
 
@@ -68,4 +68,19 @@ test "whatever a pupil does, every bead is charted and ends up back in the liqui
       other => (world.bath.bodies[other].at - body.at).length() < 3
     )
   }
+}
+
+test "the tool that was pressed goes on working along a drag, until it's released" {
+  var world = World { bath: Bath(1), tool: :snip }
+  for x in [F32(-20), 20] { world.bath.add(:starter, [vec2(x, 38), vec2(x + 1.5, 38)]) }
+  run(edit world, 1)
+
+  world.press(vec2(0, 5))
+  world.tool = :beads
+  world.pointer = world.bath.bodies[0].at
+  world.step()
+  world.release()
+  world.pointer = world.bath.bodies[2].at
+  world.step()
+  expect world.bath.bonds.beads.map(bead => bead.partners.size) == [0, 0, 1, 1]
 }
