@@ -250,13 +250,17 @@ test "the rod draws out a drip, a fiber or a lump, and the page says which" {
   catch_up(edit twin, tab)
 
   rod = twin.rod else panic("the rod has gone")
-  size = rod.sample?.largest.size else 0
+  largest = rod.sample?.largest else panic("the rod has no sample")
   expect tab.texts(css(".verdict h2")) == [verdict]
   expect tab.texts(css(".findings li")) == [verdict]
-  expect tab.has_text(
-    css(".verdict p"),
-    if size == 1 { "runs like water" } else { " of {size} beads" },
-  )
+  expect tab.texts(css(".verdict p")) == [
+    match recipe {
+      :only_beads => "Nothing here has linked up, so it runs like water."
+      :net => "A net of {largest.size} beads, tied at {largest.forks} forks, springs back."
+      else => "A chain of {largest.size} beads is long enough to spin a thread."
+    },
+  ]
+
   expect hue_at(tab, rod.tip + vec2(-1.4, -8), twin.camera_rise) == :gray
   expect hue_at(tab, rod.tip + vec2(-4, -8), twin.camera_rise) == :dark
   if rod.hanging_drop() is some(drop) {

@@ -1,0 +1,34 @@
+import shading { vec2 }
+import ../bonds { Bonds }
+import ../census { Census }
+import ../helpers { add_molecule }
+
+fn verdict_on(size: Size, forks: Size = 0, is_closed: Bool = false) -> Text {
+  var bonds = Bonds()
+  add_molecule(edit bonds, size, forks: forks, is_closed: is_closed)
+  explain(Sample(Census(bonds), [0]))
+}
+
+test "a drip's verdict gives the length of its longest molecule, if anything has linked" {
+  expect explain(Sample(Census(Bonds()), [])) == verdict_on(1)
+  expect verdict_on(1) == "Nothing here has linked up, so it runs like water."
+  expect verdict_on(2) == "The longest molecule here has only 2 beads, too few to tangle."
+  expect verdict_on(39) == "The longest molecule here has only 39 beads, too few to tangle."
+}
+
+test "a fiber's verdict gives its shape and its length" {
+  expect verdict_on(40) == "A chain of 40 beads is long enough to spin a thread."
+  expect verdict_on(41, is_closed: true) == "A loop of 41 beads is long enough to spin a thread."
+  expect verdict_on(42, forks: 3, is_closed: true)
+    == "A branched chain of 42 beads is long enough to spin a thread."
+}
+
+test "a lump's verdict gives its beads and its forks" {
+  expect verdict_on(40, forks: 4, is_closed: true)
+    == "A net of 40 beads, tied at 4 forks, springs back."
+  expect verdict_on(63, forks: 11, is_closed: true)
+    == "A net of 63 beads, tied at 11 forks, springs back."
+}
+
+expect path_of([(vec2(1, 2), vec2(-3, 4.5)), (vec2(0, 7), vec2(0, 7))])
+  == "M1.0 2.0 L-3.0 4.5 M0.0 7.0 L0.0 7.0"
