@@ -45,6 +45,11 @@ pub fn Chart.new(census: Census) -> Chart {
     }
   }
 
+  // The legend and the history give the beads of each shape.
+  claim every shape: Shape {
+    result.beads_of_shape(shape) == census.members.count(member => has_shape(census, member, shape))
+  }
+
   var bars = List.filled(Bar.all.size, List.filled(Shape.all.size, 0))
   for id, member in census.members {
     invariant bars.size == Bar.all.size and bars.sum(blocks => blocks.sum()) == id
@@ -60,6 +65,11 @@ pub fn Chart.new(census: Census) -> Chart {
       }
     }
 
+    invariant every shape: Shape {
+      bars.sum(blocks => blocks[Int(shape)])
+        == census.members[..id].count(earlier => has_shape(census, earlier, shape))
+    }
+
     molecule = census.by_root[member.root]
     bars[Int(bar_for(molecule.size))][Int(molecule.shape())] += 1
   }
@@ -73,6 +83,10 @@ spec fn is_in_bar(census: Census, member: Membership, bar: Bar) -> Bool {
 
 spec fn is_in_block(census: Census, member: Membership, bar: Bar, shape: Shape) -> Bool {
   is_in_bar(census, member, bar) and census.by_root[member.root].shape() == shape
+}
+
+spec fn has_shape(census: Census, member: Membership, shape: Shape) -> Bool {
+  census.by_root.get(member.root) is some(molecule) and molecule.shape() == shape
 }
 
 pub fn Chart.total(self) -> Int { @bars.sum(blocks => blocks.sum()) }

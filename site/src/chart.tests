@@ -7,6 +7,7 @@ expect [1, 2, 4, 5, 39, 40, 319, 320, 9000].map(length => bar_for(length).shorte
   == [1, 2, 2, 5, 20, 40, 160, 320, 320]
 
 test "each label gives the lengths that its bar holds" {
+  expect Bar.one.label == "1" and Bar.from_320.label == "320 or more"
   for at in 1..Bar.all.size - 1 {
     expect Bar.all[at].label == "{Bar.all[at].shortest} to {Bar.all[at + 1].shortest - 1}"
   }
