@@ -3,11 +3,11 @@ import math { tau }
 import random { Rng }
 import shading { Vec2, direction, smoothstep, vec2 }
 import ./body { Body }
-import ./bonds { Bead, BeadId, Bonds, Kind }
+import ./bonds { BeadId, Bonds, Kind }
 import ./census { Census }
 import ./changes {
-  carries_the_same, has_only_been_cut, has_only_gained_beads, has_only_grown, keeps_carried_apart,
-  only_tips_have_bonded,
+  carries_nothing, carries_the_same, has_only_been_cut, has_only_gained_beads, has_only_grown,
+  keeps_carried_apart, only_tips_have_bonded,
 }
 import ./contacts
 import ./motion { Conditions, step_seconds }
@@ -36,6 +36,10 @@ pub type Bath {
     has_only_gained_beads(old @bonds.beads, @bonds.beads)
   }
   claim every pub method except [add, scatter] { @bonds.beads.size == old @bonds.beads.size }
+  // Only the rod picks beads up.
+  claim every pub method except [carry] {
+    if carries_nothing(old @bodies) { carries_nothing(@bodies) }
+  }
 
 pub fn Bath.new(seed: Int) -> Bath {
   Bath { bonds: Bonds(), bodies: [], census: Census(Bonds()), rng: random.new(seed) }
@@ -60,6 +64,9 @@ pub fn Bath.add(edit self, kind: Kind, places: [Vec2]) {
 
 // Adds beads all over the bath.
 pub fn Bath.scatter(edit self, kind: Kind, count: Size) {
+  claim @bonds.beads.size == min(old @bonds.beads.size + count, 1500)
+  claim every id in old @bonds.beads.size..@bonds.beads.size { @bonds.beads[id].kind == kind }
+
   var places = List<Vec2>()
   for _ in 0..count {
     (x, y) = @rng.float32_pair()

@@ -67,6 +67,10 @@ pub spec fn carries_the_same(before: [Body], after: [Body]) -> Bool {
   after.size == before.size and every id, body in before { after[id].is_carried == body.is_carried }
 }
 
+pub spec fn carries_nothing(bodies: [Body]) -> Bool {
+  every body in bodies { not body.is_carried }
+}
+
 spec fn were_bonded(before: [Bead], id: BeadId, other: BeadId) -> Bool {
   id < before.size and before[id].partners.has(other)
 }

@@ -3,7 +3,9 @@ import shading { Rgb, Vec2, mix }
 import ./bath { Bath }
 import ./bonds { BeadId }
 import ./camera
-import ./changes { has_only_grown, keeps_beads, keeps_carried_apart, only_tips_have_bonded }
+import ./changes {
+  carries_nothing, has_only_grown, keeps_beads, keeps_carried_apart, only_tips_have_bonded,
+}
 import ./colors
 import ./history { History }
 import ./motion { step_seconds }
@@ -27,6 +29,8 @@ pub type World {
   stroke: Stroke? = none,
   seed: Int = 1,
 }
+  // The rod gives everything back before it goes.
+  claim if @rod is none { carries_nothing(@bath.bodies) }
   // Only a step, a press or a new bath changes a bead or a bond.
   claim every method except [step, press, refill] { identical(@bath.bonds, old @bath.bonds) }
   // A tool is in use only from a press until the release.
@@ -37,6 +41,7 @@ pub fn World.new(recipe: Recipe) -> World { World { bath: recipe.mix(1) } }
 // Each new bath has its own seed. The hot plate stays as it was set.
 pub fn World.refill(edit self, recipe: Recipe) {
   claim @stroke is none and @rod is none
+  claim every bead in @bath.bonds.beads { bead.partners.size == 0 }
 
   var mixed = recipe.mix(@seed + 1)
   mixed.conditions.warmth = @bath.conditions.warmth
