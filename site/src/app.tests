@@ -184,6 +184,13 @@ test "the chart follows the bath, and stands still while that's paused" {
     < 2.0
 }
 
+test "each dial sets its own condition of the bath" {
+  tab = open_tab("/")
+  tab.type("Warmth", "30")
+  tab.type("Coiling", "5")
+  expect tab.value("Warmth") == "30" and tab.value("Coiling") == "5"
+}
+
 test "a new bath keeps the warmth, and has its own coiling" {
   tab = open_tab("/")
   tab.type("Warmth", "80")
@@ -219,6 +226,24 @@ test "a painted starter appears under the pointer, and grows a chain" {
   watch(tab, 3s)
   expect figures(tab)[..2] == ["851", "2"]
   expect figures(tab)[2].to_int() is some(longest) and longest >= 6
+}
+
+test "a brush paints along a drag, and stops when it's let go outside the tank" {
+  set_time_limit(20m)
+  tab = open_lab()
+  tab.click("Only beads")
+  tab.click("Stoppers")
+  _ = point(tab, vec2(-30, 40))
+  tab.pointer_down()
+  _ = point(tab, vec2(30, 40))
+  watch(tab, 200ms)
+  expect figures(tab)[0] == "858"
+
+  tab.point_at(css("h1"), 5, 5)
+  tab.pointer_up()
+  _ = point(tab, vec2(0, 40))
+  watch(tab, 1s)
+  expect figures(tab)[0] == "858"
 }
 
 test "the chosen brush paints, until the bath says that it's full" {

@@ -49,3 +49,12 @@ test "chains grow faster in a warm bath" {
   run(edit warm, 4)
   expect warm.census.largest_size() >= 2 * cold.census.largest_size()
 }
+
+test "the thickest spot is on the largest molecule, though others are nearer to the middle" {
+  var bath = Bath(1)
+  expect bath.thickest_spot() == vec2(0, 38)
+  bath.add(:plain, [vec2(0, 38)])
+  bath.add(:starter, [vec2(31.5, 38), vec2(30, 38)])
+  bath.step()
+  expect bath.thickest_spot() == bath.bodies[2].at
+}

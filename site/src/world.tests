@@ -84,3 +84,13 @@ test "the tool that was pressed goes on working along a drag, until it's release
   world.step()
   expect world.bath.bonds.beads.map(bead => bead.partners.size) == [0, 0, 1, 1]
 }
+
+test "the lens picks out the nearest bead, if one is close to the pointer" {
+  var world = World { bath: Bath(1) }
+  world.bath.add(:plain, [vec2(0, 30), vec2(2, 30)])
+  expect world.bead_under_pointer() is none
+  for (x, expected) in [(0.9, some(0)), (1.1, some(1)), (4.9, some(1)), (5.1, none)] {
+    world.pointer = vec2(F32(x), 30)
+    expect world.bead_under_pointer() == expected
+  }
+}
