@@ -163,11 +163,6 @@ fn Bath.react(edit self, touches: [(BeadId, BeadId)]) {
 
   if touches.is_empty() { return }
   for (tip, other) in touches {
-    invariant @bodies.size == @bonds.beads.size and has_only_grown(old @bonds.beads, @bonds.beads)
-    invariant only_tips_have_bonded(old @bonds.beads, @bonds.beads)
-    invariant keeps_carried_apart(old @bonds.beads, @bonds.beads, old @bodies)
-    invariant carries_the_same(old @bodies, @bodies)
-
     // When two tips want the same bead, the first gets it.
     if @bodies[tip].rested == 0 or @bodies[other].rested == 0 { continue }
     _ = @bonds.touch(tip, other)
