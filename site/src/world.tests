@@ -1,4 +1,5 @@
 import shading { vec2 }
+import ./census { Molecule }
 import ./chart { Chart }
 import ./tank
 
@@ -93,4 +94,47 @@ test "the lens picks out the nearest bead, if one is close to the pointer" {
     world.pointer = vec2(F32(x), 30)
     expect world.bead_under_pointer() == expected
   }
+}
+
+// This goes by the beads, and not by what the rod says of them.
+fn largest_carried(world: World) -> Molecule {
+  var largest = Molecule {}
+  for id, body in world.bath.bodies {
+    molecule = world.bath.census.molecule_of(id)
+    if body.is_carried and molecule.size > largest.size { largest = molecule }
+  }
+
+  largest
+}
+
+// The rod has just begun to show what it drew from a bath of this age.
+fn showing(recipe: Recipe, seconds: Int) -> World {
+  var world = World(recipe)
+  run(edit world, seconds)
+  world.dip(world.bath.thickest_spot())
+  while world.notebook.entries.is_empty() { world.step() }
+  world
+}
+
+test "a chain that grows inside a drop is reported at its new length" {
+  world = showing(:net, 1)
+  expect world.rod?.sample?.largest == largest_carried(world)
+  expect world.notebook.entries[0].sample.largest == largest_carried(world)
+}
+
+test "a lump that's snipped off the rod is no longer reported as a lump" {
+  set_time_limit(120s)
+  var world = showing(:net, 8)
+  expect world.rod?.sample?.material == :lump
+
+  world.tool = :snip
+  for _ in 0..120 {
+    world.press(world.rod?.tip else panic("the rod has gone"))
+    world.release()
+    world.step()
+  }
+
+  expect largest_carried(world).size < 40
+  expect world.rod?.sample?.material == :drip
+  expect world.rod?.sample?.largest == largest_carried(world)
 }
