@@ -94,6 +94,21 @@ fn stuck_with(leader: BeadId, census: Census, touched: [BeadId]) -> List<BeadId>
   stuck
 }
 
+// None of the stuck molecules is larger than `largest`, which is one of them and gives the
+// material.
+pub spec fn Sample.is_true_of(self, census: Census) -> Bool {
+  (every id in @stuck {
+    id < census.members.size and census.molecule_of(id).size <= @largest.size
+  })
+    and (if @stuck.is_empty() {
+      @largest.size == 0
+    } else {
+      @largest == census.molecule_of(@stuck[0])
+    })
+    and (@material == :drip) == (@largest.size < 40)
+    and (@material == :fiber) == is_strand(@largest)
+}
+
 spec fn is_strand(molecule: Molecule) -> Bool { molecule.size >= 40 and molecule.shape() != :net }
 
 // Whether this bead is in the same molecule as one that's stuck.

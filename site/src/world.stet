@@ -12,6 +12,7 @@ import ./motion { step_seconds }
 import ./notebook { Notebook }
 import ./recipes { Recipe }
 import ./rod { Rod }
+import ./sample { Sample }
 import ./tools { Stroke, Tool }
 import ./waves { Waves }
 
@@ -83,6 +84,17 @@ pub fn World.bead_under_pointer(self) -> BeadId? {
   distances = @bath.bodies.map(body => (body.at - at).length())
   nearest = try distances.min()
   if nearest < 3 { distances.find(nearest) } else { none }
+}
+
+// What the page says of the sample, while the rod holds it up.
+pub fn World.verdict(self) -> Sample? {
+  claim (result is not none) == (@rod is some(rod) and rod.is_showing() and rod.sample is not none)
+
+  // It's true of the molecules on the rod as they are now, however they've grown or been cut.
+  claim if result is some(sample) { sample.is_true_of(@bath.census) }
+
+  rod = try @rod
+  if rod.is_showing() { rod.sample } else { none }
 }
 
 pub fn World.step(edit self) {

@@ -16,7 +16,7 @@ fn explain(sample: Sample) -> Text {
 
 pub view Verdict() {
   <div role="status">
-    if lab.world.rod is some(rod) and rod.is_showing() and rod.sample is some(sample) {
+    if lab.world.rod is some(rod) and lab.world.verdict() is some(sample) {
       <div class="verdict" class.on-right={rod.tip.x < 0}>
         <h2>{sample.material.label}</h2>
         <p>{explain(sample)}</p>
