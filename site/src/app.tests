@@ -275,7 +275,7 @@ test "the rod draws out a drip, a fiber or a lump, and the page says which" {
   catch_up(edit twin, tab)
 
   rod = twin.rod else panic("the rod has gone")
-  largest = rod.sample?.largest else panic("the rod has no sample")
+  largest = twin.verdict()?.largest else panic("the rod has no sample")
   expect tab.texts(css(".verdict h2")) == [verdict]
   expect tab.texts(css(".findings li")) == [verdict]
   expect tab.texts(css(".verdict p")) == [
@@ -288,7 +288,7 @@ test "the rod draws out a drip, a fiber or a lump, and the page says which" {
 
   expect hue_at(tab, rod.tip + vec2(-1.4, -8), twin.camera_rise) == :gray
   expect hue_at(tab, rod.tip + vec2(-4, -8), twin.camera_rise) == :dark
-  if rod.hanging_drop() is some(drop) {
+  if rod.hanging_drop(twin.bath.census) is some(drop) {
     expect hue_at(tab, rod.tip.mix(drop, 0.5), twin.camera_rise) == hue
   } else {
     // A recipe adds its plain beads last, and only those take their molecule's color.

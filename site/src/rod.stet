@@ -3,6 +3,7 @@ import shading { Vec2, exp, mix, sin, smoothstep, sqrt, vec2 }
 import ./bath { Bath }
 import ./body { Body }
 import ./bonds { BeadId }
+import ./census { Census }
 import ./geometry { distance_to_segment }
 import ./motion { gravity, step_seconds }
 import ./sample { Material, Sample, comes_out }
@@ -19,11 +20,13 @@ const out_of_sight: F32 = -130
 const wet_length: F32 = 16
 pub const reach: F32 = 8
 
-// `sample` is none until the rod has reached `spot`.
+// `stuck` has one bead of each molecule on the rod, and is none until the rod has reached `spot`.
+// `height` is how far it means to lift them.
 pub type Rod {
   pub readonly tip: Vec2,
-  pub readonly sample: Sample? = none,
+  pub readonly stuck: List<BeadId>? = none,
   spot: Vec2,
+  height: F32 = 0,
   age: F32 = 0,
 }
 
@@ -38,35 +41,44 @@ pub fn Rod.has_let_go(self) -> Bool { @age >= lets_go_at }
 
 pub fn Rod.is_gone(self) -> Bool { @age >= gone_at }
 
+// What's on the rod goes on growing, and can be snipped, so it's judged afresh each time.
+pub fn Rod.sample(self, census: Census) -> Sample? { Sample(census, try @stuck) }
+
 // The middle of the drop, if one is hanging from the rod.
-pub fn Rod.hanging_drop(self) -> Vec2? {
-  sample = try @sample
+pub fn Rod.hanging_drop(self, census: Census) -> Vec2? {
+  sample = try @sample(census)
   if sample.material == :drip and not @has_let_go() { @ball_center(sample) } else { none }
 }
 
 pub fn Rod.step(edit self, edit bath: Bath) {
   claim identical(bath.bonds, old bath.bonds)
 
-  // It takes one sample, from the bath as it then is, and keeps to that.
-  claim if old @sample is not none {
-    identical(@sample, old @sample)
-  } else if @sample is some(taken) {
-    identical(taken, Sample(old bath.census, (old self).touched(old bath.bodies)))
+  // It samples the bath once, and after that keeps those of its molecules that still make a sample.
+  claim if old @stuck is some(before) {
+    @stuck == Sample(old bath.census, before).stuck
+  } else if @stuck is some(taken) {
+    taken == Sample(old bath.census, (old self).touched(old bath.bodies)).stuck
   }
 
   // Until it lets go, it carries the whole of each molecule that's stuck to it, and nothing else.
-  claim if @sample is some(held) {
+  claim if @stuck is some(held) {
     every id, body in bath.bodies {
-      body.is_carried == (not @has_let_go() and comes_out(bath.census, held.stuck, id))
+      body.is_carried == (not @has_let_go() and comes_out(bath.census, held, id))
     }
   }
 
   @age += step_seconds
-  if @age >= gathers_at and @sample is none { @sample = Sample(bath.census, @touched(bath.bodies)) }
+  if @age >= gathers_at and @stuck is none { @stuck = @touched(bath.bodies) }
+  sample = @sample(bath.census) else {
+    @tip = @lowered()
+    return
+  }
 
-  velocity = (@place() - @tip) / step_seconds
-  @tip = @place()
-  sample = @sample else return
+  // The height is eased, so that the rod doesn't leap when its sample changes.
+  @stuck = sample.stuck
+  @height = mix(@height, lift_height(sample), 0.03)
+  velocity = (@place(sample) - @tip) / step_seconds
+  @tip = @place(sample)
   if @has_let_go() {
     bath.drop_all()
     return
@@ -93,13 +105,15 @@ fn Rod.touched(self, bodies: [Body]) -> List<BeadId> {
   found.sorted_by(id => (bodies[id].at - @spot).length())
 }
 
-// The tip comes down, circles as it gathers, rises over the middle of the tank, and leaves.
-fn Rod.place(self) -> Vec2 {
-  lowered = vec2(@spot.x, mix(out_of_sight, @spot.y, smoothstep(-gathers_at, gathers_at, @age)))
-  sample = @sample else return lowered
+fn Rod.lowered(self) -> Vec2 {
+  vec2(@spot.x, mix(out_of_sight, @spot.y, smoothstep(-gathers_at, gathers_at, @age)))
+}
+
+// Once it's down, the tip circles as it gathers, rises over the middle of the tank, and leaves.
+fn Rod.place(self, sample: Sample) -> Vec2 {
   circling = vec2(sin((@age - gathers_at) * 7) * 2 * smoothstep(lifts_at + 1, lifts_at, @age), 0)
-  raised = vec2(@spot.x * 0.4, -lift_height(sample) + @shake(sample.material))
-  held = (lowered + circling).mix(raised, smoothstep(lifts_at, shows_at, @age))
+  raised = vec2(@spot.x * 0.4, -@height + @shake(sample.material))
+  held = (@lowered() + circling).mix(raised, smoothstep(lifts_at, shows_at, @age))
   vec2(held.x, mix(held.y, out_of_sight, smoothstep(lets_go_at + 0.6, gone_at, @age)))
 }
 

@@ -17,7 +17,7 @@ test "a rod holds up what each bath has made, and then gives it all back" {
   count = bath.bodies.size
 
   dip_until(edit rod, edit bath, 9)
-  expect rod.is_showing() and rod.sample?.material == material
+  expect rod.is_showing() and rod.sample(bath.census)?.material == material
   aloft = bath.bodies.filter(body => body.at.y < -5)
   trailing = bath.bodies.count(body => body.is_carried and body.at.y > 0)
   width = aloft.map(body => (body.at.x - rod.tip.x).abs() * 2).max() else 0
@@ -37,7 +37,9 @@ test "a rod that's aimed outside an empty tank comes up with an empty drip" {
   var bath = Bath(1), rod = Rod(vec2(900, -900))
   dip_until(edit rod, edit bath, 2)
   expect tank.is_in_liquid(rod.tip)
-  expect rod.sample is some(sample) and sample.material == :drip and sample.stuck.is_empty()
+  expect rod.sample(bath.census) is some(sample)
+    and sample.material == :drip
+    and sample.stuck.is_empty()
 }
 
 test "a rod touches the beads along its wet end, and the nearest to its tip come first" {

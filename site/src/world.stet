@@ -88,13 +88,17 @@ pub fn World.bead_under_pointer(self) -> BeadId? {
 
 // What the page says of the sample, while the rod holds it up.
 pub fn World.verdict(self) -> Sample? {
-  claim (result is not none) == (@rod is some(rod) and rod.is_showing() and rod.sample is not none)
+  claim (result is not none) == (@rod is some(rod) and rod.is_showing() and rod.stuck is not none)
 
   // It's true of the molecules on the rod as they are now, however they've grown or been cut.
   claim if result is some(sample) { sample.is_true_of(@bath.census) }
+  claim if result is some(sample) and @rod?.stuck is some(stuck) {
+    (every id in sample.stuck { stuck.has(id) })
+      and every id in stuck { @bath.census.molecule_of(id).size <= sample.largest.size }
+  }
 
   rod = try @rod
-  if rod.is_showing() { rod.sample } else { none }
+  if rod.is_showing() { rod.sample(@bath.census) } else { none }
 }
 
 pub fn World.step(edit self) {
@@ -131,7 +135,7 @@ fn World.move_rod(edit self) {
       @waves.splash(rod.tip.x, (rod.tip.y - before.y) / step_seconds)
     }
 
-    if rod.is_showing() and not was_showing and rod.sample is some(sample) {
+    if rod.is_showing() and not was_showing and rod.sample(@bath.census) is some(sample) {
       @notebook.note(sample, @bath, rod.tip)
     }
 
@@ -141,7 +145,7 @@ fn World.move_rod(edit self) {
 
 fn World.follow_rod(edit self) {
   var wanted: F32 = 0
-  if @rod is some(rod) and rod.sample is not none and not rod.has_let_go() {
+  if @rod is some(rod) and rod.stuck is not none and not rod.has_let_go() {
     wanted = max(camera.resting_top - rod.tip.y + 18, 0)
   }
 

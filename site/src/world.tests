@@ -58,6 +58,7 @@ test "whatever a pupil does, every bead is charted and ends up back in the liqui
     play(edit world, move)
     run(edit world, 1)
     expect Chart(world.bath.census).total() == world.bath.bodies.size
+    if world.verdict() is some(sample) { expect sample.largest.size == largest_carried(world).size }
   }
 
   world.release()
@@ -118,23 +119,25 @@ fn showing(recipe: Recipe, seconds: Int) -> World {
 
 test "a chain that grows inside a drop is reported at its new length" {
   world = showing(:net, 1)
-  expect world.rod?.sample?.largest == largest_carried(world)
+  expect world.verdict()?.largest == largest_carried(world)
   expect world.notebook.entries[0].sample.largest == largest_carried(world)
 }
 
 test "a lump that's snipped off the rod is no longer reported as a lump" {
   set_time_limit(120s)
   var world = showing(:net, 8)
-  expect world.rod?.sample?.material == :lump
+  expect world.verdict()?.material == :lump
 
   world.tool = :snip
   for _ in 0..120 {
-    world.press(world.rod?.tip else panic("the rod has gone"))
+    tip = world.rod?.tip else panic("the rod has gone")
+    world.press(tip)
     world.release()
     world.step()
+    expect world.rod is some(rod) and (rod.tip - tip).length() < 4  // The rod doesn't leap.
   }
 
   expect largest_carried(world).size < 40
-  expect world.rod?.sample?.material == :drip
-  expect world.rod?.sample?.largest == largest_carried(world)
+  expect world.verdict()?.material == :drip
+  expect world.verdict()?.largest == largest_carried(world)
 }

@@ -59,7 +59,7 @@ fn bead_blots(world: World) -> List<Blot> {
 // A drop hangs from the rod by a neck, which thins as it stretches.
 fn neck_blots(world: World) -> List<Blot> {
   rod = world.rod else return []
-  drop = rod.hanging_drop() else return []
+  drop = rod.hanging_drop(world.bath.census) else return []
   waist = mix(3.2, 0.8, smoothstep(6, 20, drop.y - rod.tip.y))
   List.filled_by(24, index => {
     along = F32(index) / 23
