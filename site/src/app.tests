@@ -352,3 +352,17 @@ test "the liquid has a surface, and the hot plate glows only while it's warm" {
   watch(tab, 200ms)
   expect hue_at(tab, vec2(0, 78.4)) == :dark
 }
+
+test "a slash cuts, though it's let go before the next frame" {
+  set_time_limit(20m)
+  tab = open_lab()
+  twin = grow(tab, :long_chains, 3)
+  tab.click("Snip")
+  tips = twin.bath.bonds.beads.count(bead => bead.is_tip)
+  y = twin.bath.bodies[0].at.y
+  _ = point(tab, vec2(-66, y))
+  tab.pointer_down()
+  _ = point(tab, vec2(66, y))
+  tab.pointer_up()
+  expect figures(tab)[1].to_int() is some(now) and now >= tips + 2
+}
