@@ -141,3 +141,38 @@ test "a lump that's snipped off the rod is no longer reported as a lump" {
   expect world.verdict()?.material == :drip
   expect world.verdict()?.largest == largest_carried(world)
 }
+
+// Thirty pairs of beads that have stopped growing, spread over the tank.
+fn world_of_pairs() -> World {
+  var world = World { bath: Bath(1) }
+  for pair in 0..30 {
+    at = vec2(F32(pair % 6) * 20 - 50, F32(pair / 6) * 14 + 10)
+    world.bath.add(:starter, [at, at + vec2(1.5, 0)])
+  }
+
+  run(edit world, 1)
+  world
+}
+
+// How many beads there are, and which of those pairs still hold hands.
+fn marks_left(world: World) -> (Int, List<Bool>) {
+  beads = world.bath.bonds.beads
+  (beads.size, List.filled_by(30, pair => beads[2 * pair].partners.has(2 * pair + 1)))
+}
+
+test "a drag paints and cuts the same, whether a step or the release comes next" (
+  tool: Tool,
+  from: (i8, i8),
+  to: (i8, i8),
+  held_steps: u8,
+) {
+  var hasty = world_of_pairs()
+  play(edit hasty, :press(tool, from.0, from.1))
+  for _ in 0..held_steps % 30 { hasty.step() }
+  play(edit hasty, :drag(to.0, to.1))
+
+  var patient = copy hasty
+  patient.step()
+  hasty.release()
+  expect marks_left(hasty) == marks_left(patient)
+}
