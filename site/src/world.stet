@@ -32,8 +32,10 @@ pub type World {
 }
   // The rod gives everything back before it goes.
   claim if @rod is none { carries_nothing(@bath.bodies) }
-  // Only a step, a press or a new bath changes a bead or a bond.
-  claim every method except [step, press, refill] { identical(@bath.bonds, old @bath.bonds) }
+  // Only a step, a tool's press or release, or a new bath changes a bead or a bond.
+  claim every method except [step, press, release, refill] {
+    identical(@bath.bonds, old @bath.bonds)
+  }
   // A tool is in use only from a press until the release.
   claim every method except [press, release, refill] { @stroke?.tool == old @stroke?.tool }
 
@@ -73,9 +75,16 @@ pub fn World.dip(edit self, at: Vec2) {
   if @rod is none { @rod = Rod(at) }
 }
 
+// The pointer may have moved since the last step, so the stroke first catches up with it.
 pub fn World.release(edit self) {
   claim @stroke is none
+  claim if old @stroke?.tool is some(in_use) {
+    in_use.may_do(old @bath.bonds.beads, @bath.bonds.beads)
+  } else {
+    identical(@bath.bonds, old @bath.bonds)
+  }
 
+  if edit @stroke is some(stroke) and @pointer is some(at) { stroke.extend(at, edit @bath) }
   @stroke = none
 }
 
