@@ -56,6 +56,16 @@ fn tap(tab: BrowserTab, at: Vec2) -> Vec2 {
   tapped
 }
 
+fn touch(tab: BrowserTab, at: Vec2, finger: Int) {
+  (x, y) = pixel_of(tab, at)
+  tab.finger_down(css("canvas"), x, y, finger: finger)
+}
+
+fn slide(tab: BrowserTab, to: Vec2, finger: Int) {
+  (x, y) = pixel_of(tab, to)
+  tab.finger_move(css("canvas"), x, y, finger: finger)
+}
+
 fn hue_at(tab: BrowserTab, at: Vec2, rise: F32 = 0) -> Hue {
   (x, y) = pixel_of(tab, at, rise)
   color = tab.color_at(css("canvas"), x, y)
@@ -365,4 +375,18 @@ test "a slash cuts, though it's let go before the next frame" {
   _ = point(tab, vec2(66, y))
   tab.pointer_up()
   expect figures(tab)[1].to_int() is some(now) and now >= tips + 2
+}
+
+test "the scissors don't cut what lies between two fingers" {
+  set_time_limit(20m)
+  tab = open_lab()
+  twin = grow(tab, :long_chains, 3)
+  tab.click("Snip")
+  tips = twin.bath.bonds.beads.count(bead => bead.is_tip)
+  y = twin.bath.bodies[0].at.y
+  touch(tab, vec2(-66, y), 1)
+  touch(tab, vec2(66, y), 2)
+  slide(tab, vec2(-66, y + 1), 1)
+  watch(tab, 200ms)
+  expect figures(tab)[1].to_int() is some(now) and now <= tips
 }
