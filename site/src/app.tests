@@ -390,3 +390,42 @@ test "the scissors don't cut what lies between two fingers" {
   watch(tab, 200ms)
   expect figures(tab)[1].to_int() is some(now) and now <= tips
 }
+
+type Intrusion = finger_rests | finger_taps | finger_drags | mouse_passes | mouse_clicks
+
+fn intrude(tab: BrowserTab, intrusion: Intrusion) {
+  match intrusion {
+    :finger_rests => touch(tab, vec2(40, 60), 2)
+    :finger_taps | :finger_drags => {
+      touch(tab, vec2(40, 60), 2)
+      if intrusion == :finger_drags { slide(tab, vec2(40, 20), 2) }
+      tab.finger_up(finger: 2)
+    }
+    :mouse_passes => {
+      _ = point(tab, vec2(40, 60))
+      tab.point_at(css("h1"), 5, 5)
+    }
+    :mouse_clicks => _ = tap(tab, vec2(40, 60))
+  }
+}
+
+// No step comes without a GPU, so a stroke makes one dab, and a second at its end if it has moved.
+test "a stroke is the same, whatever another finger or the mouse does meanwhile" {
+  set_time_limit(20m)
+  (intrusion, moment) = (each(Intrusion.all), each("still", "before moving", "after moving"))
+  tab = open_tab("/")
+  tab.click("Only beads")
+  tab.click("Beads")
+  touch(tab, vec2(-40, 60), 1)
+  if moment == "after moving" { slide(tab, vec2(-20, 60), 1) }
+  intrude(tab, intrusion)
+  if moment == "before moving" { slide(tab, vec2(-20, 60), 1) }
+  expect figures(tab)[0] == "862"
+
+  tab.finger_up(finger: 1)
+  expect figures(tab)[0] == if moment == "still" { "862" } else { "874" }
+
+  // The tool is then free for anyone.
+  touch(tab, vec2(0, 30), 3)
+  expect figures(tab)[0] == if moment == "still" { "874" } else { "886" }
+}
