@@ -426,6 +426,6 @@ test "a stroke is the same, whatever another finger or the mouse does meanwhile"
   expect figures(tab)[0] == if moment == "still" { "862" } else { "874" }
 
   // The tool is then free for anyone.
-  touch(tab, vec2(0, 30), 3)
+  touch(tab, vec2(0, 60), 3)
   expect figures(tab)[0] == if moment == "still" { "874" } else { "886" }
 }

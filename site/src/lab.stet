@@ -8,12 +8,16 @@ import ./tools { Tool }
 import ./world { World }
 
 // `uv` runs from (0, 0) to (1, 1) across a picture, whose width over its height is `aspect`.
-pub data Pointer { uv: Vec2, aspect: F32 }
+// Each finger, pen or mouse has its own `id`.
+pub data Pointer { id: Int, uv: Vec2, aspect: F32 }
 
 pub var world = World(Lesson.growing.recipe)
 pub var lesson: Lesson? = Lesson.growing
 pub var is_paused = false
 var pointer: Pointer? = none
+
+// There's one tool. Whoever presses it has it until they let go, and the others are ignored.
+var holder: Int? = none
 
 pub live lengths = Chart(@world.bath.census)
 
@@ -48,21 +52,31 @@ pub fn set_coiling(percent: Int) { @world.set_coiling(F32(percent) / 100) }
 pub fn choose(tool: Tool) { @world.tool = tool }
 
 pub fn point(seen: Pointer) {
+  if not may_use_tool(seen.id) { return }
   @pointer = seen
   @world.pointer = place_of(seen)
 }
 
 pub fn press(seen: Pointer) {
-  @pointer = seen
+  if not may_use_tool(seen.id) { return }
+  (@holder, @pointer) = (seen.id, seen)
 
   // A pupil who does more than look has taken over, and will want to see what happens.
   if @world.tool != :lens { (@is_paused, @lesson) = (false, none) }
   @world.press(place_of(seen))
 }
 
-pub fn release() { @world.release() }
+pub fn release(id: Int) {
+  if @holder != id { return }
+  @holder = none
+  @world.release()
+}
 
-pub fn leave() { (@pointer, @world.pointer) = (none, none) }
+pub fn leave(id: Int) {
+  if may_use_tool(id) { (@pointer, @world.pointer) = (none, none) }
+}
+
+fn may_use_tool(id: Int) -> Bool { @holder is none or @holder == id }
 
 fn place_of(seen: Pointer) -> Vec2 {
   shown = camera.framing(seen.aspect, @world.camera_rise)

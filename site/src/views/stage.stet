@@ -49,7 +49,7 @@ task play {
 
 fn pointer_of(event: PointerEvent) -> lab.Pointer {
   size = vec2(F32(event.width), F32(event.height)).max(vec2(1, 1))
-  lab.Pointer { uv: vec2(F32(event.x), F32(event.y)) / size, aspect: size.x / size.y }
+  lab.Pointer { id: event.id, uv: vec2(F32(event.x), F32(event.y)) / size, aspect: size.x / size.y }
 }
 
 pub view Stage() {
@@ -61,9 +61,9 @@ pub view Stage() {
       on.mount={@screen = element}
       on.pointerdown={if event.button == 0 { lab.press(pointer_of(event)) }}
       on.pointermove={lab.point(pointer_of(event))}
-      on.pointerup={lab.release()}
-      on.pointercancel={lab.release()}
-      on.pointerleave={lab.leave()}
+      on.pointerup={lab.release(event.id)}
+      on.pointercancel={lab.release(event.id)}
+      on.pointerleave={lab.leave(event.id)}
     ></canvas>
     <Caption/>
     <Verdict/>
