@@ -429,3 +429,11 @@ test "a stroke is the same, whatever another finger or the mouse does meanwhile"
   touch(tab, vec2(0, 60), 3)
   expect figures(tab)[0] == if moment == "still" { "874" } else { "886" }
 }
+
+test "a bath that a pupil is steering by a dial isn't replaced by the next lesson" {
+  set_time_limit(20m)
+  tab = open_lab()
+  tab.type("Coiling", "100")
+  watch(tab, 57s)
+  expect tab.value("Coiling") == "100" and figures(tab)[0] == "857"
+}
