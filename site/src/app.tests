@@ -437,3 +437,32 @@ test "a bath that a pupil is steering by a dial isn't replaced by the next lesso
   watch(tab, 57s)
   expect tab.value("Coiling") == "100" and figures(tab)[0] == "857"
 }
+
+test "every way to steer the bath ends the demonstration, and just looking doesn't" {
+  set_time_limit(20m)
+  tab = open_tab("/")
+  switch = "Demonstrate them in turn"
+  dials = tab.texts(css("label:has(input[type=range])"))
+  expect dials.size >= 2
+  for dial in dials {
+    tab.type(dial, "77")
+    expect not tab.is_checked(switch)
+    tab.click(switch)
+  }
+
+  for recipe in tab.texts(css(".recipes button")) {
+    tab.click(recipe)
+    expect not tab.is_checked(switch)
+    tab.click(switch)
+  }
+
+  for tool in tab.texts(css(".tools button")) {
+    tab.click(tool)
+    tab.click("Pause")
+    tab.click("Resume")
+    expect tab.is_checked(switch)
+    _ = tap(tab, vec2(0, 70))
+    expect tab.is_checked(switch) == (tool == "Lens")
+    if tool != "Lens" { tab.click(switch) }
+  }
+}
