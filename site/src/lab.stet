@@ -45,9 +45,16 @@ pub fn set_demonstrating(is_on: Bool) {
   @lesson = if is_on { Lesson.growing } else { none }
 }
 
-pub fn set_warmth(percent: Int) { @world.set_warmth(F32(percent) / 100) }
+// A pupil who turns a dial has taken over, but may want to set both before resuming.
+pub fn set_warmth(percent: Int) {
+  @lesson = none
+  @world.set_warmth(F32(percent) / 100)
+}
 
-pub fn set_coiling(percent: Int) { @world.set_coiling(F32(percent) / 100) }
+pub fn set_coiling(percent: Int) {
+  @lesson = none
+  @world.set_coiling(F32(percent) / 100)
+}
 
 pub fn choose(tool: Tool) { @world.tool = tool }
 
