@@ -1,4 +1,5 @@
 // A line over the tank, which explains the lesson, or else says why nothing is growing.
+import ../bath { capacity }
 import ../bonds { Bead }
 import ../lab
 import ../lessons { Lesson }
@@ -10,16 +11,16 @@ table explain(lesson: Lesson) -> Str {
   :stopping  => "With one-handed stoppers everywhere, no chain grows for long."
 }
 
+table remedy(has_supply: Bool, has_tips: Bool, is_full: Bool) -> Str {
+  true  | true  | _     => ""
+  true  | false | false => "No tip is active. Paint in a starter, or snip a chain."
+  true  | false | true  => "No tip is active, and the bath is full. Snip a chain, or mix a new bath."
+  false | _     | false => "The supply has run out. Dip the rod, or paint in more beads."
+  false | _     | true  => "The supply has run out, and the bath is full. Dip the rod, or mix a new bath."
+}
+
 fn advice(beads: [Bead]) -> Str {
-  if not beads.any(bead => bead.is_loose()) {
-    return "The supply has run out. Dip the rod, or paint in more beads."
-  }
-
-  if not beads.any(bead => bead.is_tip) {
-    return "No tip is active. Paint in a starter, or snip a chain."
-  }
-
-  ""
+  remedy(beads.any(bead => bead.is_loose()), beads.any(bead => bead.is_tip), beads.size == capacity)
 }
 
 pub view Caption() {
