@@ -466,3 +466,13 @@ test "every way to steer the bath ends the demonstration, and just looking doesn
     if tool != "Lens" { tab.click(switch) }
   }
 }
+
+test "a pupil who has only a keyboard can paint a starter" {
+  tab = open_tab("/")
+  tab.click("Only beads")
+  tab.focus("Starters")
+  tab.press("shift+tab")
+  expect tab.is_focused(css("canvas"))
+  tab.press("space")
+  expect figures(tab)[..2] == ["851", "1"]
+}
