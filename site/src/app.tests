@@ -7,6 +7,7 @@ import ./camera
 import ./census { Shape }
 import ./chart { Bar, Chart }
 import ./recipes { Recipe }
+import ./tools { Tool }
 import ./world { World }
 
 with test_tabs
@@ -123,6 +124,11 @@ fn hue_of_shape(tab: BrowserTab, twin: World, wanted: Shape) -> Hue? {
 }
 
 fn figures(tab: BrowserTab) -> List<Text> { tab.texts(css(".figures dd")) }
+
+fn figures_of(twin: World) -> List<Text> {
+  beads = twin.bath.bonds.beads
+  ["{beads.size}", "{beads.count(bead => bead.is_tip)}", "{twin.bath.census.largest_size()}"]
+}
 
 test "a browser with no GPU is told so" {
   expect open_tab("/").is_visible("This page needs a browser that has WebGPU.")
@@ -475,4 +481,39 @@ test "a pupil who has only a keyboard can paint a starter" {
   expect tab.is_focused(css("canvas"))
   tab.press("space")
   expect figures(tab)[..2] == ["851", "1"]
+}
+
+test "every tool does by the keys what it does by a drag" {
+  set_time_limit(20m)
+  tab = open_lab()
+  var twin = grow(tab, :long_chains, 3), at = vec2(-56, 36)
+  tab.focus(css("canvas"))
+  for key in ["up", "up", "down"] { tab.press(key) }
+  for _ in 0..7 { tab.press("shift+left") }
+
+  // Each tool is dragged across the tank, and the next is dragged back.
+  for tool in Tool.all {
+    tab.press_in(tool.label, "enter")
+    tab.focus(css("canvas"))
+    tab.key_down("space")
+    tab.key_repeat("space")
+    for _ in 0..14 {
+      tab.press(if at.x < 0 { "shift+right" } else { "shift+left" })
+    }
+
+    tab.key_up("space")
+
+    twin.tool = tool
+    twin.press(at)
+    at.x = -at.x
+    twin.pointer = at
+    twin.release()
+    expect figures(tab)[..3] == figures_of(twin)
+    if tool == :lens { expect tab.has_text(css(".hint"), "hands held") }
+  }
+
+  watch(tab, 8s)
+  catch_up(edit twin, tab)
+  expect figures(tab)[..3] == figures_of(twin)
+  expect tab.texts(css(".verdict h2")) == [twin.verdict()?.material.label else "no verdict"]
 }
