@@ -28,6 +28,9 @@ body { margin: 0; background: #0e121b; }
 
 .stage { grid-area: stage; position: relative; overflow: hidden; }
 .stage canvas { position: absolute; inset: 0; width: 100%; height: 100%; touch-action: none; cursor: crosshair; }
+.stage canvas:focus-visible { outline-offset: -3px; }
+.keys { position: absolute; inset: auto 12px 6px; max-width: none; margin: 0; font-size: 13px; text-align: center; pointer-events: none; text-shadow: 0 1px 4px #0e121b; }
+canvas:not(:focus-visible) + .keys { display: none; }
 .stage .alert { position: absolute; inset: 40% 1rem auto; }
 
 .caption { position: absolute; inset: 1.8% 12px auto; max-width: none; margin: 0; font-size: clamp(12px, 1.2vw, 17px); text-align: center; color: #d3dcec; pointer-events: none; }

@@ -487,6 +487,7 @@ test "every tool does by the keys what it does by a drag" {
   set_time_limit(20m)
   tab = open_lab()
   var twin = grow(tab, :long_chains, 3), at = vec2(-56, 36)
+  tab.set_gpu_drawing(false)
   tab.focus(css("canvas"))
   for key in ["up", "up", "down"] { tab.press(key) }
   for _ in 0..7 { tab.press("shift+left") }
@@ -509,11 +510,24 @@ test "every tool does by the keys what it does by a drag" {
     twin.pointer = at
     twin.release()
     expect figures(tab)[..3] == figures_of(twin)
-    if tool == :lens { expect tab.has_text(css(".hint"), "hands held") }
+    if tool == :lens { expect tab.has_text(css(".hint"), " held.") }
   }
 
   watch(tab, 8s)
   catch_up(edit twin, tab)
   expect figures(tab)[..3] == figures_of(twin)
   expect tab.texts(css(".verdict h2")) == [twin.verdict()?.material.label else "no verdict"]
+}
+
+test "a tool that's held by a key is let go when the tank loses the focus" {
+  tab = open_tab("/")
+  tab.click("Only beads")
+  tab.focus(css("canvas"))
+  tab.key_down("space")
+  _ = tap(tab, vec2(0, 70))
+  expect figures(tab)[0] == "851"
+
+  tab.focus("Pause")
+  _ = tap(tab, vec2(0, 70))
+  expect figures(tab)[0] == "852"
 }

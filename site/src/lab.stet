@@ -1,15 +1,18 @@
 // The page's state, and all the ways to change it.
-import shading { Vec2 }
+import shading { Vec2, vec2 }
 import ./camera
 import ./chart { Chart }
 import ./lessons { Lesson }
 import ./recipes { Recipe }
+import ./tank
 import ./tools { Tool }
 import ./world { World }
 
+// Each finger, pen or mouse has its own id.
+pub type Hand = pointer(id: Int) | keys
+
 // `uv` runs from (0, 0) to (1, 1) across a picture, whose width over its height is `aspect`.
-// Each finger, pen or mouse has its own `id`.
-pub data Pointer { id: Int, uv: Vec2, aspect: F32 }
+pub data Pointer { hand: Hand, uv: Vec2, aspect: F32 }
 
 pub var world = World(Lesson.growing.recipe)
 pub var lesson: Lesson? = Lesson.growing
@@ -17,7 +20,7 @@ pub var is_paused = false
 var pointer: Pointer? = none
 
 // There's one tool. Whoever presses it has it until they let go, and the others are ignored.
-var holder: Int? = none
+var holder: Hand? = none
 
 pub live lengths = Chart(@world.bath.census)
 
@@ -59,31 +62,41 @@ pub fn set_coiling(percent: Int) {
 pub fn choose(tool: Tool) { @world.tool = tool }
 
 pub fn point(seen: Pointer) {
-  if not may_use_tool(seen.id) { return }
+  if not may_use_tool(seen.hand) { return }
   @pointer = seen
   @world.pointer = place_of(seen)
 }
 
-pub fn press(seen: Pointer) {
-  if not may_use_tool(seen.id) { return }
-  (@holder, @pointer) = (seen.id, seen)
+// The keys take the tool on from where it is, or else from the middle of the tank.
+pub fn move_by_keys(offset: Vec2) {
+  if not may_use_tool(:keys) { return }
+  from = @world.pointer else vec2(0, tank.depth / 2)
+  @pointer = none
+  @world.pointer = camera.nearest_in_view(from + offset, @world.camera_rise)
+}
+
+// Presses the tool where this hand has just put it.
+pub fn press(hand: Hand) {
+  if not may_use_tool(hand) { return }
+  at = @world.pointer else panic("a hand points before it presses")
+  @holder = hand
 
   // A pupil who does more than look has taken over, and will want to see what happens.
   if @world.tool != :lens { (@is_paused, @lesson) = (false, none) }
-  @world.press(place_of(seen))
+  @world.press(at)
 }
 
-pub fn release(id: Int) {
-  if @holder != id { return }
+pub fn release(hand: Hand) {
+  if @holder != hand { return }
   @holder = none
   @world.release()
 }
 
-pub fn leave(id: Int) {
-  if may_use_tool(id) { (@pointer, @world.pointer) = (none, none) }
+pub fn leave(hand: Hand) {
+  if may_use_tool(hand) { (@pointer, @world.pointer) = (none, none) }
 }
 
-fn may_use_tool(id: Int) -> Bool { @holder is none or @holder == id }
+fn may_use_tool(hand: Hand) -> Bool { @holder is none or @holder == hand }
 
 fn place_of(seen: Pointer) -> Vec2 {
   shown = camera.framing(seen.aspect, @world.camera_rise)

@@ -2,7 +2,7 @@
 import browser
 import gpu
 import graphics
-import shading { vec2 }
+import shading { Vec2, vec2 }
 import ../art/scene
 import ../lab
 import ../motion
@@ -49,22 +49,63 @@ task play {
 
 fn pointer_of(event: PointerEvent) -> lab.Pointer {
   size = vec2(F32(event.width), F32(event.height)).max(vec2(1, 1))
-  lab.Pointer { id: event.id, uv: vec2(F32(event.x), F32(event.y)) / size, aspect: size.x / size.y }
+  lab.Pointer { hand: :pointer(event.id), uv: vec2(F32(event.x), F32(event.y)) / size, aspect: size.x / size.y }
+}
+
+fn pointer_down(event: PointerEvent) {
+  if event.button != 0 { return }
+  lab.point(pointer_of(event))
+  lab.press(:pointer(event.id))
+}
+
+table arrow(key: Str) -> Vec2? {
+  "ArrowLeft" => vec2(-1, 0)
+  "ArrowRight" => vec2(1, 0)
+  "ArrowUp" => vec2(0, -1)
+  "ArrowDown" => vec2(0, 1)
+  else => none
+}
+
+// An arrow moves the tool by about one bead, and Space or Enter is the mouse's button.
+fn key_down(event: KeyEvent) {
+  if event.ctrl or event.alt or event.meta { return }
+  if arrow(event.key) is some(way) {
+    event.prevent_default()
+    lab.move_by_keys(way * (if event.shift { 8 } else { 2 }))
+  } else if event.key is " " | "Enter" {
+    event.prevent_default()
+    if event.repeat { return }
+    lab.move_by_keys(Vec2.zero())
+    lab.press(:keys)
+  }
+}
+
+fn key_up(event: KeyEvent) {
+  if event.key is " " | "Enter" { lab.release(:keys) }
+
+  // Someone who has tabbed to the tank needs to see where the tool is.
+  if event.key == "Tab" { lab.move_by_keys(Vec2.zero()) }
 }
 
 pub view Stage() {
   <div class="stage">
     <canvas
       class.faded={lab.is_changing_bath}
-      role="img"
+      role="application"
+      tabindex="0"
+      aria-describedby="keys"
       aria-label="A glass tank, in which two-handed beads link into chains, loops and nets."
       on.mount={@screen = element}
-      on.pointerdown={if event.button == 0 { lab.press(pointer_of(event)) }}
+      on.pointerdown={pointer_down(event)}
       on.pointermove={lab.point(pointer_of(event))}
-      on.pointerup={lab.release(event.id)}
-      on.pointercancel={lab.release(event.id)}
-      on.pointerleave={lab.leave(event.id)}
+      on.pointerup={lab.release(:pointer(event.id))}
+      on.pointercancel={lab.release(:pointer(event.id))}
+      on.pointerleave={lab.leave(:pointer(event.id))}
+      on.keydown={key_down(event)}
+      on.keyup={key_up(event)}
+      on.blur={lab.release(:keys)}
     ></canvas>
+    <p id="keys" class="keys">"The arrow keys move the tool, faster with Shift. Press or hold Space to use it."</p>
     <Caption/>
     <Verdict/>
     if @has_gpu == false {
