@@ -60,6 +60,9 @@ pub fn Rod.step(edit self, edit bath: Bath) {
     taken == Sample(old bath.census, (old self).touched(old bath.bodies)).stuck
   }
 
+  // On its way down it leaves the bath alone.
+  claim if @stuck is none { identical(bath, old bath) }
+
   // Until it lets go, it carries the whole of each molecule that's stuck to it, and nothing else.
   claim if @stuck is some(held) {
     every id, body in bath.bodies {
