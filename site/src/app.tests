@@ -255,11 +255,13 @@ test "a brush paints along a drag, and stops when it's let go outside the tank" 
   watch(tab, 200ms)
   expect figures(tab)[0] == "858"
 
+  // The way out of the tank is part of the drag, and makes one last dab.
   tab.point_at(css("h1"), 5, 5)
   tab.pointer_up()
+  expect figures(tab)[0] == "862"
   _ = point(tab, vec2(0, 40))
   watch(tab, 1s)
-  expect figures(tab)[0] == "858"
+  expect figures(tab)[0] == "862"
 }
 
 test "the chosen brush paints, until the bath says that it's full" {
