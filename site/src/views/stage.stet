@@ -49,7 +49,11 @@ task play {
 
 fn pointer_of(event: PointerEvent) -> lab.Pointer {
   size = vec2(F32(event.width), F32(event.height)).max(vec2(1, 1))
-  lab.Pointer { hand: :pointer(event.id), uv: vec2(F32(event.x), F32(event.y)) / size, aspect: size.x / size.y }
+  lab.Pointer {
+    hand: :pointer(event.id),
+    uv: vec2(F32(event.x), F32(event.y)) / size,
+    aspect: size.x / size.y,
+  }
 }
 
 fn pointer_down(event: PointerEvent) {
@@ -59,11 +63,11 @@ fn pointer_down(event: PointerEvent) {
 }
 
 table arrow(key: Str) -> Vec2? {
-  "ArrowLeft" => vec2(-1, 0)
+  "ArrowLeft"  => vec2(-1, 0)
   "ArrowRight" => vec2(1, 0)
-  "ArrowUp" => vec2(0, -1)
-  "ArrowDown" => vec2(0, 1)
-  else => none
+  "ArrowUp"    => vec2(0, -1)
+  "ArrowDown"  => vec2(0, 1)
+  else         => none
 }
 
 // An arrow moves the tool by about one bead, and Space or Enter is the mouse's button.
@@ -105,7 +109,9 @@ pub view Stage() {
       on.keyup={key_up(event)}
       on.blur={lab.release(:keys)}
     ></canvas>
-    <p id="keys" class="keys">"The arrow keys move the tool, faster with Shift. Press or hold Space to use it."</p>
+    <p id="keys" class="keys">
+      "The arrow keys move the tool, faster with Shift. Press or hold Space to use it."
+    </p>
     <Caption/>
     <Verdict/>
     if @has_gpu == false {
