@@ -76,6 +76,8 @@ pub fn Bath.scatter(edit self, kind: Kind, count: Size) {
   @add(kind, places)
 }
 
+pub fn Bath.whole_seconds(self) -> Int { @time.to_int_clamped() }
+
 pub fn Bath.is_full(self) -> Bool { @bodies.size == capacity }
 
 // Where the largest molecule comes nearest to the middle of the tank.

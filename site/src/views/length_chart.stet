@@ -1,4 +1,5 @@
 // Shows the length chart, and the figures that go with it.
+import ../bath { Bath }
 import ../census { Shape }
 import ../chart { Bar }
 import ../lab
@@ -24,7 +25,7 @@ pub view LengthChart() {
       <div><dt>"Beads in all"</dt><dd>{lab.lengths.total()}</dd></div>
       <div><dt>"Active tips"</dt><dd>{@tips}</dd></div>
       <div><dt>"Longest"</dt><dd>{@largest}</dd></div>
-      <div><dt>"Time"</dt><dd><BathClock seconds={F64(lab.world.bath.time)}/></dd></div>
+      <div><dt>"Time"</dt><dd><BathClock/></dd></div>
     </dl>
   </section>
 }
@@ -44,8 +45,13 @@ view BarRow(bar: Bar) {
   </li>
 }
 
-view BathClock(seconds: F64) {
-  live whole = seconds.to_int_clamped()
+view BathClock() {
+  live seconds = F64(lab.world.bath.time)
 
-  <time datetime="PT{seconds.to_fixed(3)}S">"{@whole / 60}:{(@whole % 60).zero_pad(2)}"</time>
+  <time datetime="PT{@seconds.to_fixed(3)}S">{clock_face(lab.world.bath)}</time>
+}
+
+fn clock_face(bath: Bath) -> Text {
+  seconds = bath.whole_seconds()
+  "{seconds / 60}:{(seconds % 60).zero_pad(2)}"
 }
