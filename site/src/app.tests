@@ -533,3 +533,24 @@ test "a tool that's held by a key is let go when the tank loses the focus" {
   _ = tap(tab, vec2(0, 70))
   expect figures(tab)[0] == "852"
 }
+
+test "the clock counts whole seconds, stops for a pause, and starts again with a new bath" {
+  set_time_limit(20m)
+  tab = open_lab()
+  tab.set_gpu_drawing(false)
+  tab.click("Only beads")
+  wait(2700ms)
+  expect figures(tab)[3] == "0:02"
+
+  tab.click("Pause")
+  wait(5s)
+  expect figures(tab)[3] == "0:02"
+  tab.click("Resume")
+  wait(600ms)
+  expect figures(tab)[3] == "0:03"
+
+  tab.click("Loops")
+  expect figures(tab)[3] == "0:00"
+  wait(1200ms)
+  expect figures(tab)[3] == "0:01"
+}

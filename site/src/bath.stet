@@ -24,6 +24,7 @@ pub type Bath {
   pub readonly bonds: Bonds,
   pub readonly bodies: List<Body>,
   pub readonly census: Census,
+  pub readonly steps: Int = 0,
   pub readonly time: F32 = 0,
   pub conditions: Conditions = Conditions {},
   rng: Rng,
@@ -36,12 +37,17 @@ pub type Bath {
     has_only_gained_beads(old @bonds.beads, @bonds.beads)
   }
   claim every pub method except [add, scatter] { @bonds.beads.size == old @bonds.beads.size }
+  // Time passes only by steps.
+  claim @steps >= 0
+  claim every pub method except [step] { @steps == old @steps }
   // Only the rod picks beads up.
   claim every pub method except [carry] {
     if carries_nothing(old @bodies) { carries_nothing(@bodies) }
   }
 
 pub fn Bath.new(seed: Int) -> Bath {
+  claim result.steps == 0
+
   Bath { bonds: Bonds(), bodies: [], census: Census(Bonds()), rng: random.new(seed) }
 }
 
@@ -76,7 +82,12 @@ pub fn Bath.scatter(edit self, kind: Kind, count: Size) {
   @add(kind, places)
 }
 
-pub fn Bath.whole_seconds(self) -> Int { @time.to_int_clamped() }
+// What the clock shows.
+pub fn Bath.whole_seconds(self) -> Int {
+  claim 60 * result <= @steps < 60 * (result + 1)
+
+  @time.to_int_clamped()
+}
 
 pub fn Bath.is_full(self) -> Bool { @bodies.size == capacity }
 
@@ -143,11 +154,13 @@ pub fn Bath.drop_all(edit self) {
 }
 
 pub fn Bath.step(edit self) {
+  claim @steps == old @steps + 1
   claim has_only_grown(old @bonds.beads, @bonds.beads)
   claim only_tips_have_bonded(old @bonds.beads, @bonds.beads)
   claim keeps_carried_apart(old @bonds.beads, @bonds.beads, @bodies)
   claim carries_the_same(old @bodies, @bodies)
 
+  @steps += 1
   @time += step_seconds
   near = Neighbors(@bodies)
   for id, urge in urges.of_beads(self, near) { @bodies[id].velocity += urge * step_seconds }
@@ -162,6 +175,7 @@ fn Bath.react(edit self, touches: [(BeadId, BeadId)]) {
   claim only_tips_have_bonded(old @bonds.beads, @bonds.beads)
   claim keeps_carried_apart(old @bonds.beads, @bonds.beads, old @bodies)
   claim carries_the_same(old @bodies, @bodies)
+  claim @steps == old @steps
 
   if touches.is_empty() { return }
   for (tip, other) in touches {

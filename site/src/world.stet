@@ -36,6 +36,8 @@ pub type World {
   claim every method except [step, press, release, refill] {
     identical(@bath.bonds, old @bath.bonds)
   }
+  // The clock goes on only at a step, and goes back only for a new bath.
+  claim every method except [step, refill] { @bath.steps == old @bath.steps }
   // A tool is in use only from a press until the release.
   claim every method except [press, release, refill] { @stroke?.tool == old @stroke?.tool }
 
@@ -43,7 +45,7 @@ pub fn World.new(recipe: Recipe) -> World { World { bath: recipe.mix(1) } }
 
 // Each new bath has its own seed. The hot plate stays as it was set.
 pub fn World.refill(edit self, recipe: Recipe) {
-  claim @stroke is none and @rod is none
+  claim @stroke is none and @rod is none and @bath.steps == 0
   claim every bead in @bath.bonds.beads { bead.partners.size == 0 }
 
   var mixed = recipe.mix(@seed + 1)
@@ -113,6 +115,8 @@ pub fn World.verdict(self) -> Sample? {
 pub fn World.step(edit self) {
   spec before = old @bath.bonds.beads
   spec in_use = old @stroke?.tool
+
+  claim @bath.steps == old @bath.steps + 1
 
   // No bead is ever lost, and only a brush adds one.
   claim keeps_beads(before, @bath.bonds.beads)
