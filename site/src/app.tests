@@ -100,7 +100,7 @@ fn grow(tab: BrowserTab, recipe: Recipe, seconds: Int) -> World {
 fn catch_up(edit twin: World, tab: BrowserTab) {
   stamp = tab.attribute(css("time"), "datetime") else ""
   seconds = stamp.replace("PT", "").replace("S", "").to_float() else panic("there's no clock")
-  while F64(twin.bath.time) < seconds - 0.005 { twin.step() }
+  while F64(twin.bath.steps) / 60.0 < seconds - 0.005 { twin.step() }
 }
 
 // The commonest hue at the first few such beads, since one of them may be behind another.

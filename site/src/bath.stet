@@ -10,7 +10,7 @@ import ./changes {
   keeps_carried_apart, only_tips_have_bonded,
 }
 import ./contacts
-import ./motion { Conditions, step_seconds }
+import ./motion { Conditions, step_seconds, steps_per_second }
 import ./neighbors { Neighbors }
 import ./tank
 import ./urges
@@ -20,6 +20,10 @@ pub const capacity = 1500
 
 const fastest_stir: F32 = 70
 
+const steps_per_day = 24 * 60 * 60 * steps_per_second
+
+// The clock goes by `steps`. `time` is in rough seconds, for whatever sways or flows. It starts
+// over each day, since an F32 that grew for a week would be too large for a step to change it.
 pub type Bath {
   pub readonly bonds: Bonds,
   pub readonly bodies: List<Body>,
@@ -86,7 +90,7 @@ pub fn Bath.scatter(edit self, kind: Kind, count: Size) {
 pub fn Bath.whole_seconds(self) -> Int {
   claim 60 * result <= @steps < 60 * (result + 1)
 
-  @time.to_int_clamped()
+  @steps / steps_per_second
 }
 
 pub fn Bath.is_full(self) -> Bool { @bodies.size == capacity }
@@ -161,7 +165,7 @@ pub fn Bath.step(edit self) {
   claim carries_the_same(old @bodies, @bodies)
 
   @steps += 1
-  @time += step_seconds
+  @time = if @steps % steps_per_day == 0 { 0 } else { @time + step_seconds }
   near = Neighbors(@bodies)
   for id, urge in urges.of_beads(self, near) { @bodies[id].velocity += urge * step_seconds }
 

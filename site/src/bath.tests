@@ -58,3 +58,11 @@ test "the thickest spot is on the largest molecule, though others are nearer to 
   bath.step()
   expect bath.thickest_spot() == bath.bodies[2].at
 }
+
+test "the clock and the motion go on, however long a bath has been left" {
+  seconds = each(1, 7, 400) * 86_400 - 1
+  var bath = Bath { ..Bath(1), steps: seconds * 60, time: 86_399 }
+  run(edit bath, 2)
+  expect bath.whole_seconds() == seconds + 2
+  expect (bath.time - 1).abs() < 0.001
+}

@@ -7,7 +7,8 @@ import ./bonds { Bead, BeadId }
 import ./neighbors { Neighbors }
 import ./tank { bead_radius, bond_length }
 
-pub const step_seconds: F32 = 1.0 / 60.0
+pub const steps_per_second = 60
+pub const step_seconds: F32 = 1 / F32(steps_per_second)
 pub const gravity: F32 = 70
 
 // How near two beads can come before they push each other away.

@@ -3,6 +3,7 @@ import ../bath { Bath }
 import ../census { Shape }
 import ../chart { Bar }
 import ../lab
+import ../motion { steps_per_second }
 import ./history_chart { HistoryChart }
 
 pub view LengthChart() {
@@ -46,7 +47,7 @@ view BarRow(bar: Bar) {
 }
 
 view BathClock() {
-  live seconds = F64(lab.world.bath.time)
+  live seconds = F64(lab.world.bath.steps) / F64(steps_per_second)
 
   <time datetime="PT{@seconds.to_fixed(3)}S">{clock_face(lab.world.bath)}</time>
 }
