@@ -66,3 +66,13 @@ test "the clock and the motion go on, however long a bath has been left" {
   expect bath.whole_seconds() == seconds + 2
   expect (bath.time - 1).abs() < 0.001
 }
+
+// A bath that has these bonds, with each bead at its place.
+pub fn bath_of(bonds: Bonds, places: [Vec2]) -> Bath {
+  bodies = places.map(at => Body { at, heading: vec2(1, 0), age: 10 })
+  Bath { ..Bath(1), bonds, bodies, census: Census(bonds) }
+}
+
+pub fn middle_of_bond(bath: Bath, a: BeadId, b: BeadId) -> Vec2 {
+  bath.bodies[a].at.mix(bath.bodies[b].at, 0.5)
+}

@@ -1,5 +1,7 @@
 import shading { vec2 }
-import ./helpers { run }
+import ./bath { bath_of, middle_of_bond }
+import ./bonds { BeadId }
+import ./helpers { chain_of, run }
 import ./recipes { Recipe }
 import ./tank
 
@@ -86,4 +88,60 @@ test "the scissors miss a bond whose middle is beyond their reach" {
   var bath = pair
   _ = Stroke.begin(:snip, middle + direction(F32(each(0..6))) * F32(distance), edit bath)
   expect bath.bonds.beads[0].partners.is_empty() == is_cut
+}
+
+fn straight_chain(size: Size) -> Bath {
+  bath_of(chain_of(size), List.filled_by(size, id => vec2(F32(id) * 2.1 - 20, 38)))
+}
+
+// Each bond is listed once, with its earlier bead first.
+fn bonds_in(bath: Bath) -> List<(BeadId, BeadId)> {
+  var pairs = List<(BeadId, BeadId)>()
+  for id, bead in bath.bonds.beads {
+    for other in bead.partners {
+      if id < other { pairs.push((id, other)) }
+    }
+  }
+
+  pairs
+}
+
+fn bonds_under_blade(bath: Bath, at: Vec2) -> List<(BeadId, BeadId)> {
+  bonds_in(bath).filter(((a, b)) => (middle_of_bond(bath, a, b) - at).length() < 1.6)
+}
+
+fn snip_only(edit bath: Bath, a: BeadId, b: BeadId) {
+  middle = middle_of_bond(bath, a, b)
+  expect bonds_under_blade(bath, middle) == [(a, b)]
+  _ = Stroke.begin(:snip, middle, edit bath)
+}
+
+test "the scissors cut a bond that's a tenth of a second old" {
+  var bath = straight_chain(6)
+  bath.add(:plain, [bath.bodies[5].at + vec2(2.1, 0)])
+  bath.step()
+  expect bath.census.molecule_of(0).size == 7 and not bath.bonds.beads[5].is_tip
+  for _ in 0..6 { bath.step() }
+
+  snip_only(edit bath, 5, 6)
+  expect bath.census.molecule_of(0).size == 6
+  expect bath.bonds.beads[6].is_loose() and bath.bonds.beads[5].is_tip
+}
+
+test "the scissors spare the other bond of a bead that was cut, for half a second" {
+  (steps, is_cut) = each((15, false), (29, false), (30, true))
+  var bath = straight_chain(21)
+  snip_only(edit bath, 9, 10)
+  expect bath.census.molecule_of(0).size == 10
+
+  for _ in 0..steps { bath.step() }
+  before = bonds_in(bath)
+  snip_only(edit bath, 8, 9)
+  expect bonds_in(bath) == before.filter(bond => not is_cut or bond != (8, 9))
+  if is_cut { return }
+
+  // A snip that cut nothing doesn't make the wait longer.
+  for _ in steps..45 { bath.step() }
+  snip_only(edit bath, 8, 9)
+  expect bath.census.molecule_of(0).size == 9 and bath.bonds.beads[9].is_loose()
 }
