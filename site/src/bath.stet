@@ -7,7 +7,7 @@ import ./bonds { BeadId, Bonds, Kind }
 import ./census { Census }
 import ./changes {
   carries_nothing, carries_the_same, has_only_been_cut, has_only_gained_beads, has_only_grown,
-  keeps_carried_apart, only_tips_have_bonded,
+  has_cut_sparingly, keeps_carried_apart, only_tips_have_bonded, was_cut_in_last_half_second,
 }
 import ./contacts
 import ./motion { Conditions, step_seconds, steps_per_second }
@@ -22,6 +22,9 @@ const fastest_stir: F32 = 70
 
 const steps_per_day = 24 * 60 * 60 * steps_per_second
 
+// The step at which each bead was last cut, if it ever was.
+pub type CutSteps = Map<BeadId, Int>
+
 // The clock goes by `steps`. `time` is in rough seconds, for whatever sways or flows. It starts
 // over each day, since an F32 that grew for a week would be too large for a step to change it.
 pub type Bath {
@@ -31,6 +34,7 @@ pub type Bath {
   pub readonly steps: Int = 0,
   pub readonly time: F32 = 0,
   pub conditions: Conditions = Conditions {},
+  cut_at: CutSteps = Map(),
   rng: Rng,
 }
   // Every bead has a body, and the census is never out of date.
@@ -41,6 +45,8 @@ pub type Bath {
     has_only_gained_beads(old @bonds.beads, @bonds.beads)
   }
   claim every pub method except [add, scatter] { @bonds.beads.size == old @bonds.beads.size }
+  // Only a snip counts a bead as cut.
+  claim every pub method except [snip] { identical(@cut_at, old @cut_at) }
   // Time passes only by steps.
   claim @steps >= 0
   claim every pub method except [step] { @steps == old @steps }
@@ -50,7 +56,7 @@ pub type Bath {
   }
 
 pub fn Bath.new(seed: Int) -> Bath {
-  claim result.steps == 0
+  claim result.steps == 0 and result.cut_at.size == 0
 
   Bath { bonds: Bonds(), bodies: [], census: Census(Bonds()), rng: random.new(seed) }
 }
@@ -121,17 +127,42 @@ pub fn Bath.stir(edit self, at: Vec2, radius: F32, velocity: Vec2) {
 // is spared, so that one snip makes one cut and doesn't shred the chain.
 pub fn Bath.snip(edit self, is_under_blade: fn(Vec2) -> Bool) {
   claim has_only_been_cut(old @bonds.beads, @bonds.beads)
+  claim has_cut_sparingly(old @bonds.beads, @bonds.beads, old @cut_at, @cut_at, @steps)
+
+  // A bond that was under the blade is left only if one of its beads was cut in the last half
+  // second, which may have been by this snip.
+  claim every id, bead in @bonds.beads {
+    every other in bead.partners {
+      not is_under_blade(middle_of_bond(old @bodies, id, other))
+        or was_cut_in_last_half_second(@cut_at, @steps, id)
+        or was_cut_in_last_half_second(@cut_at, @steps, other)
+    }
+  }
 
   for id in 0..@bodies.size {
     invariant has_only_been_cut(old @bonds.beads, @bonds.beads)
+    invariant has_cut_sparingly(old @bonds.beads, @bonds.beads, old @cut_at, @cut_at, @steps)
+    invariant every bead, body in @bodies {
+      identical(body, (old @bodies)[bead]) or was_cut_in_last_half_second(@cut_at, @steps, bead)
+    }
+
+    invariant every done in 0..id {
+      every other in @bonds.beads[done].partners {
+        not is_under_blade(middle_of_bond(old @bodies, done, other))
+          or was_cut_in_last_half_second(@cut_at, @steps, done)
+          or was_cut_in_last_half_second(@cut_at, @steps, other)
+      }
+    }
 
     found = @bonds.beads[id].partners.first_where(partner => {
       min(@bodies[id].rested, @bodies[partner].rested) > 0.5
-        and is_under_blade(@bodies[id].at.mix(@bodies[partner].at, 0.5))
+        and is_under_blade(middle_of_bond(@bodies, id, partner))
     })
 
     other = found else continue
     @bonds.cut(id, other)
+    @cut_at[id] = @steps
+    @cut_at[other] = @steps
 
     // The ends spring apart, or they'd join again at once.
     gap = @bodies[other].at - @bodies[id].at
@@ -141,6 +172,10 @@ pub fn Bath.snip(edit self, is_under_blade: fn(Vec2) -> Bool) {
   }
 
   @census = Census(@bonds)
+}
+
+pub fn middle_of_bond(bodies: [Body], a: BeadId, b: BeadId) -> Vec2 {
+  bodies[a].at.mix(bodies[b].at, 0.5)
 }
 
 // Lets a rod pull on each bead of the molecules that are stuck to it. Those are found afresh each

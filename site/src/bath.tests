@@ -72,7 +72,3 @@ pub fn bath_of(bonds: Bonds, places: [Vec2]) -> Bath {
   bodies = places.map(at => Body { at, heading: vec2(1, 0), age: 10 })
   Bath { ..Bath(1), bonds, bodies, census: Census(bonds) }
 }
-
-pub fn middle_of_bond(bath: Bath, a: BeadId, b: BeadId) -> Vec2 {
-  bath.bodies[a].at.mix(bath.bodies[b].at, 0.5)
-}

@@ -1,4 +1,5 @@
 // What may happen to the beads from one moment to a later one. These words are only for claims.
+import ./bath { CutSteps }
 import ./body { Body }
 import ./bonds { Bead, BeadId }
 
@@ -39,6 +40,34 @@ pub spec fn has_only_been_cut(before: [Bead], after: [Bead]) -> Bool {
         or (bead.partners.size < before[id].partners.size
           and bead.is_tip == (bead.partners.size > 0 or bead.kind == :starter)))
   }
+}
+
+// No chain has been shredded: a bead has lost at most one bond, and none if it had been cut in the
+// last half second. Those that lost one are noted as cut now, and no others are.
+pub spec fn has_cut_sparingly(
+  before: [Bead],
+  after: [Bead],
+  cut_before: CutSteps,
+  cut_after: CutSteps,
+  now: Int,
+) -> Bool {
+  after.size == before.size and every id, bead in before {
+    if identical(after[id], bead) {
+      cut_after.get(id) == cut_before.get(id)
+    } else {
+      cut_after.get(id) == now
+        and not was_cut_in_last_half_second(cut_before, now, id)
+        and every a in bead.partners {
+          every b in bead.partners {
+            a == b or after[id].partners.has(a) or after[id].partners.has(b)
+          }
+        }
+    }
+  }
+}
+
+pub spec fn was_cut_in_last_half_second(cut_at: CutSteps, now: Int, id: BeadId) -> Bool {
+  cut_at.get(id) is some(step) and now < step + 30
 }
 
 // Each new bond was made by a tip, and if it joins two tips, then both have stopped.

@@ -107,11 +107,11 @@ fn bonds_in(bath: Bath) -> List<(BeadId, BeadId)> {
 }
 
 fn bonds_under_blade(bath: Bath, at: Vec2) -> List<(BeadId, BeadId)> {
-  bonds_in(bath).filter(((a, b)) => (middle_of_bond(bath, a, b) - at).length() < 1.6)
+  bonds_in(bath).filter(((a, b)) => (middle_of_bond(bath.bodies, a, b) - at).length() < 1.6)
 }
 
 fn snip_only(edit bath: Bath, a: BeadId, b: BeadId) {
-  middle = middle_of_bond(bath, a, b)
+  middle = middle_of_bond(bath.bodies, a, b)
   expect bonds_under_blade(bath, middle) == [(a, b)]
   _ = Stroke.begin(:snip, middle, edit bath)
 }
@@ -144,4 +144,34 @@ test "the scissors spare the other bond of a bead that was cut, for half a secon
   for _ in steps..45 { bath.step() }
   snip_only(edit bath, 8, 9)
   expect bath.census.molecule_of(0).size == 9 and bath.bonds.beads[9].is_loose()
+}
+
+// It keeps its own note of when each bead last lost a bond. A small `aim` picks a new bond.
+test "in a growing bath, a bond under the blade is cut unless one of its beads just was" (
+  seed: u8,
+  snips: [(u8, u8); 16],
+) {
+  set_time_limit(120s)
+  var bath = Bath(seed), last_cut = List.filled(156, -99)
+  bath.scatter(:starter, 6)
+  bath.scatter(:brancher, 30)
+  bath.scatter(:plain, 120)
+  run(edit bath, 1)
+  for (delay, aim) in snips {
+    for _ in 0..delay % 40 { bath.step() }
+    before = bonds_in(bath).sorted_by(((a, b)) => max(bath.bodies[a].rested, bath.bodies[b].rested))
+    if before.is_empty() { continue }
+    aimed = before[aim % before.size]
+    at = middle_of_bond(bath.bodies, aimed.0, aimed.1)
+    under_blade = bonds_under_blade(bath, at)
+    _ = Stroke.begin(:snip, at, edit bath)
+
+    after = bonds_in(bath)
+    for (a, b) in before.filter(bond => not after.has(bond)) {
+      expect under_blade.has((a, b)) and bath.steps - max(last_cut[a], last_cut[b]) >= 30
+      (last_cut[a], last_cut[b]) = (bath.steps, bath.steps)
+    }
+
+    for (a, b) in under_blade { expect bath.steps - max(last_cut[a], last_cut[b]) < 30 }
+  }
 }
