@@ -123,8 +123,8 @@ pub fn Bath.stir(edit self, at: Vec2, radius: F32, velocity: Vec2) {
   }
 }
 
-// Cuts each bond whose middle is under the blade. A bead that has only just gained or lost a bond
-// is spared, so that one snip makes one cut and doesn't shred the chain.
+// Cuts each bond whose middle is under the blade. A bead that was cut in the last half second is
+// spared, so that one snip makes one cut and doesn't shred the chain.
 pub fn Bath.snip(edit self, is_under_blade: fn(Vec2) -> Bool) {
   claim has_only_been_cut(old @bonds.beads, @bonds.beads)
   claim has_cut_sparingly(old @bonds.beads, @bonds.beads, old @cut_at, @cut_at, @steps)
@@ -155,7 +155,8 @@ pub fn Bath.snip(edit self, is_under_blade: fn(Vec2) -> Bool) {
     }
 
     found = @bonds.beads[id].partners.first_where(partner => {
-      min(@bodies[id].rested, @bodies[partner].rested) > 0.5
+      not is_spared(@cut_at, @steps, id)
+        and not is_spared(@cut_at, @steps, partner)
         and is_under_blade(middle_of_bond(@bodies, id, partner))
     })
 
@@ -172,6 +173,10 @@ pub fn Bath.snip(edit self, is_under_blade: fn(Vec2) -> Bool) {
   }
 
   @census = Census(@bonds)
+}
+
+fn is_spared(cut_at: CutSteps, now: Int, id: BeadId) -> Bool {
+  cut_at.get(id) is some(step) and now - step < steps_per_second / 2
 }
 
 pub fn middle_of_bond(bodies: [Body], a: BeadId, b: BeadId) -> Vec2 {
