@@ -13,23 +13,25 @@ pub table Shape | label: Str | noun: Str {
 // `held_hands` is twice the number of bonds, and a fork is a bead that has three of them.
 pub data Molecule { size: Int = 0, held_hands: Int = 0, forks: Int = 0 }
 
-// A molecule closes on itself once it has as many bonds as beads. A net does so, and has several
-// forks too.
+// A molecule has one loop once it has as many bonds as beads, and each further bond makes another.
+// A net has two loops or more, and several forks too.
 pub fn Molecule.shape(self) -> Shape {
   spec is_linked = @size != 1
   spec has_a_bond_per_bead = @held_hands >= 2 * @size
   claim (result == :single) == not is_linked
   claim (result == :chain) == (is_linked and @forks == 0 and not has_a_bond_per_bead)
   claim (result == :ring) == (is_linked and @forks == 0 and has_a_bond_per_bead)
-  claim (result == :net) == (is_linked and @forks >= 4 and has_a_bond_per_bead)
+  claim (result == :net) == (is_linked and @forks >= 4 and @held_hands > 2 * @size)
+  claim (result == :branched) == (is_linked and @forks != 0 and result != :net)
 
   is_closed = @held_hands >= 2 * @size
+  has_mesh = @held_hands > 2 * @size
   if @size == 1 { return :single }
   if @forks == 0 {
     return if is_closed { :ring } else { :chain }
   }
 
-  if is_closed and @forks >= 4 { :net } else { :branched }
+  if has_mesh and @forks >= 4 { :net } else { :branched }
 }
 
 // Both lists go by bead. A molecule is kept at its root, and the other places have empty ones.

@@ -1,6 +1,6 @@
 import random
 import ./bonds { Kind }
-import ./helpers { add_molecule, chain_of, joined, tangle }
+import ./helpers { add_bridged_ring, add_molecule, chain_of, joined, tangle }
 
 fn describe(bonds: Bonds) -> List<Text> {
   Census(bonds).molecules().map(molecule => "{molecule.shape().noun} of {molecule.size}")
@@ -25,27 +25,36 @@ test "a brancher makes a branch only once all three of its hands are held" {
   expect describe(bonds) == ["branched chain of 4"]
 }
 
-test "a molecule with four forks is a net once it closes on itself" {
+test "a molecule with four forks is a net once it has closed on itself twice" {
   kinds = [Kind.starter] + List.filled(4, Kind.brancher) + List.filled(5, Kind.plain)
   var bonds =
     joined(kinds, [(0, 1), (1, 2), (2, 3), (3, 4), (1, 5), (2, 6), (3, 7), (4, 8), (4, 9)])
   expect describe(bonds) == ["branched chain of 10"]
   _ = bonds.touch(5, 9)
+  expect describe(bonds) == ["branched chain of 10"]
+  _ = bonds.touch(6, 8)
   expect describe(bonds) == ["net of 10"]
 }
 
-test "three forks are too few for a net" {
+test "one loop is too few for a net, however many forks there are" {
   (forks, open, closed) = each(
     (0, "chain", "loop"),
     (1, "branched chain", "branched chain"),
     (3, "branched chain", "branched chain"),
-    (4, "branched chain", "net"),
-    (5, "branched chain", "net"),
+    (4, "branched chain", "branched chain"),
+    (5, "branched chain", "branched chain"),
   )
   var bonds = Bonds()
   add_molecule(edit bonds, 14, forks: forks)
   add_molecule(edit bonds, 12, forks: forks, is_closed: true)
   expect describe(bonds) == ["{open} of 14", "{closed} of 12"]
+}
+
+test "three forks are too few for a net" {
+  (forks, noun) = each((2, "branched chain"), (3, "branched chain"), (4, "net"), (5, "net"))
+  var bonds = Bonds()
+  add_bridged_ring(edit bonds, 16, forks: forks)
+  expect describe(bonds) == ["{noun} of 16"]
 }
 
 // A slow model, which adds the partners of all that it has until it can't have missed any.
@@ -82,6 +91,19 @@ fn closes_on_itself(bonds: Bonds, molecule: Set<BeadId>) -> Bool {
   not left.is_empty()
 }
 
+// It has two loops or more if it still closes on itself, whichever one of its bonds is cut.
+fn has_two_loops(bonds: Bonds, molecule: Set<BeadId>) -> Bool {
+  for id in molecule {
+    for other in bonds.beads[id].partners {
+      var opened = copy bonds
+      opened.cut(id, other)
+      if not closes_on_itself(opened, molecule) { return false }
+    }
+  }
+
+  molecule.size > 1
+}
+
 // Grows a few molecules from a mix that's rich in branchers. Unlike a `tangle`, it often has a net.
 fn thicket(seed: Int) -> Bonds {
   var rng = random.new(seed), bonds = joined([:starter, :starter], [])
@@ -94,7 +116,7 @@ fn thicket(seed: Int) -> Bonds {
 }
 
 test "each molecule has the shape that a slow search finds" {
-  var seen = Set<Shape>()
+  var seen = Set<Shape>(), has_seen_one_loop = false
   for seed in 0..150 {
     bonds = thicket(seed)
     census = Census(bonds)
@@ -106,13 +128,16 @@ test "each molecule has the shape that a slow search finds" {
         (0, false) => if molecule.size == 1 { :single } else { :chain }
         (0, true) => :ring
         (1..=3, _) | (_, false) => :branched
-        else => :net
+        else => if has_two_loops(bonds, molecule) { :net } else { :branched }
       }
 
       expect census.molecule_of(id).shape() == expected
       seen.add(expected)
+      if forks >= 4 and expected == :branched and closes_on_itself(bonds, molecule) {
+        has_seen_one_loop = true
+      }
     }
   }
 
-  expect seen.size == Shape.all.size
+  expect seen.size == Shape.all.size and has_seen_one_loop
 }

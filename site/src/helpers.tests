@@ -43,6 +43,27 @@ pub fn add_molecule(edit bonds: Bonds, size: Size, forks: Size = 0, is_closed: B
   }
 }
 
+// Adds a ring that has a bridge of three plain beads between its first and last forks. The other
+// forks hold a stopper each. Its first bead is a starter, and the last three are the bridge.
+pub fn add_bridged_ring(edit bonds: Bonds, size: Size, forks: Size = 4) {
+  first = bonds.beads.size
+  bonds.add(:starter)
+  var tip = first, piers = List<BeadId>()
+  for place in 1..size - forks - 1 {
+    tip = attach(edit bonds, tip, if place <= forks { :brancher } else { :plain })
+    if place == 1 or place == forks {
+      piers.push(tip)
+    } else if place < forks {
+      _ = attach(edit bonds, tip, :stopper)
+    }
+  }
+
+  _ = bonds.touch(tip, first) else panic("the ends didn't meet")
+  tip = piers[0]
+  for _ in 0..3 { tip = attach(edit bonds, tip, :plain) }
+  _ = bonds.touch(tip, piers[1]) else panic("the bridge didn't meet the ring")
+}
+
 fn attach(edit bonds: Bonds, tip: BeadId, kind: Kind) -> BeadId {
   added = bonds.beads.size
   bonds.add(kind)

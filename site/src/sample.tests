@@ -1,5 +1,5 @@
 import ./bonds { Bonds }
-import ./helpers { add_molecule, chain_of }
+import ./helpers { add_bridged_ring, add_molecule, chain_of }
 
 expect Sample(Census(Bonds()), []).material == :drip
 expect Sample(Census(chain_of(39)), [5]).material == :drip
@@ -17,7 +17,7 @@ test "a long molecule is rubbery only once it's a net" {
   for _ in 0..4 {
     fork = bonds.beads.size
     bonds.add(:brancher)
-    bonds.add(:stopper)
+    bonds.add(:plain)
     _ = bonds.touch(tip, fork)
     _ = bonds.touch(fork, fork + 1)
     tip = fork
@@ -25,6 +25,8 @@ test "a long molecule is rubbery only once it's a net" {
 
   expect Sample(Census(bonds), [0]).material == :fiber
   _ = bonds.touch(tip, 0)
+  expect Sample(Census(bonds), [0]).material == :fiber
+  _ = bonds.touch(41, 45)
   expect Sample(Census(bonds), [0]).material == :lump
 }
 
@@ -43,7 +45,7 @@ fn draw_out(pieces: [Piece]) -> (Material, List<Int>) {
     touched.push(bonds.beads.size)
     match piece {
       :chain(size) => add_molecule(edit bonds, size)
-      :net(size) => add_molecule(edit bonds, size, forks: 4, is_closed: true)
+      :net(size) => add_bridged_ring(edit bonds, size)
     }
   }
 
@@ -62,6 +64,7 @@ test "a net makes a lump only if it's long, and the largest that's touched" {
   expect draw_out([:net(39)]) == (:drip, [39])
   expect draw_out([:net(40)]) == (:lump, [40])
   expect draw_out([:chain(59), :net(50), :net(60)]) == (:lump, [60])
+  expect draw_out([:net(50), :chain(51)]) == (:fiber, [51])
 }
 
 test "of two molecules that are as large, the nearer decides" {

@@ -1,6 +1,11 @@
-import shading { vec2 }
-import ./census { Molecule }
+import math { tau }
+import shading { direction, vec2 }
+import ./bath { bath_of, middle_of_bond }
+import ./bonds { Bonds }
+import ./census { Molecule, Shape }
 import ./chart { Chart }
+import ./helpers { add_bridged_ring, add_molecule }
+import ./sample { Material }
 import ./tank
 
 fn run(edit world: World, seconds: Int) {
@@ -175,4 +180,54 @@ test "a drag paints and cuts the same, whether a step or the release comes next"
   patient.step()
   hasty.release()
   expect marks_left(hasty) == marks_left(patient)
+}
+
+// The beads start in a circle, and have had time to find their places.
+fn world_of(bonds: Bonds) -> World {
+  turn = tau / F32(bonds.beads.size)
+  places = List.filled_by(bonds.beads.size, id => vec2(0, 38) + direction(F32(id) * turn) * 14)
+  var world = World { bath: bath_of(bonds, places) }
+  run(edit world, 3)
+  world
+}
+
+// The bath's one molecule has this shape in the chart, the history and its color.
+fn expect_shape(world: World, shape: Shape) {
+  for chart in [Chart(world.bath.census), world.history.charts[world.history.charts.size - 1]] {
+    expect Shape.all.map(other => chart.beads_of_shape(other))
+      == Shape.all.map(other => if other == shape { Int(world.bath.bodies.size) } else { 0 })
+  }
+
+  wanted = colors.of_molecule(shape, world.bath.census.members[0].root)
+  expect world.dyes.all(dye => (dye.r - wanted.r).abs() + (dye.b - wanted.b).abs() < 0.01)
+}
+
+fn dip_and_show(edit world: World) -> Material? {
+  world.dip(world.bath.thickest_spot())
+  while world.verdict() is none { world.step() }
+  world.verdict()?.material
+}
+
+test "a ring with four forks is branched, and gives a fiber" {
+  var bonds = Bonds()
+  add_molecule(edit bonds, 44, forks: 4, is_closed: true)
+  var world = world_of(bonds)
+  expect world.bath.census.molecules() == [Molecule { size: 44, held_hands: 2 * 44, forks: 4 }]
+  expect_shape(world, :branched)
+  expect dip_and_show(edit world) == :fiber
+}
+
+test "a ring with four forks and a bridge is a net, and gives a lump until the bridge is cut" {
+  var bonds = Bonds()
+  add_bridged_ring(edit bonds, 45)
+  var world = world_of(bonds)
+  expect world.bath.census.molecules() == [Molecule { size: 45, held_hands: 2 * 46, forks: 4 }]
+  expect_shape(world, :net)
+  expect dip_and_show(edit world) == :lump
+
+  bridge = middle_of_bond(world.bath.bodies, 42, 43)
+  world.bath.snip(middle => (middle - bridge).length() < 0.01)
+  expect world.bath.census.molecules() == [Molecule { size: 45, held_hands: 2 * 45, forks: 4 }]
+  expect world.verdict()?.material == :fiber
+  expect Chart(world.bath.census).beads_of_shape(:branched) == 45
 }

@@ -1,7 +1,7 @@
 import shading { vec2 }
 import ../bonds { Bonds }
 import ../census { Census }
-import ../helpers { add_molecule }
+import ../helpers { add_bridged_ring, add_molecule }
 
 fn verdict_on(size: Size, forks: Size = 0, is_closed: Bool = false) -> Text {
   var bonds = Bonds()
@@ -21,13 +21,18 @@ test "a fiber's verdict gives its shape and its length" {
   expect verdict_on(41, is_closed: true) == "A loop of 41 beads is long enough to spin a thread."
   expect verdict_on(42, forks: 3, is_closed: true)
     == "A branched chain of 42 beads is long enough to spin a thread."
+  expect verdict_on(63, forks: 11, is_closed: true)
+    == "A branched chain of 63 beads is long enough to spin a thread."
 }
 
 test "a lump's verdict gives its beads and its forks" {
-  expect verdict_on(40, forks: 4, is_closed: true)
-    == "A net of 40 beads, tied at 4 forks, springs back."
-  expect verdict_on(63, forks: 11, is_closed: true)
-    == "A net of 63 beads, tied at 11 forks, springs back."
+  (size, forks, verdict) = each(
+    (40, 4, "A net of 40 beads, tied at 4 forks, springs back."),
+    (63, 11, "A net of 63 beads, tied at 11 forks, springs back."),
+  )
+  var bonds = Bonds()
+  add_bridged_ring(edit bonds, size, forks: forks)
+  expect explain(Sample(Census(bonds), [0])) == verdict
 }
 
 expect path_of([(vec2(1, 2), vec2(-3, 4.5)), (vec2(0, 7), vec2(0, 7))])

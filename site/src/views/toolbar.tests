@@ -1,5 +1,6 @@
+import ../bonds { Bonds }
 import ../census { Census }
-import ../helpers { joined }
+import ../helpers { add_bridged_ring, add_molecule, joined }
 
 test "the lens gives a bead's kind, its molecule and its hands" {
   bonds =
@@ -12,5 +13,15 @@ test "the lens gives a bead's kind, its molecule and its hands" {
     "A bead in a branched chain of 4, with 1 of 2 hands held. It's an active tip.",
     "A bead on its own, with 0 of 2 hands held.",
     "A starter on its own, with 0 of 2 hands held. It's an active tip.",
+  ]
+}
+
+test "the lens calls a molecule a net only if it has two loops" {
+  var bonds = Bonds()
+  add_molecule(edit bonds, 44, forks: 4, is_closed: true)
+  add_bridged_ring(edit bonds, 45)
+  expect [0, 44].map(id => describe(bonds.beads[id], Census(bonds).molecule_of(id))) == [
+    "A starter in a branched chain of 44, with 2 of 2 hands held.",
+    "A starter in a net of 45, with 2 of 2 hands held.",
   ]
 }
