@@ -1,6 +1,6 @@
 // These open the page in a tab that has a GPU. A bath always grows the same way from its seed, so a
 // test learns where to look by running a twin of the page's world.
-import shading { Vec2, vec2 }
+import shading { Vec2, direction, vec2 }
 import test_tabs { BrowserTab, css, open_blank_tab, open_tab, wait }
 import ./bonds { Bead }
 import ./camera
@@ -553,4 +553,35 @@ test "the clock counts whole seconds, stops for a pause, and starts again with a
   expect figures(tab)[3] == "0:00"
   wait(1200ms)
   expect figures(tab)[3] == "0:01"
+}
+
+fn places_of(twin: World, is_wanted: fn(Bead) -> Bool) -> List<Vec2> {
+  var places = List<Vec2>()
+  for id, bead in twin.bath.bonds.beads {
+    if is_wanted(bead) { places.push(twin.bath.bodies[id].at) }
+  }
+
+  places
+}
+
+// Whether the liquid is lit gold on most sides of this place.
+fn glows_gold(tab: BrowserTab, at: Vec2) -> Bool {
+  lit = [F32(0), 1.3, 2.5, 3.8, 5].count(angle => {
+    (x, y) = pixel_of(tab, at + direction(angle) * 2)
+    color = tab.color_at(css("canvas"), x, y)
+    color.r > color.b and color.g > color.b
+  })
+
+  lit >= 3
+}
+
+test "the picture has a gold glow round a tip, and none round a starter that has stopped" {
+  set_time_limit(20m)
+  tab = open_lab()
+  twin = grow(tab, :long_chains, 4)
+  tips = places_of(twin, bead => bead.is_tip)
+  stopped = places_of(twin, bead => bead.kind == :starter and not bead.is_tip)
+    .filter(at => tips.all(tip => (tip - at).length() > 7))
+  expect tips[..2].all(at => glows_gold(tab, at))
+  expect not stopped[..2].any(at => glows_gold(tab, at))
 }
