@@ -1,3 +1,5 @@
+import ../bath { bath_of }
+import ../helpers { joined, run }
 import ../recipes { Recipe }
 
 test "each bead is drawn with as many arms as it has hands, whether they're held or free" {
@@ -17,5 +19,27 @@ test "each bead is drawn with as many arms as it has hands, whether they're held
 
     // No arm hides another.
     expect arms.all(arm => arms.count(other => (other.hand - arm.hand).length() < 0.01) == 1)
+  }
+}
+
+// The arms that go to the GPU for the bead at this place.
+fn arms_at(figures: Figures, at: Vec2) -> Int {
+  figures.arms.items().count(arm => arm.shoulder == at and (arm.hand - at).length() > 0.5)
+}
+
+fn figures_of(bath: Bath) -> Figures { Figures(bath, List.filled(bath.bodies.size, white)) }
+
+test "a loose bead, a loose stopper and a loose brancher are drawn with two, one and three hands" {
+  places = [vec2(-30, 38), vec2(0, 38), vec2(30, 38)]
+  figures = figures_of(bath_of(joined([:plain, :stopper, :brancher], []), places))
+  expect places.map(at => arms_at(figures, at)) == [2, 1, 3]
+}
+
+test "every hand in a growing bath is drawn" {
+  var bath = each(Recipe.net, :loops, :short_chains).mix(1)
+  run(edit bath, 4)
+  figures = figures_of(bath)
+  for id, bead in bath.bonds.beads {
+    expect arms_at(figures, bath.bodies[id].at) == bead.kind.hands
   }
 }
