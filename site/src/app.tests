@@ -585,3 +585,23 @@ test "the picture has a gold glow round a tip, and none round a starter that has
   expect tips[..2].all(at => glows_gold(tab, at))
   expect not stopped[..2].any(at => glows_gold(tab, at))
 }
+
+// Holds the lens over a bead, and looks between its eyes and its smile, where an open mouth is.
+fn has_open_mouth(tab: BrowserTab, bead: Vec2) -> Bool {
+  center = point(tab, bead)
+  watch(tab, 200ms)
+  enlarged = 21 / Tool.lens.radius
+  expect hue_at(tab, center + (bead + vec2(0, -0.35) - center) * enlarged) != :dark  // Its brow.
+  hue_at(tab, center + (bead + vec2(0, 0.17) - center) * enlarged) == :dark
+}
+
+test "under the lens a tip's mouth is open, and that of a bead in the middle of a chain isn't" {
+  set_time_limit(20m)
+  tab = open_lab()
+  twin = grow(tab, :long_chains, 4)
+  tab.click("Lens")
+  tips = places_of(twin, bead => bead.kind == :plain and bead.is_tip)
+  middles = places_of(twin, bead => bead.kind == :plain and bead.partners.size == 2)
+  expect has_open_mouth(tab, tips[0])
+  expect not has_open_mouth(tab, middles[0])
+}

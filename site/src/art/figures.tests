@@ -1,5 +1,6 @@
+import shading { Camera2d }
 import ../bath { bath_of }
-import ../helpers { joined, run }
+import ../helpers { chain_of, joined, run }
 import ../recipes { Recipe }
 
 test "each bead is drawn with as many arms as it has hands, whether they're held or free" {
@@ -41,5 +42,42 @@ test "every hand in a growing bath is drawn" {
   figures = figures_of(bath)
   for id, bead in bath.bonds.beads {
     expect arms_at(figures, bath.bodies[id].at) == bead.kind.hands
+  }
+}
+
+// This is as close as the lens gets.
+const close_up = Viewpoint {
+  camera: Camera2d { top_left: vec2(0, 0), size: vec2(13, 13) },
+  pixel_size: 0.04,
+}
+
+type Mouth = open | smiling
+
+// An open mouth is inked in its middle, and a smile at its corners.
+fn mouth_at(figures: Figures, at: Vec2) -> Mouth? {
+  figure = try figures.beads.items().first_where(drawn => drawn.at == at)
+  inked = [vec2(0, 0.22), vec2(-0.25, 0.34), vec2(0.25, 0.34)].map(spot => {
+    figure.color_at(at + spot * figure.radius, close_up).r < figure.color.r * 0.25
+  })
+
+  match inked {
+    [true, false, false] => :open
+    [false, true, true] => :smiling
+    else => none
+  }
+}
+
+test "a chain's tips have open mouths, and the bead between them smiles" {
+  places = [vec2(-2, 38), vec2(0, 38), vec2(2, 38)]
+  figures = figures_of(bath_of(chain_of(3), places))
+  expect places.map(at => mouth_at(figures, at)) == [:open, :smiling, :open]
+}
+
+test "in a growing bath, a bead of any kind has an open mouth exactly if it's an active tip" {
+  var bath = each(Recipe.net, :loops, :short_chains).mix(1)
+  run(edit bath, 4)
+  figures = figures_of(bath)
+  for id, bead in bath.bonds.beads {
+    expect mouth_at(figures, bath.bodies[id].at) == if bead.is_tip { :open } else { :smiling }
   }
 }
