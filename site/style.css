@@ -85,7 +85,8 @@ canvas:not(:focus-visible) + .keys { display: none; }
 .nothing-yet { margin: 0; font-size: 12px; color: var(--faint); }
 .findings { display: grid; grid-template-columns: repeat(4, minmax(0, 1fr)); gap: 6px; font-size: 11px; line-height: 1.2; text-align: center; }
 .findings li { margin: 0; animation: appear 0.8s; }
-.findings svg { display: block; width: 100%; margin-bottom: 4px; border-radius: 6px; background: #171d2a; stroke: var(--dye); stroke-width: 1.1; stroke-linecap: round; }
+.findings svg { display: block; width: 100%; margin-bottom: 4px; border-radius: 6px; background: #171d2a; stroke-width: 1.1; stroke-linecap: round; }
+.findings path { stroke: var(--dye); }
 .findings .rod { stroke: #9db7c2; stroke-width: 3; }
 
 @media (max-width: 800px) {

@@ -30,7 +30,7 @@ fn watch(tab: BrowserTab, time: Duration) {
   wait(140ms)
 }
 
-type Hue = dark | gray | white | gold | red | pink | violet | green | blue_green
+type Hue = dark | gray | white | gold | red | pink | violet | green | blue
 
 fn pixel_of(tab: BrowserTab, at: Vec2, rise: F32 = 0) -> (F64, F64) {
   box = tab.bounding_box(css("canvas"))
@@ -78,7 +78,7 @@ fn hue_of(red: Int, green: Int, blue: Int) -> Hue {
   if most < 100 { return :dark }
   if least > 180 and most - least < 30 { return :white }
   if most - least < 65 { return :gray }
-  if red == least { return :blue_green }
+  if red == least and blue == most { return :blue }
   if blue == most { return :violet }
   if green == most { return :green }
   if blue > green { return :pink }
@@ -139,7 +139,7 @@ test "loose beads, chains, their bonds and their tips are drawn where they are" 
   tab = open_lab()
   twin = grow(tab, :long_chains, 4)
   expect hue_of_shape(tab, twin, :single) == :gray
-  expect hue_of_shape(tab, twin, :chain) == :blue_green
+  expect hue_of_shape(tab, twin, :chain) == :blue
   expect hue_of_beads(tab, twin, (bead, _) => bead.is_tip and bead.kind == :plain) == :gold
   expect hue_of_beads(tab, twin, (bead, _) => bead.kind == :starter) == :gold
   expect hue_at(tab, vec2(-40, -4)) == :dark
@@ -147,7 +147,7 @@ test "loose beads, chains, their bonds and their tips are drawn where they are" 
   bodies = twin.bath.bodies
   first = twin.bath.bonds.beads[0].partners[0]
   second = twin.bath.bonds.beads[first].partners[1]
-  expect hue_at(tab, bodies[first].at.mix(bodies[second].at, 0.5)) == :blue_green
+  expect hue_at(tab, bodies[first].at.mix(bodies[second].at, 0.5)) == :blue
 }
 
 test "stoppers, branchers, loops, branches and nets each have their color" {
@@ -221,7 +221,7 @@ test "the bath is still there after the GPU is lost" {
   twin = grow(tab, :long_chains, 3)
   tab.lose_gpu(missing_for: 1s)
   watch(tab, 3s)
-  expect hue_of_shape(tab, twin, :chain) == :blue_green
+  expect hue_of_shape(tab, twin, :chain) == :blue
 }
 
 test "a painted starter appears under the pointer, and grows a chain" {
@@ -281,8 +281,8 @@ test "the chosen brush paints, until the bath says that it's full" {
 test "the rod draws out a drip, a fiber or a lump, and the page says which" {
   set_time_limit(20m)
   (recipe, seconds, verdict, hue) = each(
-    (Recipe.only_beads, 1, "A drip", Hue.blue_green),
-    (:long_chains, 14, "A fiber", :blue_green),
+    (Recipe.only_beads, 1, "A drip", Hue.blue),
+    (:long_chains, 14, "A fiber", :blue),
     (:net, 14, "A rubbery lump", :violet),
   )
   tab = open_lab()

@@ -8,7 +8,7 @@ pub const tip = srgb(0xffc93c)
 
 const stopper = srgb(0xff5140)
 const brancher = srgb(0xf4f1e4)
-const chains = (srgb(0x2ff0c0), srgb(0x3aa8ff))
+const chains = (srgb(0x2fdcf5), srgb(0x3a96ff))
 const rings = (srgb(0xff5fc0), srgb(0xff94a6))
 const branched = (srgb(0x7fdc48), srgb(0xc8e85a))
 const nets = (srgb(0x9a86ff), srgb(0xc583ff))

@@ -1,12 +1,15 @@
 // The last few things that the rod drew out, each with a sketch.
 import shading { Vec2 }
 import ./bath { Bath }
+import ./census { Shape }
 import ./sample { Sample }
 
 const most_entries = 4
 
-// Each line of the sketch is a bond or a lone bead, measured from the tip of the rod.
-pub data Entry { key number: Int, sample: Sample, sketch: List<(Vec2, Vec2)> }
+// A bond or a lone bead, measured from the tip of the rod, and the shape of its own molecule.
+pub data Line { from: Vec2, to: Vec2, shape: Shape }
+
+pub data Entry { key number: Int, sample: Sample, sketch: List<Line> }
 
 // The newest entry is first.
 pub type Notebook { pub readonly entries: List<Entry> = [] }
@@ -19,15 +22,18 @@ pub fn Notebook.note(edit self, sample: Sample, bath: Bath, rod_tip: Vec2) {
   @entries.truncate(most_entries)
 }
 
-fn sketch(bath: Bath, rod_tip: Vec2) -> List<(Vec2, Vec2)> {
-  var lines = List<(Vec2, Vec2)>()
+fn sketch(bath: Bath, rod_tip: Vec2) -> List<Line> {
+  var lines = List<Line>()
   for id, body in bath.bodies {
     if not body.is_carried or body.at.y > 0 { continue }
     from = body.at - rod_tip
     partners = bath.bonds.beads[id].partners
-    if partners.is_empty() { lines.push((from, from)) }
+    shape = bath.census.molecule_of(id).shape()
+    if partners.is_empty() { lines.push(Line { from, to: from, shape }) }
     for other in partners {
-      if other > id { lines.push((from, bath.bodies[other].at - rod_tip)) }
+      if other > id {
+        lines.push(Line { from, to: bath.bodies[other].at - rod_tip, shape })
+      }
     }
   }
 

@@ -11,5 +11,8 @@ test "a sketch has one line for each bond or lone bead that the rod has lifted o
     [0, 2, 4],
     (id, edit body) => body.at = vec2(F32(id), if id is 2 | 3 { 5 } else { -9 }),
   )
-  expect sketch(bath, vec2(1, -20)) == [(vec2(-1, 11), vec2(0, 11)), (vec2(3, 11), vec2(3, 11))]
+  expect sketch(bath, vec2(1, -20)) == [
+    Line { from: vec2(-1, 11), to: vec2(0, 11), shape: :chain },
+    Line { from: vec2(3, 11), to: vec2(3, 11), shape: :single },
+  ]
 }

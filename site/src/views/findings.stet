@@ -1,7 +1,8 @@
 // What the rod has found.
 import shading { Vec2 }
+import ../census { Shape }
 import ../lab
-import ../notebook { Entry }
+import ../notebook { Entry, Line }
 import ../sample { Sample }
 
 fn explain(sample: Sample) -> Text {
@@ -40,19 +41,24 @@ pub view Findings() {
 }
 
 view Finding(entry: Entry) {
-  live side = max(entry.sketch.map(line => line.0.y).max() else 0, 16).to_int_clamped() + 10
+  live side = max(entry.sketch.map(line => line.from.y).max() else 0, 16).to_int_clamped() + 10
 
-  <li class="shape-{entry.sample.largest.shape().name}">
+  <li>
     <svg viewBox="{-@side / 2} -6 {@side} {@side}" aria-hidden="true">
       <path class="rod" d="M0 -6 V0"/>
-      <path d={path_of(entry.sketch)}/>
+      for shape in Shape.all {
+        <path class="shape-{shape.name}" d={path_of(entry.sketch, shape)}/>
+      }
     </svg>
     {entry.sample.material.label}
   </li>
 }
 
-fn path_of(lines: [(Vec2, Vec2)]) -> Text {
-  lines.map(((from, to)) => "M{coordinates(from)} L{coordinates(to)}").join(" ")
+fn path_of(lines: [Line], shape: Shape) -> Text {
+  lines
+    .filter(line => line.shape == shape)
+    .map(line => "M{coordinates(line.from)} L{coordinates(line.to)}")
+    .join(" ")
 }
 
 fn coordinates(at: Vec2) -> Text { "{F64(at.x).to_fixed(1)} {F64(at.y).to_fixed(1)}" }

@@ -35,5 +35,13 @@ test "a lump's verdict gives its beads and its forks" {
   expect explain(Sample(Census(bonds), [0])) == verdict
 }
 
-expect path_of([(vec2(1, 2), vec2(-3, 4.5)), (vec2(0, 7), vec2(0, 7))])
-  == "M1.0 2.0 L-3.0 4.5 M0.0 7.0 L0.0 7.0"
+test "a chain that's drawn out beside a branched one has a path, and so a color, of its own" {
+  lines = [
+    Line { from: vec2(1, 2), to: vec2(-3, 4.5), shape: :chain },
+    Line { from: vec2(5, 5), to: vec2(6, 6), shape: :branched },
+    Line { from: vec2(0, 7), to: vec2(0, 7), shape: :chain },
+  ]
+
+  expect path_of(lines, :chain) == "M1.0 2.0 L-3.0 4.5 M0.0 7.0 L0.0 7.0"
+  expect path_of(lines, :branched) == "M5.0 5.0 L6.0 6.0"
+}
