@@ -69,13 +69,13 @@ canvas:not(:focus-visible) + .keys { display: none; }
 .history path { fill: var(--dye); }
 .history .shape-single { opacity: 0.45; }
 
-.panel .legend { display: grid; grid-template-columns: 1.2fr 1fr 1fr; margin: 10px 0; font-size: 11.5px; color: var(--faint); }
-.legend li { margin: 0; white-space: nowrap; }
+.panel .legend { display: grid; grid-template-columns: 1fr 1.3fr; column-gap: 8px; margin: 10px 0; font-size: 11.5px; color: var(--faint); }
+.legend li { margin: 0; }
 .legend li::before { content: ""; display: inline-block; width: 8px; height: 8px; margin-right: 5px; border-radius: 50%; background: var(--dye); }
 
-.figures { display: grid; grid-template-columns: 1.3fr 1.2fr 1fr 0.8fr; gap: 0; }
-.figures dt { font-size: 11.5px; font-weight: 400; color: var(--faint); }
-.figures dd { font-size: 20px; font-weight: 600; line-height: 1.2; }
+.figures, .tally { display: grid; grid-template-columns: repeat(4, minmax(0, 1fr)); gap: 0; white-space: nowrap; }
+:is(.figures, .tally) dt { font-size: 11.5px; font-weight: 400; color: var(--faint); }
+:is(.figures, .tally) dd { font-size: 20px; font-weight: 600; line-height: 1.2; }
 
 .dials { display: grid; grid-template-columns: 1fr 1fr; gap: 18px; }
 .dials input { width: 100%; min-width: 0; }

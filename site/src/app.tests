@@ -172,9 +172,15 @@ test "a new bath's chart has every bead in its first bar" {
   tab = open_tab("/")
   tab.click("A net")
   expect tab.texts(css(".bars b")) == ["964", "0", "0", "0", "0", "0", "0", "0", "0"]
-  expect tab.texts(css(".legend li"))
-    == ["Single 964", "Chains 0", "Loops 0", "Branched 0", "Nets 0"]
+  expect tab.texts(css(".legend li")) == [
+    "964 single beads",
+    "0 chains with 0 beads",
+    "0 loops with 0 beads",
+    "0 branched chains with 0 beads",
+    "0 nets with 0 beads",
+  ]
   expect figures(tab) == ["964", "4", "1", "0:00"]
+  expect tab.texts(css(".tally dd")) == ["0", "0%", "–"]
 }
 
 test "the chart follows the bath, and stands still while that's paused" {
@@ -186,7 +192,14 @@ test "the chart follows the bath, and stands still while that's paused" {
   tips = twin.bath.bonds.beads.count(bead => bead.is_tip)
   expect tab.texts(css(".bars span")) == Bar.all.map(bar => "{bar.label}")
   expect tab.texts(css(".bars b")) == Bar.all.map(bar => "{chart.beads_in_bar(bar)}")
-  expect tab.texts(css(".legend .shape-ring")) == ["Loops {chart.beads_of_shape(:ring)}"]
+  loops = twin.bath.census.molecules().count(molecule => molecule.shape() == :ring)
+  expect tab.texts(css(".legend .shape-ring"))
+    == ["{loops} loops with {chart.beads_of_shape(:ring)} beads"]
+
+  molecules = twin.bath.census.molecules().count(molecule => molecule.size > 1)
+  linked = 880 - chart.beads_of_shape(:single)
+  expect tab.texts(css(".tally dd"))
+    == ["{molecules}", "{linked * 100 / 880}%", (F64(linked) / F64(molecules)).to_fixed(1)]
   expect figures(tab)[..3] == ["880", "{tips}", "{twin.bath.census.largest_size()}"]
 
   // The history may be up to a quarter of a second behind.

@@ -64,6 +64,19 @@ pub fn add_bridged_ring(edit bonds: Bonds, size: Size, forks: Size = 4) {
   _ = bonds.touch(tip, piers[1]) else panic("the bridge didn't meet the ring")
 }
 
+// A chain of 1 is a single bead.
+pub fn chains_of(sizes: [Size]) -> Bonds {
+  var bonds = Bonds()
+  for size in sizes { add_molecule(edit bonds, size) }
+  bonds
+}
+
+pub fn singles_chains_and_a_loop() -> Bonds {
+  var bonds = chains_of([1, 1, 1, 2, 5])
+  add_molecule(edit bonds, 12, is_closed: true)
+  bonds
+}
+
 fn attach(edit bonds: Bonds, tip: BeadId, kind: Kind) -> BeadId {
   added = bonds.beads.size
   bonds.add(kind)

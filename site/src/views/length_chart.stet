@@ -1,14 +1,16 @@
 // Shows the length chart, and the figures that go with it.
 import ../bath { Bath }
-import ../census { Shape }
-import ../chart { Bar }
+import ../census { Census, Shape }
+import ../chart { Bar, Chart }
 import ../lab
 import ../motion { steps_per_second }
+import ../tally { Tally, molecules_of_shape }
 import ./history_chart { HistoryChart }
+import ./tally_figures { TallyFigures }
 
 pub view LengthChart() {
   live tips = lab.world.bath.bonds.beads.count(bead => bead.is_tip)
-  live largest = lab.world.bath.census.largest_size()
+  live tally = Tally(lab.world.bath.census)
 
   <section class="chart">
     <h2>"Beads, by the length of their molecule"</h2>
@@ -19,16 +21,23 @@ pub view LengthChart() {
     <HistoryChart/>
     <ul class="legend">
       for shape in Shape.all {
-        <li class="shape-{shape.name}">"{shape.label} {lab.lengths.beads_of_shape(shape)}"</li>
+        <li class="shape-{shape.name}">{legend_line(shape, lab.world.bath.census, lab.lengths)}</li>
       }
     </ul>
     <dl class="figures">
       <div><dt>"Beads in all"</dt><dd>{lab.lengths.total()}</dd></div>
       <div><dt>"Active tips"</dt><dd>{@tips}</dd></div>
-      <div><dt>"Longest"</dt><dd>{@largest}</dd></div>
+      <div><dt>"Longest"</dt><dd>{@tally.longest}</dd></div>
       <div><dt>"Time"</dt><dd><BathClock/></dd></div>
     </dl>
+    <TallyFigures tally={@tally}/>
   </section>
+}
+
+fn legend_line(shape: Shape, census: Census, chart: Chart) -> Text {
+  beads = chart.beads_of_shape(shape)
+  if shape == :single { return beads.with_noun(shape.noun, shape.plural) }
+  "{molecules_of_shape(census, shape).with_noun(shape.noun, shape.plural)} with {beads} beads"
 }
 
 // A full track would be every bead in the bath.
