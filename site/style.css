@@ -68,6 +68,8 @@ canvas:not(:focus-visible) + .keys { display: none; }
 .history { display: block; width: 100%; height: 48px; border-radius: 3px; background: #171d2a; }
 .history path { fill: var(--dye); }
 .history .shape-single { opacity: 0.45; }
+.axis { position: relative; height: 16px; font-size: 10.5px; line-height: 12px; color: var(--faint); }
+.axis li { position: absolute; margin: 0; padding-top: 4px; translate: -50%; background: linear-gradient(currentColor 0 0) top / 1px 4px no-repeat; }
 
 .panel .legend { display: grid; grid-template-columns: 1fr 1.3fr; column-gap: 8px; margin: 10px 0; font-size: 11.5px; color: var(--faint); }
 .legend li { margin: 0; }
@@ -78,6 +80,8 @@ canvas:not(:focus-visible) + .keys { display: none; }
 :is(.figures, .tally) dd { font-size: 20px; font-weight: 600; line-height: 1.2; }
 
 .dials { display: grid; grid-template-columns: 1fr 1fr; gap: 18px; }
+.dial { position: relative; }
+.dial b { position: absolute; top: 0; right: 0; }
 .dials input { width: 100%; min-width: 0; }
 .demonstration { margin-top: 10px; font-size: 13px; }
 .recipes { display: flex; flex-wrap: wrap; gap: 6px; }

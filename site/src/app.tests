@@ -207,6 +207,11 @@ test "the chart follows the bath, and stands still while that's paused" {
     tab.bounding_box(css(".history .shape-chain")).height / tab.bounding_box(css(".history")).height
   expect (band * 880.0 - F64(880 - chart.beads_of_shape(:single))).abs() < 20.0
 
+  expect tab.texts(css(".axis li"))[..3] == ["0:00", "0:02", "0:04"]
+  (history, tick) = (tab.bounding_box(css(".history")), tab.bounding_box(css(".axis li", text: "0:04")))
+  along = (tick.x + tick.width / 2.0 - history.x) / history.width
+  expect (along * F64(twin.history.span()) - 4.0 * 60.0).abs() < 2.0
+
   track = tab.bounding_box(css(".bars li:nth-child(4) .track"))
   block = tab.bounding_box(css(".bars li:nth-child(4) .shape-chain"))
   expect (block.width / track.width * 880.0 - F64(chart.beads_in_block(:from_10, :chain))).abs()
@@ -218,6 +223,7 @@ test "each dial sets its own condition of the bath" {
   tab.type("Warmth", "30")
   tab.type("Coiling", "5")
   expect tab.value("Warmth") == "30" and tab.value("Coiling") == "5"
+  expect tab.texts(css(".dial b")) == ["30", "5"]
 }
 
 test "a new bath keeps the warmth, and has its own coiling" {
@@ -226,6 +232,7 @@ test "a new bath keeps the warmth, and has its own coiling" {
   tab.type("Coiling", "40")
   tab.click("Loops")
   expect tab.value("Warmth") == "80" and tab.value("Coiling") == "90"
+  expect tab.texts(css(".dial b")) == ["80", "90"]
 }
 
 test "the bath is still there after the GPU is lost" {

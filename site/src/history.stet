@@ -19,3 +19,6 @@ pub fn History.step(edit self, census: Census) {
 
   @steps += 1
 }
+
+// How many steps there are from the first chart to the last.
+pub fn History.span(self) -> Int { max(@charts.size - 1, 0) * @stride }

@@ -8,4 +8,5 @@ test "a long history is thinned evenly, and still starts at the start" {
   }
 
   expect history.charts.map(chart => chart.total()) == List.filled_by(50, second => Int(second))
+  expect history.span() == 49 * 60
 }

@@ -27,9 +27,13 @@ pub view Dials() {
 view Dial(label: Str, level: F32, on.turn: Int) {
   live percent: Int = (level * 100).round().to_int_clamped(0, 100)
 
-  <label>
-    {label} <input type="range" min="0" max="100" value={@percent} on.input={on.turn(value)}/>
-  </label>
+  <div class="dial">
+    <label>
+      {label} <input type="range" min="0" max="100" value={@percent} on.input={on.turn(value)}/>
+    </label>
+    // A screen reader has the number from the slider.
+    <b aria-hidden="true">{@percent}</b>
+  </div>
 }
 
 pub view Recipes() {

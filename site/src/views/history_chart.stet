@@ -2,9 +2,12 @@
 import ../census { Shape }
 import ../chart { Chart }
 import ../lab
+import ../motion { steps_per_second }
+import ./clock { minutes_and_seconds }
 
 pub view HistoryChart() {
   live charts = lab.world.history.charts
+  live span = lab.world.history.span()
 
   <svg
     class="history"
@@ -17,6 +20,25 @@ pub view HistoryChart() {
       <path class="shape-{shape.name}" d={outline(@charts, shape)}/>
     }
   </svg>
+  <ol class="axis" aria-label="Time, in minutes and seconds">
+    for seconds, percent in ticks(@span) {
+      <li style.left="{percent}%">{minutes_and_seconds(seconds)}</li>
+    }
+  </ol>
+}
+
+// Up to five round times, in seconds, and how far each is along a history of this many steps.
+fn ticks(span: Int) -> Map<Int, F64> {
+  last = span / steps_per_second
+  var gap = [1, 2, 5, 10, 15, 30].first_where(round => last / round < 5) else 60
+  while last / gap >= 5 { gap *= 2 }
+
+  var found = Map<Int, F64>()
+  for tick in 0..=last / gap {
+    found[tick * gap] = 100.0 * F64(tick * gap * steps_per_second) / F64(max(span, 1))
+  }
+
+  found
 }
 
 // A band reaches down to the floor, and those of the later shapes are painted over it.

@@ -5,6 +5,7 @@ import ../chart { Bar, Chart }
 import ../lab
 import ../motion { steps_per_second }
 import ../tally { Tally, molecules_of_shape }
+import ./clock { minutes_and_seconds }
 import ./history_chart { HistoryChart }
 import ./tally_figures { TallyFigures }
 
@@ -61,7 +62,4 @@ view BathClock() {
   <time datetime="PT{@seconds.to_fixed(3)}S">{clock_face(lab.world.bath)}</time>
 }
 
-fn clock_face(bath: Bath) -> Text {
-  seconds = bath.whole_seconds()
-  "{seconds / 60}:{(seconds % 60).zero_pad(2)}"
-}
+fn clock_face(bath: Bath) -> Text { minutes_and_seconds(bath.whole_seconds()) }
