@@ -19,7 +19,7 @@ body { margin: 0; background: #0e121b; }
   --faint: #97a3b8;
   --rule: #232b3b;
   display: grid;
-  grid-template: "stage panel" minmax(0, 1fr) "tools panel" auto / minmax(0, 1fr) 320px;
+  grid-template: "stage panel" minmax(0, 1fr) "tools panel" auto / minmax(0, 1fr) clamp(320px, 100vw - 850px, 420px);
   height: 100dvh;
   color: #e6ebf5;
   background: #0e121b;
@@ -51,45 +51,49 @@ canvas:not(:focus-visible) + .keys { display: none; }
 .tools svg { color: var(--dye, #cfe3f5); fill: var(--dye, none); }
 .hint { min-height: 1lh; margin: 7px 0 0; font-size: 13px; text-align: center; color: var(--faint); }
 
-.panel { grid-area: panel; padding: 10px 18px; overflow-y: auto; border-left: 1px solid var(--rule); }
+.panel { grid-area: panel; padding: 6px 18px; overflow-y: auto; border-left: 1px solid var(--rule); }
 .panel header { display: flex; align-items: center; justify-content: space-between; }
-.panel section { margin-top: 9px; padding-top: 9px; border-top: 1px solid var(--rule); }
+.panel section { margin-top: 6px; padding-top: 6px; border-top: 1px solid var(--rule); }
 .panel h1 { margin: 0; font-size: 19px; }
-.panel h2 { margin: 0 0 8px; font-size: 13px; }
+.panel h2 { margin: 0 0 5px; font-size: 13px; }
 .panel :is(ol, ul, dl, dd) { margin: 0; padding: 0; list-style: none; }
 
-.bars li { display: grid; grid-template-columns: 78px 1fr 32px; gap: 8px; align-items: center; margin: 0; font-size: 12px; }
+.bars li { display: grid; grid-template-columns: 78px 1fr 32px; gap: 8px; align-items: center; margin: 0; font-size: 12px; line-height: 16px; }
 .bars span { color: var(--faint); text-align: right; white-space: nowrap; }
 .bars b { font-weight: 500; text-align: right; }
 .track { display: flex; height: 12px; overflow: hidden; border-radius: 3px; background: #171d2a; }
 .track div { flex: none; background: var(--dye); }
 
-.panel .bars { margin-bottom: 10px; }
+.panel .bars { margin-bottom: 6px; }
 .history { display: block; width: 100%; height: 48px; border-radius: 3px; background: #171d2a; }
 .history path { fill: var(--dye); }
 .history .shape-single { opacity: 0.45; }
 .axis { position: relative; height: 16px; font-size: 10.5px; line-height: 12px; color: var(--faint); }
 .axis li { position: absolute; margin: 0; padding-top: 4px; translate: -50%; background: linear-gradient(currentColor 0 0) top / 1px 4px no-repeat; }
 
-.panel .legend { display: grid; grid-template-columns: 1fr 1.3fr; column-gap: 8px; margin: 10px 0; font-size: 11.5px; color: var(--faint); }
+.panel .legend { display: grid; grid-template-columns: 1fr 1.3fr; column-gap: 8px; margin: 4px 0 6px; font-size: 11.5px; line-height: 15px; color: var(--faint); }
 .legend li { margin: 0; }
 .legend li::before { content: ""; display: inline-block; width: 8px; height: 8px; margin-right: 5px; border-radius: 50%; background: var(--dye); }
 
 .figures, .tally { display: grid; grid-template-columns: repeat(4, minmax(0, 1fr)); gap: 0; white-space: nowrap; }
 :is(.figures, .tally) dt { font-size: 11.5px; font-weight: 400; color: var(--faint); }
-:is(.figures, .tally) dd { font-size: 20px; font-weight: 600; line-height: 1.2; }
+:is(.figures, .tally) dd { font-size: 18px; font-weight: 600; line-height: 1.2; }
 
 .dials { display: grid; grid-template-columns: 1fr 1fr; gap: 18px; }
 .dial { position: relative; }
 .dial b { position: absolute; top: 0; right: 0; }
 .dials input { width: 100%; min-width: 0; }
-.demonstration { margin-top: 10px; font-size: 13px; }
-.recipes { display: flex; flex-wrap: wrap; gap: 6px; }
+.dial label { gap: 0; }
+.demonstration { margin-top: 6px; font-size: 13px; }
+.recipes { display: flex; flex-wrap: wrap; gap: 4px; }
+.recipes button { padding-inline: 7px; font-size: 12px; }
 
 .nothing-yet { margin: 0; font-size: 12px; color: var(--faint); }
 .findings { display: grid; grid-template-columns: repeat(4, minmax(0, 1fr)); gap: 6px; font-size: 11px; line-height: 1.2; text-align: center; }
 .findings li { margin: 0; animation: appear 0.8s; }
-.findings svg { display: block; width: 100%; margin-bottom: 4px; border-radius: 6px; background: #171d2a; stroke-width: 1.1; stroke-linecap: round; }
+.findings :is(b, span) { display: block; font-weight: 500; }
+.findings span { color: var(--faint); }
+.findings svg { display: block; width: 100%; height: 56px; margin-bottom: 3px; border-radius: 6px; background: #171d2a; stroke-width: 1.1; stroke-linecap: round; }
 .findings path { stroke: var(--dye); }
 .findings .rod { stroke: #9db7c2; stroke-width: 3; }
 

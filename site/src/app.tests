@@ -208,7 +208,8 @@ test "the chart follows the bath, and stands still while that's paused" {
   expect (band * 880.0 - F64(880 - chart.beads_of_shape(:single))).abs() < 20.0
 
   expect tab.texts(css(".axis li"))[..3] == ["0:00", "0:02", "0:04"]
-  (history, tick) = (tab.bounding_box(css(".history")), tab.bounding_box(css(".axis li", text: "0:04")))
+  (history, tick) =
+    (tab.bounding_box(css(".history")), tab.bounding_box(css(".axis li", text: "0:04")))
   along = (tick.x + tick.width / 2.0 - history.x) / history.width
   expect (along * F64(twin.history.span()) - 4.0 * 60.0).abs() < 2.0
 
@@ -315,7 +316,9 @@ test "the rod draws out a drip, a fiber or a lump, and the page says which" {
   rod = twin.rod else panic("the rod has gone")
   largest = twin.verdict()?.largest else panic("the rod has no sample")
   expect tab.texts(css(".verdict h2")) == [verdict]
-  expect tab.texts(css(".findings li")) == [verdict]
+  expect tab.texts(css(".findings b")) == [verdict]
+  expect tab.texts(css(".findings span"))
+    == ["Longest {twin.notebook.entries[0].sample.largest.size}"]
   expect tab.texts(css(".verdict p")) == [
     match recipe {
       :only_beads => "Nothing here has linked up, so it runs like water."
@@ -363,7 +366,7 @@ test "a page that's left alone goes on to the next lesson" {
   set_time_limit(20m)
   tab = open_lab()
   watch(tab, 57s)
-  expect tab.texts(css(".findings li")) == ["A fiber"]
+  expect tab.texts(css(".findings b")) == ["A fiber"]
   expect tab.has_text(css(".caption"), "tie a net") and figures(tab)[0] == "964"
 }
 
@@ -624,4 +627,21 @@ test "under the lens a tip's mouth is open, and that of a bead in the middle of 
   middles = places_of(twin, bead => bead.kind == :plain and bead.partners.size == 2)
   expect has_open_mouth(tab, tips[0])
   expect not has_open_mouth(tab, middles[0])
+}
+
+test "at 1280 by 720 the whole of a sketch's label is in view" {
+  set_time_limit(20m)
+  tab = open_lab()
+  twin = grow(tab, :net, 14)
+  tab.set_gpu_drawing(false)
+  tab.resize(1280, 720)
+  tab.click("Dip the rod")
+  _ = tap(tab, twin.bath.thickest_spot())
+  wait(7s)
+  expect tab.texts(css(".findings b")) == ["A rubbery lump"]
+
+  (material, length) =
+    (tab.bounding_box(css(".findings b")), tab.bounding_box(css(".findings span")))
+  expect tab.bounding_box(css("h1")).y >= 0.0 and length.y + length.height <= 720.0
+  expect not material.overlaps(length) and not tab.overflows_horizontally(css(".findings li"))
 }

@@ -50,7 +50,8 @@ view Finding(entry: Entry) {
         <path class="shape-{shape.name}" d={path_of(entry.sketch, shape)}/>
       }
     </svg>
-    {entry.sample.material.label}
+    <b>{entry.sample.material.label}</b>
+    <span>"Longest {entry.sample.largest.size}"</span>
   </li>
 }
 
