@@ -1,7 +1,7 @@
 // Baths that are ready to run, each of which grows into something different.
 import ./bath { Bath }
 
-const plain_beads = 850
+pub const plain_beads = 850
 
 pub table Recipe | label: Str     | starters: Size | stoppers: Size | branchers: Size | coiling: F32 {
   long_chains    | "Long chains"  | 7              | 0              | 0               | 0.1
