@@ -20,6 +20,21 @@ fn material_of(molecule: Molecule) -> Material {
   if molecule.shape() == :net { :lump } else { :fiber }
 }
 
+// The same rule, for a whole bath. If a net ties for largest, the net decides.
+pub fn material_of_largest(census: Census) -> Material {
+  spec longest = census.largest_size()
+  claim (result == :drip) == (longest < 40)
+  claim (result == :lump)
+    == (longest >= 40
+      and any molecule in census.by_root { molecule.size == longest and molecule.shape() == :net })
+
+  size = census.largest_size()
+  largest = census.by_root.filter(molecule => molecule.size == size)
+  decider =
+    largest.first_where(molecule => molecule.shape() == :net) else largest.first() else return :drip
+  material_of(decider)
+}
+
 // `stuck` has one bead of each molecule that comes out on the rod.
 pub data Sample { material: Material, largest: Molecule, stuck: List<BeadId> }
 

@@ -13,7 +13,9 @@ import ./notebook { Notebook }
 import ./recipes { Recipe }
 import ./rod { Rod }
 import ./sample { Sample }
+import ./settings { Settings }
 import ./tools { Stroke, Tool }
+import ./trial { Outcome, Trial }
 import ./waves { Waves }
 
 // `dyes` has each bead's color, which lags behind its molecule's so that a change washes over it.
@@ -27,53 +29,84 @@ pub type World {
   pub readonly waves: Waves = Waves(),
   pub readonly history: History = History(),
   pub readonly notebook: Notebook = Notebook(),
+  pub readonly trial: Trial? = none,
   stroke: Stroke? = none,
   seed: Int = 1,
 }
   // The rod gives everything back before it goes.
   claim if @rod is none { carries_nothing(@bath.bodies) }
   // Only a step, a tool's press or release, or a new bath changes a bead or a bond.
-  claim every method except [step, press, release, refill] {
+  claim every method except [step, press, release, refill, start_trial] {
     identical(@bath.bonds, old @bath.bonds)
   }
   // The clock goes on only at a step, and goes back only for a new bath.
-  claim every method except [step, refill] { @bath.steps == old @bath.steps }
+  claim every method except [step, refill, start_trial] { @bath.steps == old @bath.steps }
   // A tool is in use only from a press until the release.
-  claim every method except [press, release, refill] { @stroke?.tool == old @stroke?.tool }
+  claim every method except [press, release, refill, start_trial] {
+    @stroke?.tool == old @stroke?.tool
+  }
 
 pub fn World.new(recipe: Recipe) -> World { World { bath: recipe.mix(1) } }
 
 // Each new bath has its own seed. The hot plate stays as it was set.
 pub fn World.refill(edit self, recipe: Recipe) {
-  claim @stroke is none and @rod is none and @bath.steps == 0
+  claim @stroke is none and @rod is none and @trial is none and @bath.steps == 0
   claim every bead in @bath.bonds.beads { bead.partners.size == 0 }
 
   var mixed = recipe.mix(@seed + 1)
   mixed.conditions.warmth = @bath.conditions.warmth
-  self = World {
-    bath: mixed,
+  self = @with_bath(mixed)
+  @seed += 1
+}
+
+pub fn World.start_trial(edit self, settings: Settings) {
+  claim @stroke is none and @rod is none and identical(@bath, settings.mix())
+  claim @trial == Trial { settings, is_disturbed: false }
+
+  self = @with_bath(settings.mix())
+  @trial = Trial { settings }
+}
+
+// What's left on the bench when the bath is replaced.
+fn World.with_bath(self, take bath: Bath) -> World {
+  proved require carries_nothing(bath.bodies)
+
+  World {
+    bath,
     tool: @tool,
     pointer: @pointer,
     camera_rise: @camera_rise,
-    notebook: @notebook,
-    seed: @seed + 1,
+    notebook: copy @notebook,
+    seed: @seed,
   }
 }
 
-pub fn World.set_warmth(edit self, level: F32) { @bath.conditions.warmth = level }
+fn World.disturb(edit self) {
+  if edit @trial is some(trial) { trial.is_disturbed = true }
+}
 
-pub fn World.set_coiling(edit self, level: F32) { @bath.conditions.coiling = level }
+pub fn World.set_warmth(edit self, level: F32) {
+  @disturb()
+  @bath.conditions.warmth = level
+}
+
+pub fn World.set_coiling(edit self, level: F32) {
+  @disturb()
+  @bath.conditions.coiling = level
+}
 
 pub fn World.press(edit self, at: Vec2) {
   claim (old @tool).may_do(old @bath.bonds.beads, @bath.bonds.beads)
   claim @stroke?.tool == if old @tool == :rod { old @stroke?.tool } else { some(old @tool) }
 
   @pointer = at
+  if @tool != :lens { @disturb() }
   if @tool == :rod { @dip(at) } else { @stroke = Stroke.begin(@tool, at, edit @bath) }
 }
 
 // There's one rod, so a dip has to end before the next can begin.
 pub fn World.dip(edit self, at: Vec2) {
+  @disturb()
   if @rod is none { @rod = Rod(at) }
 }
 
@@ -112,7 +145,8 @@ pub fn World.verdict(self) -> Sample? {
   if rod.is_showing() { rod.sample(@bath.census) } else { none }
 }
 
-pub fn World.step(edit self) {
+// Returns a trial's result, if this was its last step.
+pub fn World.step(edit self) -> ignorable Outcome? {
   spec before = old @bath.bonds.beads
   spec in_use = old @stroke?.tool
 
@@ -138,6 +172,11 @@ pub fn World.step(edit self) {
   @waves.step(@bath.bodies)
   @history.step(@bath.census)
   @dye_beads()
+
+  trial = try @trial
+  if trial.seconds_left(@bath) > 0 { return none }
+  @trial = none
+  Outcome(trial, @bath.census)
 }
 
 fn World.move_rod(edit self) {

@@ -1,0 +1,128 @@
+import shading { vec2 }
+import ./bonds { Bonds }
+import ./chart { Bar }
+import ./helpers { add_bridged_ring, add_molecule }
+import ./settings { first_settings }
+import ./tools { Tool }
+import ./world { World }
+
+// Few beads are much quicker to test.
+const small = Settings { ..first_settings, plain: 120, starters: 4, branchers: 6, seconds: 5 }
+
+fn started(settings: Settings) -> World {
+  var world = World(:long_chains)
+  world.start_trial(settings)
+  world
+}
+
+fn run(edit world: World, steps: Int) {
+  for _ in 0..steps { expect world.step() is none }
+}
+
+fn finish(edit world: World) -> Outcome {
+  while world.trial is not none {
+    if world.step() is some(outcome) { return outcome }
+  }
+
+  panic("there was no result")
+}
+
+pub fn outcome_of(settings: Settings) -> Outcome {
+  var world = started(settings)
+  finish(edit world)
+}
+
+test "a trial of 5 seconds has its result at step 300, and at no other" {
+  var world = started(Settings { ..first_settings, plain: 100, starters: 0, seconds: 5 })
+  expect world.trial?.seconds_left(world.bath) == 5
+  run(edit world, 299)
+  expect world.trial?.seconds_left(world.bath) == 1
+
+  outcome = world.step() else panic("there was no result")
+  expect outcome.tally
+    == Tally { molecules: 0, linked_percent: 0, average_tenths: none, longest: 1 }
+  expect outcome.material == :drip and outcome.chart.beads_in_bar(Bar.one) == 100
+  expect world.trial is none
+  run(edit world, 400)
+}
+
+test "more starters make shorter chains" {
+  set_time_limit(120s)
+  few = outcome_of(Settings { ..first_settings, starters: 5 })
+  many = outcome_of(Settings { ..first_settings, starters: 80, shuffle: 2 })
+  expect few.chart.total() == 855 and many.chart.total() == 930
+  expect few.tally.average_tenths is some(long)
+    and many.tally.average_tenths is some(short)
+    and 2 * short < long
+}
+
+test "a trial gives the same result whatever came before, even a tool that's still held" {
+  var world = World(:net)
+  world.refill(:net)
+  world.set_warmth(1)
+  world.dip(vec2(0, 38))
+  world.tool = each(Tool.all)
+  world.press(vec2(-20, 38))
+  run(edit world, 90)
+
+  world.start_trial(small)
+  world.pointer = vec2(20, 38)
+  run(edit world, 60)
+  world.release()
+  expect finish(edit world) == outcome_of(small)
+}
+
+test "every tool but the lens disturbs a trial, once it's pressed" {
+  var world = started(small)
+  world.tool = each(Tool.all)
+  world.pointer = vec2(0, 38)
+  run(edit world, 60)
+  expect world.trial?.is_disturbed == false
+
+  world.press(vec2(0, 38))
+  expect world.trial?.is_disturbed == (world.tool != :lens)
+  world.pointer = vec2(30, 38)
+  run(edit world, 60)
+  world.release()
+
+  outcome = finish(edit world)
+  expect world.bath.steps == 300 and outcome.settings == small
+  expect outcome.chart.total() == world.bath.bodies.size
+  expect if world.tool == :lens { outcome == outcome_of(small) } else { outcome.is_disturbed }
+}
+
+test "a dial disturbs a trial, even if it's turned back" {
+  var world = started(small)
+  is_warmth = each(true, false)
+  for level in [1, if is_warmth { F32(0.5) } else { 0.1 }] {
+    if is_warmth { world.set_warmth(level) } else { world.set_coiling(level) }
+  }
+
+  expect finish(edit world).is_disturbed
+}
+
+test "a new bath abandons a trial, and another trial starts undisturbed" {
+  var world = started(small)
+  world.set_warmth(1)
+  run(edit world, 100)
+  world.start_trial(small)
+  expect world.trial == Trial { settings: small, is_disturbed: false }
+  world.refill(:only_beads)
+  run(edit world, 400)
+}
+
+test "the largest molecule decides a result's material, and a net decides a tie" {
+  (net, chain, material) = each(
+    (45, 45, Material.lump),
+    (45, 46, :fiber),
+    (39, 39, :drip),
+    (40, 2, :lump),
+    (39, 40, :fiber),
+  )
+  var bonds = Bonds()
+  is_net_first = each(true, false)
+  if is_net_first { add_bridged_ring(edit bonds, net) }
+  add_molecule(edit bonds, chain)
+  if not is_net_first { add_bridged_ring(edit bonds, net) }
+  expect Outcome(Trial { settings: small }, Census(bonds)).material == material
+}
