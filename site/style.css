@@ -19,7 +19,7 @@ body { margin: 0; background: #0e121b; }
   --faint: #97a3b8;
   --rule: #232b3b;
   display: grid;
-  grid-template: "stage panel" minmax(0, 1fr) "tools panel" auto / minmax(0, 1fr) clamp(320px, 100vw - 850px, 420px);
+  grid-template: "stage panel" minmax(0, 1fr) "tools panel" auto "trial panel" auto / minmax(0, 1fr) clamp(320px, 100vw - 850px, 420px);
   height: 100dvh;
   color: #e6ebf5;
   background: #0e121b;
@@ -50,6 +50,17 @@ canvas:not(:focus-visible) + .keys { display: none; }
 .tools button[aria-pressed="true"] { border-color: var(--dye, #cfe3f5); background: #2a3550; }
 .tools svg { color: var(--dye, #cfe3f5); fill: var(--dye, none); }
 .hint { min-height: 1lh; margin: 7px 0 0; font-size: 13px; text-align: center; color: var(--faint); }
+
+.trial-form { grid-area: trial; display: grid; grid-template-columns: repeat(8, minmax(0, 1fr)) auto; gap: 3px 6px; align-items: end; max-width: none; margin: 0; padding: 6px 12px 10px; border-top: 1px solid var(--rule); }
+.trial-form header { grid-column: 1 / -1; display: flex; flex-wrap: wrap; align-items: baseline; column-gap: 12px; }
+.trial-form :is(h2, p) { max-width: none; margin: 0; font-size: 13px; }
+.trial-form [role="alert"] { color: #ff9a8f; }
+.trial-form [role="alert"]:empty { position: absolute; }
+.trial-form label { gap: 1px; font-size: 12px; white-space: nowrap; }
+.trial-form input { width: 100%; min-width: 0; }
+.trial-form button { place-self: end stretch; }
+
+.trial-status { position: absolute; inset: 1.8% 12px auto; display: flex; align-items: center; justify-content: center; gap: 10px; font-size: clamp(14px, 1.3vw, 18px); text-shadow: 0 1px 6px #0e121b; pointer-events: none; }
 
 .panel { grid-area: panel; padding: 6px 18px; overflow-y: auto; border-left: 1px solid var(--rule); }
 .panel header { display: flex; align-items: center; justify-content: space-between; }
@@ -97,8 +108,13 @@ canvas:not(:focus-visible) + .keys { display: none; }
 .findings path { stroke: var(--dye); }
 .findings .rod { stroke: #9db7c2; stroke-width: 3; }
 
+@media (max-width: 1050px) {
+  .trial-form { grid-template-columns: repeat(4, minmax(0, 1fr)); }
+  .trial-form button { grid-column: 1 / -1; margin-top: 5px; }
+}
+
 @media (max-width: 800px) {
-  .lab { grid-template: "stage" min(90vw, 75dvh) "tools" auto "panel" auto / minmax(0, 1fr); height: auto; }
+  .lab { grid-template: "stage" min(90vw, 75dvh) "tools" auto "panel" auto "trial" auto / minmax(0, 1fr); height: auto; }
   .panel { border-left: 0; }
   .hint { min-height: 2lh; }
   .tools { display: grid; grid-template-columns: repeat(4, minmax(0, 1fr)); }

@@ -4,6 +4,7 @@ import ./views/findings { Findings }
 import ./views/length_chart { LengthChart }
 import ./views/stage { Stage }
 import ./views/toolbar { Toolbar }
+import ./views/trial_form { TrialForm }
 
 view Page() {
   <main class="lab dark">
@@ -16,5 +17,6 @@ view Page() {
       <Recipes/>
       <Findings/>
     </aside>
+    <TrialForm/>
   </main>
 }

@@ -15,7 +15,7 @@ with test_tabs
 fn open_lab() -> BrowserTab {
   tab = open_blank_tab()
   tab.add_gpu()
-  tab.resize(1100, 640)
+  tab.resize(1100, 730)
   tab.set_frame_rate(15)
   tab.visit("/")
   watch(tab, 230ms)

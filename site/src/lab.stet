@@ -4,6 +4,7 @@ import ./camera
 import ./chart { Chart }
 import ./lessons { Lesson }
 import ./recipes { Recipe }
+import ./settings { Settings }
 import ./tank
 import ./tools { Tool }
 import ./world { World }
@@ -30,7 +31,7 @@ pub live is_changing_bath =
 pub fn step() {
   if @is_paused { return }
   if @lesson is some(current) { @lesson = current.teach(edit @world) }
-  @world.step()
+  if @world.step() is not none { @is_paused = true }
 
   // The camera may have moved under a pointer that's still.
   if @pointer is some(seen) { point(seen) }
@@ -41,6 +42,11 @@ pub fn toggle_pause() { @is_paused = not @is_paused }
 pub fn refill(recipe: Recipe) {
   (@is_paused, @lesson) = (false, none)
   @world.refill(recipe)
+}
+
+pub fn start_trial(settings: Settings) {
+  (@is_paused, @lesson) = (false, none)
+  @world.start_trial(settings)
 }
 
 pub fn set_demonstrating(is_on: Bool) {

@@ -8,6 +8,7 @@ import ../lab
 import ../motion
 import ./caption { Caption }
 import ./findings { Verdict }
+import ./trial_status { TrialStatus }
 
 const step_seconds = F64(motion.step_seconds)
 
@@ -92,7 +93,7 @@ fn key_up(event: KeyEvent) {
 }
 
 pub view Stage() {
-  <div class="stage">
+  <div id="stage" class="stage">
     <canvas
       class.faded={lab.is_changing_bath}
       role="application"
@@ -112,7 +113,9 @@ pub view Stage() {
     <p id="keys" class="keys">
       "The arrow keys move the tool, faster with Shift. Press or hold Space to use it."
     </p>
-    <Caption/>
+    // The caption's advice would have a pupil disturb a trial.
+    if lab.world.trial is none { <Caption/> }
+    <TrialStatus/>
     <Verdict/>
     if @has_gpu == false {
       <p class="alert">"This page needs a browser that has WebGPU."</p>
