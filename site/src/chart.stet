@@ -1,4 +1,5 @@
 // The length chart: how many beads are in molecules of each length and shape.
+import json { Json }
 import ./census { Census, Shape }
 import ./grouping { Membership }
 
@@ -28,6 +29,8 @@ fn bar_for(length: Int) -> Bar {
 pub type Chart { bars: List<List<Int>> }
   claim @bars.size == Bar.all.size
   claim every blocks in @bars { blocks.size == Shape.all.size }
+
+pub Chart is Json
 
 pub fn Chart.new(census: Census) -> Chart {
   // The chart accounts for every bead exactly once.

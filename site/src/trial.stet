@@ -1,4 +1,5 @@
 // A trial that's under way, and the result that it leaves.
+import json { Json }
 import ./bath { Bath }
 import ./census { Census }
 import ./chart { Chart }
@@ -19,6 +20,8 @@ pub type Outcome {
   pub readonly chart: Chart,
   pub readonly material: Material,
 }
+
+pub Outcome is Json
 
 pub fn Outcome.new(trial: Trial, census: Census) -> Outcome {
   claim result.settings == trial.settings and result.is_disturbed == trial.is_disturbed

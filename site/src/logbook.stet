@@ -1,0 +1,45 @@
+// The results that a class has kept.
+import json { Json }
+import ./trial { Outcome }
+
+const most_records = 20
+
+pub data Record { key number: Int, outcome: Outcome }
+
+// `issued` is the last number that was given out, whether or not its record is still here.
+pub type Logbook { pub readonly records: List<Record> = [], pub readonly issued: Size = 0 }
+  claim @records.size <= 20
+  // The newest is first, and no two have the same number.
+  claim every record in @records { record.number <= @issued }
+  claim every later in 0..@records.size {
+    every earlier in 0..later { @records[earlier].number > @records[later].number }
+  }
+  // A result never changes, and its number is never given to another.
+  claim every method {
+    @issued >= old @issued
+      and every record in @records { record.number > old @issued or (old @records).has(record) }
+  }
+
+pub Logbook is Json
+
+pub fn Logbook.new() -> Logbook { Logbook {} }
+
+// Returns the result's number. The oldest record goes only if there's no room.
+pub fn Logbook.add(edit self, take outcome: Outcome) -> Int {
+  claim result == old @issued + 1 == @issued
+  claim @records.size == min(old @records.size + 1, 20)
+  claim @records[0] == Record { number: result, outcome }
+  claim every at in 1..@records.size { @records[at] == (old @records)[at - 1] }
+
+  @issued += 1
+  @records.insert(0, Record { number: @issued, outcome })
+  @records.truncate(most_records)
+  @issued
+}
+
+pub fn Logbook.delete(edit self, number: Int) {
+  claim @records == (old @records).filter(record => record.number != number)
+  claim @issued == old @issued
+
+  @records.retain(record => record.number != number)
+}
