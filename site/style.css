@@ -15,15 +15,18 @@ body { margin: 0; background: #0e121b; }
 .tool-branchers { --dye: #f4f1e4; }
 .tool-beads { --dye: #6484a3; }
 
-.lab {
+main {
   --faint: #97a3b8;
   --rule: #232b3b;
-  display: grid;
-  grid-template: "stage panel" minmax(0, 1fr) "tools panel" auto "trial panel" auto / minmax(0, 1fr) clamp(320px, 100vw - 850px, 420px);
-  height: 100dvh;
   color: #e6ebf5;
   background: #0e121b;
   font-variant-numeric: tabular-nums;
+}
+
+.lab {
+  display: grid;
+  grid-template: "stage panel" minmax(0, 1fr) "tools panel" auto "trial panel" auto / minmax(0, 1fr) clamp(320px, 100vw - 850px, 420px);
+  height: 100dvh;
 }
 
 .stage { grid-area: stage; position: relative; overflow: hidden; }
@@ -61,6 +64,7 @@ canvas:not(:focus-visible) + .keys { display: none; }
 .trial-form button { place-self: end stretch; }
 
 .trial-status { position: absolute; inset: 1.8% 12px auto; display: flex; align-items: center; justify-content: center; gap: 10px; font-size: clamp(14px, 1.3vw, 18px); text-shadow: 0 1px 6px #0e121b; pointer-events: none; }
+.trial-status button { font: inherit; pointer-events: auto; }
 
 .panel { grid-area: panel; padding: 6px 18px; overflow-y: auto; border-left: 1px solid var(--rule); }
 .panel header { display: flex; align-items: center; justify-content: space-between; }
@@ -107,6 +111,9 @@ canvas:not(:focus-visible) + .keys { display: none; }
 .findings svg { display: block; width: 100%; height: 56px; margin-bottom: 3px; border-radius: 6px; background: #171d2a; stroke-width: 1.1; stroke-linecap: round; }
 .findings path { stroke: var(--dye); }
 .findings .rod { stroke: #9db7c2; stroke-width: 3; }
+
+.results { display: grid; grid-template-columns: minmax(0, 1fr); gap: 8px; padding: 12px 12px 24px; border-top: 1px solid var(--rule); outline: none; }
+.results > :is(h2, p) { max-width: none; margin: 0; }
 
 @media (max-width: 1050px) {
   .trial-form { grid-template-columns: repeat(4, minmax(0, 1fr)); }

@@ -1,8 +1,10 @@
 // The page's state, and all the ways to change it.
 import shading { Vec2, vec2 }
+import storage
 import ./camera
 import ./chart { Chart }
 import ./lessons { Lesson }
+import ./logbook { Logbook }
 import ./recipes { Recipe }
 import ./settings { Settings }
 import ./tank
@@ -23,6 +25,13 @@ var pointer: Pointer? = none
 // There's one tool. Whoever presses it has it until they let go, and the others are ignored.
 var holder: Hand? = none
 
+// The number of the result that the bath has paused at, until it goes on or is replaced.
+pub var just_recorded: Int? = none
+
+live results = storage.slot("results", Logbook(), shows_notice: false)
+pub live records = @results.value.records
+pub live cannot_store = @results.has_failed
+
 pub live lengths = Chart(@world.bath.census)
 
 pub live is_changing_bath =
@@ -31,22 +40,33 @@ pub live is_changing_bath =
 pub fn step() {
   if @is_paused { return }
   if @lesson is some(current) { @lesson = current.teach(edit @world) }
-  if @world.step() is not none { @is_paused = true }
+  if @world.step() is some(outcome) {
+    @is_paused = true
+    @just_recorded = @results.change(book => book.add(outcome))
+  }
 
   // The camera may have moved under a pointer that's still.
   if @pointer is some(seen) { point(seen) }
 }
 
-pub fn toggle_pause() { @is_paused = not @is_paused }
+pub fn toggle_pause() { (@is_paused, @just_recorded) = (not @is_paused, none) }
+
+// A pupil who takes over wants to see what happens.
+fn take_over() { (@is_paused, @lesson, @just_recorded) = (false, none, none) }
 
 pub fn refill(recipe: Recipe) {
-  (@is_paused, @lesson) = (false, none)
+  take_over()
   @world.refill(recipe)
 }
 
 pub fn start_trial(settings: Settings) {
-  (@is_paused, @lesson) = (false, none)
+  take_over()
   @world.start_trial(settings)
+}
+
+pub fn delete_result(number: Int) {
+  if @just_recorded == number { @just_recorded = none }
+  @results.change(book => book.delete(number))
 }
 
 pub fn set_demonstrating(is_on: Bool) {
@@ -86,9 +106,7 @@ pub fn press(hand: Hand) {
   if not may_use_tool(hand) { return }
   at = @world.pointer else panic("a hand points before it presses")
   @holder = hand
-
-  // A pupil who does more than look has taken over, and will want to see what happens.
-  if @world.tool != :lens { (@is_paused, @lesson) = (false, none) }
+  if @world.tool != :lens { take_over() }
   @world.press(at)
 }
 

@@ -11,6 +11,7 @@ pub type Logbook { pub readonly records: List<Record> = [], pub readonly issued:
   claim @records.size <= 20
   // The newest is first, and no two have the same number.
   claim every record in @records { record.number <= @issued }
+  // allow(slow-guard): there are at most 20.
   claim every later in 0..@records.size {
     every earlier in 0..later { @records[earlier].number > @records[later].number }
   }

@@ -113,8 +113,8 @@ pub view Stage() {
     <p id="keys" class="keys">
       "The arrow keys move the tool, faster with Shift. Press or hold Space to use it."
     </p>
-    // The caption's advice would have a pupil disturb a trial.
-    if lab.world.trial is none { <Caption/> }
+    // A trial's status takes the caption's place, whose advice would have a pupil disturb it.
+    if lab.world.trial is none and lab.just_recorded is none { <Caption/> }
     <TrialStatus/>
     <Verdict/>
     if @has_gpu == false {

@@ -11,6 +11,11 @@ fn texts_of(settings: Settings) -> List<Text> {
   Setting.all.map(setting => "{settings.get(setting)}")
 }
 
+pub fn fill(settings: Settings) {
+  (@typed, @refusal) = (texts_of(settings), none)
+  Window.focus("trial")
+}
+
 fn start() {
   settings = Settings.read(@typed) catch why {
     @refusal = why

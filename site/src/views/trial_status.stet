@@ -8,5 +8,16 @@ pub view TrialStatus() {
       <b role="timer">"Trial: {minutes_and_seconds(trial.seconds_left(lab.world.bath))} left"</b>
       if trial.is_disturbed { <span class="badge warning" role="alert">"Disturbed"</span> }
     }
+    <span role="status">
+      if lab.just_recorded is some(number) {
+        "Trial {number} is recorded. "
+        <button class="link" on.click={show_results()}>"See the results"</button>
+      }
+    </span>
   </div>
+}
+
+fn show_results() {
+  Window.focus("results")
+  Window.scroll_to("results")
 }

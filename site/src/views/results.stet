@@ -1,0 +1,99 @@
+// The table of results.
+import fields
+import icons { Icon }
+import extra/data_table { column }
+import ../lab
+import ../logbook { Record }
+import ../settings { Setting, Settings }
+import ./tally_figures { average_length }
+import ./trial_form
+
+data Row {
+  number: Int,
+  is_disturbed: Bool,
+  settings: Settings,
+  molecules: Int,
+  linked: Text,
+  average: Text,
+  longest: Int,
+  material: Text,
+}
+
+Row is fields.Fields
+
+fn row_of(record: Record) -> Row {
+  outcome = record.outcome
+  Row {
+    number: record.number,
+    is_disturbed: outcome.is_disturbed,
+    settings: outcome.settings,
+    molecules: outcome.tally.molecules,
+    linked: "{outcome.tally.linked_percent}%",
+    average: average_length(outcome.tally),
+    longest: outcome.tally.longest,
+    material: outcome.material.label,
+  }
+}
+
+// None of them sorts, since the newest result is always first.
+fn columns() -> List<data_table.Column> {
+  [column("number", "Trial", sortable: false)]
+    + Setting.all.map(setting => column("settings.{setting.name}", setting.label, sortable: false))
+    + [
+      column("molecules", "Molecules", sortable: false),
+      column("linked", "Linked", sortable: false, numeric: true),
+      column("average", "Average length", sortable: false, numeric: true),
+      column("longest", "Longest", sortable: false),
+      column("material", "Material", sortable: false),
+      data_table.actions_column("Copy or delete", width: 84),
+    ]
+}
+
+pub view Results() {
+  live rows = lab.records.map(row_of)
+  live table = data_table.table(@rows, row => "{row.number}", columns())
+
+  <section id="results" class="results" tabindex="-1">
+    <h2>"Results"</h2>
+    if lab.cannot_store {
+      <p class="alert warning" role="alert">
+        "This browser can't store the results, so they'll last only until the page is reloaded."
+      </p>
+    }
+    <data_table.Table
+      table={@table}
+      label="Results"
+      empty="No results yet. Start a trial, and let it run to its end."
+    >
+      view cell(row, field) {
+        match field {
+          "number" => {
+            <b>{row.number}</b>
+            if row.is_disturbed { " " <span class="badge warning">"Disturbed"</span> }
+          }
+          "actions" => <RowButtons row={row}/>
+          else => "{@table.cell_text(row, field)}"
+        }
+      }
+    </data_table.Table>
+  </section>
+}
+
+view RowButtons(row: Row) {
+  <button
+    class="icon ghost small"
+    aria-label="Copy trial {row.number} into the settings"
+    title="Copy into the settings"
+    on.click={trial_form.fill(row.settings)}
+  >
+    <Icon name={icons.clipboard_copy}/>
+  </button>
+  <button
+    class="icon ghost small"
+    aria-label="Delete trial {row.number}"
+    title="Delete"
+    on.click={lab.delete_result(row.number)}
+  >
+    <Icon name={icons.trash_2}/>
+  </button>
+}

@@ -1,0 +1,112 @@
+import json
+import test_tabs { BrowserTab, becomes_true, css, open_blank_tab, open_tab, wait }
+import ../logbook { Logbook, logbook_of }
+import ./trial_form { clock, fields, open_running_lab, start_with, status }
+
+with test_tabs
+
+pub fn store(tab: BrowserTab, book: Logbook) {
+  tab.store(:local, "results", json.encode(book))
+  wait(300ms)
+}
+
+// Each row's cells, from its number to its material.
+pub fn rows(tab: BrowserTab) -> List<Text> {
+  cells = tab.texts(css(".results tbody td:not(:has(input, button))"))
+  List.filled_by(cells.size / 14, row => cells[14 * row..14 * row + 14].join(", "))
+}
+
+pub fn finish(tab: BrowserTab) {
+  while status(tab).contains("left") { wait(1s) }
+}
+
+fn numbers(tab: BrowserTab) -> List<Text> { tab.texts(css(".results tbody b")) }
+
+const quick: List<(Setting, Str)> = [(:plain, "100"), (:starters, "0"), (:seconds, "5")]
+
+test "an empty table says how to fill it" {
+  expect open_tab("/").is_visible("No results yet. Start a trial, and let it run to its end.")
+}
+
+test "a trial leaves one row, and no second one when its bath goes on" {
+  set_time_limit(20m)
+  tab = open_running_lab(frames_a_second: 7)
+  start_with(tab, quick)
+  finish(tab)
+  expect clock(tab) == "PT5.000S" and status(tab) == "Trial 1 is recorded. See the results"
+  expect rows(tab) == ["1, 100, 0, 0, 0, 50, 10, 5, 1, 0, 0%, –, 1, A drip"]
+  tab.click("See the results")
+  expect tab.is_focused(css(".results"))
+
+  tab.click("Resume")
+  wait(12s)
+  expect tab.texts(css("time")) == ["0:10"] and numbers(tab) == ["1"] and status(tab) == ""
+}
+
+test "a row shows each of its settings and figures, and can be copied into the settings" {
+  tab = open_tab("/")
+  text =
+    json.encode(logbook_of(45)).replace(`"stoppers":0,"branchers":0`, `"stoppers":2,"branchers":3`)
+  store(tab, json.decode<Logbook>(text))
+  expect rows(tab)[0] == "45, 55, 45, 2, 3, 50, 10, 30, 1, 1, 46%, 46.0, 46, A fiber"
+
+  start_with(tab, [(:seconds, "4"), (:shuffle, "8"), (:warmth, "0")])
+  tab.press_in("Copy trial 44 into the settings", "enter")
+  expect fields(tab) == ["56", "44", "2", "3", "50", "10", "30", "1"]
+  expect tab.is_focused(css("form")) and not tab.has_text(css("form"), "must") and status(tab) == ""
+}
+
+test "the latest 20 rows survive a reload, a deleted row stays gone, and the numbers go on" {
+  set_time_limit(20m)
+  tab = open_running_lab()
+  store(tab, logbook_of(20))
+  start_with(tab, quick)
+  finish(tab)
+  expect numbers(tab) == List.filled_by(20, at => "{21 - at}")
+
+  kept = rows(tab).filter(row => not row.starts_with("7, "))
+  tab.press_in("Delete trial 7", "enter")
+  start_with(tab, quick)
+  wait(2s)
+  tab.reload()
+  wait(4s)
+  expect kept.size == 19 and rows(tab) == kept and status(tab) == ""
+
+  start_with(tab, quick)
+  finish(tab)
+  expect numbers(tab)[0] == "22" and rows(tab)[1..] == kept
+}
+
+test "if the browser can't store the results, trials still work and the page says so" {
+  set_time_limit(20m)
+  warning = "This browser can't store the results, so they'll last only until the page is reloaded."
+  tab = open_running_lab()
+  store(tab, logbook_of(2))
+  expect not tab.is_visible(warning)
+  tab.set_storage_full(true)
+  for _ in 0..2 {
+    start_with(tab, quick)
+    finish(tab)
+  }
+
+  tab.click("Delete trial 1")
+  expect numbers(tab) == ["4", "3", "2"] and tab.is_visible(warning)
+
+  // Once there's room, the next change stores them all.
+  tab.set_storage_full(false)
+  tab.click("Delete trial 3")
+  expect not tab.is_visible(warning)
+  tab.reload()
+  expect numbers(tab) == ["4", "2"]
+}
+
+test "trials that run in two tabs at once each get a row and a number" {
+  set_time_limit(20m)
+  (first, second) = (open_running_lab(), open_running_lab())
+  start_with(first, quick)
+  start_with(second, quick + [(:plain, "99")])
+  finish(first)
+  finish(second)
+  wait(1s)
+  expect numbers(first) == ["2", "1"] and rows(first) == rows(second)
+}
