@@ -71,7 +71,7 @@ canvas:not(:focus-visible) + .keys { display: none; }
 .panel section { margin-top: 6px; padding-top: 6px; border-top: 1px solid var(--rule); }
 .panel h1 { margin: 0; font-size: 19px; }
 .panel h2 { margin: 0 0 5px; font-size: 13px; }
-.panel :is(ol, ul, dl, dd) { margin: 0; padding: 0; list-style: none; }
+:is(.panel, .comparison) :is(ol, ul, dl, dd) { margin: 0; padding: 0; list-style: none; }
 
 .bars li { display: grid; grid-template-columns: 78px 1fr 32px; gap: 8px; align-items: center; margin: 0; font-size: 12px; line-height: 16px; }
 .bars span { color: var(--faint); text-align: right; white-space: nowrap; }
@@ -114,6 +114,20 @@ canvas:not(:focus-visible) + .keys { display: none; }
 
 .results { display: grid; grid-template-columns: minmax(0, 1fr); gap: 8px; padding: 12px 12px 24px; border-top: 1px solid var(--rule); outline: none; }
 .results > :is(h2, p) { max-width: none; margin: 0; }
+.results .rows { max-height: 40dvh; margin-inline: 0; padding-inline: 0; font-size: 13px; }
+.results :is(th, td):nth-child(n + 3) { padding-inline: 8px; }
+.results tr { --row-background: #0e121b; }
+.results tbody tr:has(:checked) { --row-background: #2a3550; }
+.results td button + button { margin-left: 12px; }
+
+.comparison { display: grid; grid-template-columns: repeat(2, minmax(0, 1fr)); gap: 8px 24px; max-width: 900px; }
+.comparison > :not(.side) { grid-column: 1 / -1; }
+.comparison :is(h3, h4, p, li) { max-width: none; margin: 0; }
+.comparison [role="status"], .differences { display: flex; flex-wrap: wrap; align-items: baseline; gap: 4px 12px; }
+.differences li { padding: 1px 8px; border-radius: 10px; background: #202939; }
+.comparison h3 { font-size: 20px; }
+.comparison h4 { height: 24px; }
+.comparison .tally { grid-template-columns: repeat(3, minmax(0, 1fr)); margin: 4px 0 8px; }
 
 @media (max-width: 1050px) {
   .trial-form { grid-template-columns: repeat(4, minmax(0, 1fr)); }
@@ -126,4 +140,9 @@ canvas:not(:focus-visible) + .keys { display: none; }
   .hint { min-height: 2lh; }
   .tools { display: grid; grid-template-columns: repeat(4, minmax(0, 1fr)); }
   .tools button { flex-direction: column; gap: 2px; padding: 7px 0 4px; border-radius: 10px; font-size: 12px; }
+  .comparison { column-gap: 12px; }
+  .comparison .tally { display: block; }
+  .comparison .tally div { display: flex; align-items: baseline; justify-content: space-between; }
+  .comparison .tally dd { font-size: 14px; }
+  .comparison .bars li { grid-template-columns: 60px 1fr 26px; gap: 3px; font-size: 10.5px; }
 }

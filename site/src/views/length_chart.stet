@@ -15,9 +15,7 @@ pub view LengthChart() {
 
   <section class="chart">
     <h2>"Beads, by the length of their molecule"</h2>
-    <ol class="bars">
-      for bar in Bar.all { <BarRow bar={bar}/> }
-    </ol>
+    <Bars chart={lab.lengths} scale={lab.lengths.total()}/>
     <h2>"Their shapes, over time"</h2>
     <HistoryChart/>
     <ul class="legend">
@@ -41,19 +39,22 @@ fn legend_line(shape: Shape, census: Census, chart: Chart) -> Text {
   "{molecules_of_shape(census, shape).with_noun(shape.noun, shape.plural)} with {beads} beads"
 }
 
-// A full track would be every bead in the bath.
-view BarRow(bar: Bar) {
-  <li>
-    <span>{bar.label}</span>
-    <div class="track">
-      for shape in Shape.all {
-        percent =
-          F64(lab.lengths.beads_in_block(bar, shape)) * 100.0 / F64(max(lab.lengths.total(), 1))
-        <div class="shape-{shape.name}" style.width="{percent}%"></div>
-      }
-    </div>
-    <b>{lab.lengths.beads_in_bar(bar)}</b>
-  </li>
+// A full track would be `scale` beads.
+pub view Bars(chart: Chart, scale: Int) {
+  <ol class="bars">
+    for bar in Bar.all {
+      <li>
+        <span>{bar.label}</span>
+        <div class="track">
+          for shape in Shape.all {
+            percent = F64(chart.beads_in_block(bar, shape)) * 100.0 / F64(max(scale, 1))
+            <div class="shape-{shape.name}" style.width="{percent}%"></div>
+          }
+        </div>
+        <b>{chart.beads_in_bar(bar)}</b>
+      </li>
+    }
+  </ol>
 }
 
 view BathClock() {

@@ -5,6 +5,7 @@ import extra/data_table { column }
 import ../lab
 import ../logbook { Record }
 import ../settings { Setting, Settings }
+import ./side_by_side { SideBySide }
 import ./tally_figures { average_length }
 import ./trial_form
 
@@ -45,13 +46,14 @@ fn columns() -> List<data_table.Column> {
       column("average", "Average length", sortable: false, numeric: true),
       column("longest", "Longest", sortable: false),
       column("material", "Material", sortable: false),
-      data_table.actions_column("Copy or delete", width: 84),
+      data_table.actions_column("Copy or delete", width: 96),
     ]
 }
 
 pub view Results() {
   live rows = lab.records.map(row_of)
-  live table = data_table.table(@rows, row => "{row.number}", columns())
+  live table = data_table.table(@rows, row => "{row.number}", columns(), selectable: true)
+  live chosen = lab.records.filter(record => @table.selected.has("{record.number}")).reversed()
 
   <section id="results" class="results" tabindex="-1">
     <h2>"Results"</h2>
@@ -63,19 +65,22 @@ pub view Results() {
     <data_table.Table
       table={@table}
       label="Results"
+      class="rows pin-first"
+      cards={false}
       empty="No results yet. Start a trial, and let it run to its end."
     >
       view cell(row, field) {
         match field {
           "number" => {
+            if row.is_disturbed { <span class="badge warning">"Disturbed"</span> " " }
             <b>{row.number}</b>
-            if row.is_disturbed { " " <span class="badge warning">"Disturbed"</span> }
           }
           "actions" => <RowButtons row={row}/>
           else => "{@table.cell_text(row, field)}"
         }
       }
     </data_table.Table>
+    if not @rows.is_empty() { <SideBySide chosen={@chosen}/> }
   </section>
 }
 

@@ -1,0 +1,106 @@
+import test_tabs { BrowserTab, css, open_tab }
+import ../census { Census }
+import ../comparison { outcome_with }
+import ../helpers { chains_of, singles_chains_and_a_loop }
+import ../logbook { Logbook, logbook_of }
+import ../settings { Setting, Settings, first_settings }
+import ../trial { Outcome, Trial }
+import ./results { store }
+
+fn reason_for(raised: [Setting], disturbed: [Int] = []) -> Text {
+  reason(
+    Record { number: 1, outcome: outcome_with([], is_disturbed: disturbed.has(1)) },
+    Record { number: 5, outcome: outcome_with(raised, is_disturbed: disturbed.has(5)) },
+  )
+}
+
+test "a repeat or a fair test says what differs" {
+  expect reason_for([]) == "No setting differs."
+  expect reason_for([:shuffle]) == "Only the shuffle differs."
+  expect reason_for([:plain, :shuffle]) == "It tests the plain beads."
+}
+
+test "a test that isn't fair gives every reason" {
+  expect reason_for([:starters, :shuffle], disturbed: [1]) == "Trial 1 was disturbed."
+  expect reason_for([], disturbed: [1, 5]) == "Trial 1 was disturbed. Trial 5 was disturbed."
+  expect reason_for([:starters, :warmth, :shuffle])
+    == "Several settings differ: the starters and the warmth."
+  expect reason_for([:stoppers, :coiling, :seconds], disturbed: [5])
+    == "Trial 5 was disturbed. Several settings differ: the stoppers, the coiling and the seconds."
+}
+
+// Chooses just these two rows, by the keys, and returns what the page says of them.
+pub fn compare(tab: BrowserTab, a: Int, b: Int) -> List<Text> {
+  for number in tab.texts(css("tbody tr:has(:checked) b")) {
+    tab.press_in("Select {number}", "space")
+  }
+
+  for number in [a, b] { tab.press_in("Select {number}", "space") }
+  tab.texts(css(".comparison h3, .reason, .differences li"))
+}
+
+pub fn bars_of(tab: BrowserTab, side: Int) -> List<Text> {
+  tab.texts(css(".side:nth-of-type({side}) .bars b"))
+}
+
+// Trial 1 had 22 beads, and trial 2 had 88.
+fn open_two_results() -> BrowserTab {
+  var book = Logbook()
+  for (plain, bonds) in [(15, singles_chains_and_a_loop()), (81, chains_of([1, 1, 1, 85]))] {
+    _ = book.add(Outcome(Trial { settings: Settings { ..first_settings, plain } }, Census(bonds)))
+  }
+
+  tab = open_tab("/")
+  store(tab, book)
+  tab
+}
+
+test "two results show their own figures and charts" with test_tabs {
+  tab = open_two_results()
+  expect compare(tab, 2, 1)
+    == ["A fair test", "It tests the plain beads.", "Plain beads: 15 and 81"]
+  expect tab.texts(css(".side h4")) == ["Trial 1", "Trial 2"]
+  expect tab.texts(css(".side dd"))
+    == ["3", "86%", "6.3", "12", "22", "A drip", "1", "96%", "85.0", "85", "88", "A fiber"]
+  expect bars_of(tab, 1) == ["3", "2", "5", "12", "0", "0", "0", "0", "0"]
+  expect bars_of(tab, 2) == ["3", "0", "0", "0", "0", "0", "85", "0", "0"]
+}
+
+test "the charts are side by side and on one scale, on a phone too" with test_tabs {
+  tab = open_two_results()
+  tab.resize(each(1280, 390), 720)
+  _ = compare(tab, 1, 2)
+  [left, right] = tab.bounding_boxes(css(".side li:first-child .track")) else panic("two charts")
+  expect left.y == right.y and left.x + left.width < right.x and left.width > 60
+  expect tab.bounding_boxes(css(".side li:first-child .shape-single"))
+    .all(block => (block.width - left.width * 3.0 / 88.0).abs() < 0.1)
+  expect not tab.overflows_horizontally(css("html"))
+}
+
+test "there's a judgment only while just two rows are chosen" with test_tabs {
+  tab = open_tab("/")
+  store(tab, logbook_of(4))
+  expect tab.is_visible("Choose two rows to compare them.")
+  tab.click("Select 4")
+  expect tab.is_visible("Choose another row to compare with this one.")
+  expect tab.texts(css(".comparison :is(h3, h4)")) == ["Trial 4"]
+
+  tab.click("Select 2")
+  tab.click("Select 1")
+  expect tab.is_visible("3 rows are chosen. Choose just two to compare them.")
+  expect tab.texts(css(".comparison :is(h3, h4)")).is_empty()
+
+  tab.click("Delete trial 2")
+  expect tab.texts(css(".comparison :is(h3, h4)")) == ["Not a fair test", "Trial 1", "Trial 4"]
+}
+
+test "rows that have survived a reload can be compared" with test_tabs {
+  tab = open_tab("/")
+  store(tab, logbook_of(21))
+  tab.click("Delete trial 7")
+  tab.reload()
+  for (a, b) in [(2, 21), (6, 8)] {
+    expect compare(tab, a, b)[2..]
+      == ["Plain beads: {100 - a} and {100 - b}", "Starters: {a} and {b}"]
+  }
+}
