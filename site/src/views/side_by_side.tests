@@ -1,11 +1,12 @@
-import test_tabs { BrowserTab, css, open_tab }
+import test_tabs { BrowserTab, becomes_true, css, open_tab, wait }
 import ../census { Census }
 import ../comparison { outcome_with }
 import ../helpers { chains_of, singles_chains_and_a_loop }
 import ../logbook { Logbook, logbook_of }
 import ../settings { Setting, Settings, first_settings }
-import ../trial { Outcome, Trial }
-import ./results { store }
+import ../trial { Outcome, Trial, outcome_of }
+import ./results { finish, rows, store }
+import ./trial_form { clock, open_running_lab, press_in_tank, start_with, status }
 
 fn reason_for(raised: [Setting], disturbed: [Int] = []) -> Text {
   reason(
@@ -30,7 +31,7 @@ test "a test that isn't fair gives every reason" {
 }
 
 // Chooses just these two rows, by the keys, and returns what the page says of them.
-pub fn compare(tab: BrowserTab, a: Int, b: Int) -> List<Text> {
+fn compare(tab: BrowserTab, a: Int, b: Int) -> List<Text> {
   for number in tab.texts(css("tbody tr:has(:checked) b")) {
     tab.press_in("Select {number}", "space")
   }
@@ -39,7 +40,7 @@ pub fn compare(tab: BrowserTab, a: Int, b: Int) -> List<Text> {
   tab.texts(css(".comparison h3, .reason, .differences li"))
 }
 
-pub fn bars_of(tab: BrowserTab, side: Int) -> List<Text> {
+fn bars_of(tab: BrowserTab, side: Int) -> List<Text> {
   tab.texts(css(".side:nth-of-type({side}) .bars b"))
 }
 
@@ -103,4 +104,105 @@ test "rows that have survived a reload can be compared" with test_tabs {
     expect compare(tab, a, b)[2..]
       == ["Plain beads: {100 - a} and {100 - b}", "Starters: {a} and {b}"]
   }
+}
+
+// The rest follow a class through its trials, at their real size.
+const five_starters = Settings { ..first_settings, starters: 5 }
+
+fn open_after_trial_1() -> BrowserTab {
+  var book = Logbook()
+  _ = book.add(outcome_of(five_starters))
+  tab = open_running_lab()
+  store(tab, book)
+  tab.click("Copy trial 1 into the settings")
+  tab
+}
+
+fn beads_charted(tab: BrowserTab, side: Int) -> Int {
+  bars_of(tab, side).sum(text => text.to_int() else panic("a bar has no number"))
+}
+
+test "a trial repeats, whatever came before, however it's paused and at another frame rate"
+    with test_tabs {
+  set_time_limit(20m)
+  tab = open_running_lab()
+  start_with(tab, [(:starters, "5")])
+  finish(tab)
+  (bars, tally) = (tab.texts(css(".chart .bars b")), tab.texts(css(".chart .tally dd")))
+
+  tab.click("A net")
+  tab.type("Warmth", "100")
+  press_in_tank(tab, :stir)
+  press_in_tank(tab, :rod)
+  wait(3s)
+  tab.set_frame_rate(11)
+  start_with(tab, [])
+  for _ in 0..2 {
+    wait(3s)
+    tab.click("Pause")
+    press_in_tank(tab, :lens)
+    wait(2s)
+    tab.click("Resume")
+    press_in_tank(tab, :lens)
+  }
+
+  finish(tab)
+  expect rows(tab)[0] == "2" + rows(tab)[1][1..]
+  expect compare(tab, 1, 2) == ["A repeat", "No setting differs."]
+  expect bars_of(tab, 1) == bars and bars_of(tab, 2) == bars and beads_charted(tab, 2) == 855
+  expect tab.texts(css(".side:nth-of-type(2) dd"))[..3] == tally
+}
+
+test "one change is a fair test, and two aren't" with test_tabs {
+  set_time_limit(20m)
+  tab = open_after_trial_1()
+  start_with(tab, [(:starters, "80"), (:shuffle, "2")])
+  finish(tab)
+  start_with(tab, [(:warmth, "90")])
+  finish(tab)
+
+  expect compare(tab, 1, 2)
+    == ["A fair test", "It tests the starters.", "Starters: 5 and 80", "Shuffle: 1 and 2"]
+  expect beads_charted(tab, 2) == 930
+  averages = tab.texts(css(".side .tally > :nth-child(3) dd")).filter_map(text => text.to_float())
+  expect averages[1] < averages[0] / 2.0
+
+  expect compare(tab, 2, 3) == ["A fair test", "It tests the warmth.", "Warmth: 50 and 90"]
+  expect compare(tab, 1, 3) == [
+    "Not a fair test",
+    "Several settings differ: the starters and the warmth.",
+    "Starters: 5 and 80",
+    "Warmth: 50 and 90",
+    "Shuffle: 1 and 2",
+  ]
+}
+
+test "a disturbed trial is recorded as it was, and an abandoned one isn't recorded" with test_tabs {
+  set_time_limit(20m)
+  tab = open_after_trial_1()
+  start_with(tab, [])
+  expect becomes_true(12s, () => tab.texts(css("time")) == ["0:10"])
+  expect status(tab) == "Trial: 0:20 left"
+  press_in_tank(tab, :starters)
+  expect status(tab) == "Trial: 0:20 left | Disturbed"
+  finish(tab)
+  expect clock(tab) == "PT30.000S"
+  expect rows(tab)[0].starts_with("Disturbed 2, 850, 5, 0, 0, 50, 10, 30, 1, ")
+  expect compare(tab, 1, 2) == ["Not a fair test", "Trial 2 was disturbed."]
+  expect beads_charted(tab, 2) == 856
+
+  shown = tab.texts(css(".results"))
+  molecules = tab.texts(css(".chart .tally dd"))[0]
+  tab.click("Snip")
+  tab.point_at(css("canvas"), 20, 300)
+  tab.pointer_down()
+  tab.point_at(css("canvas"), 820, 300)
+  tab.pointer_up()
+  expect tab.texts(css(".chart .tally dd"))[0] != molecules
+
+  start_with(tab, [])
+  expect becomes_true(12s, () => tab.texts(css("time")) == ["0:10"])
+  tab.click("Loops")
+  wait(31s)
+  expect tab.texts(css(".results")) == shown and tab.is_visible("Pause")
 }
