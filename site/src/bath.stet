@@ -40,6 +40,7 @@ pub type Bath {
   // Every bead has a body, and the census is never out of date.
   claim @bodies.size == @bonds.beads.size <= 1500
   claim identical(@census, Census(@bonds))
+  claim @census.members.size == @bonds.beads.size
   // Only a step or a snip changes a bond or a tip, and only adding beads makes more of them.
   claim every pub method except [step, snip] {
     has_only_gained_beads(old @bonds.beads, @bonds.beads)

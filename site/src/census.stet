@@ -2,12 +2,12 @@
 import ./bonds { BeadId, Bonds }
 import ./grouping { Membership }
 
-pub table Shape | noun: Str | plural: Str {
-  single        | "single bead" | "single beads"
-  chain         | "chain"   | "chains"
-  ring          | "loop"    | "loops"
+pub table Shape | noun: Str        | plural: Str {
+  single        | "single bead"    | "single beads"
+  chain         | "chain"          | "chains"
+  ring          | "loop"           | "loops"
   branched      | "branched chain" | "branched chains"
-  net           | "net"     | "nets"
+  net           | "net"            | "nets"
 }
 
 // `held_hands` is twice the number of bonds, and a fork is a bead that has three of them.

@@ -10,7 +10,29 @@ import ./tally { Tally }
 pub data Trial { settings: Settings, is_disturbed: Bool = false }
 
 // With the clock, this always adds up to the trial's seconds.
-pub fn Trial.seconds_left(self, bath: Bath) -> Int { @settings.seconds - bath.whole_seconds() }
+pub fn Trial.seconds_left(self, bath: Bath) -> Int {
+  claim 60 * (result - 1) < 60 * @settings.seconds - bath.steps <= 60 * result
+
+  @settings.seconds - bath.whole_seconds()
+}
+
+// A trial's bath after this many steps, if nobody touches it. It's only for claims, which read a
+// call that panics as none.
+pub spec fn left_alone(settings: Settings, steps: Int) -> Bath? {
+  if steps <= 0 {
+    freshly_mixed(settings)
+  } else {
+    one_step_on(try left_alone(settings, steps - 1))
+  }
+}
+
+fn freshly_mixed(settings: Settings) -> Bath? { settings.mix() }
+
+fn one_step_on(bath: Bath) -> Bath? {
+  var next = copy bath
+  next.step()
+  next
+}
 
 // A trial's result. It has no method that changes it.
 pub type Outcome {

@@ -15,7 +15,7 @@ import ./rod { Rod }
 import ./sample { Sample }
 import ./settings { Settings }
 import ./tools { Stroke, Tool }
-import ./trial { Outcome, Trial }
+import ./trial { Outcome, Trial, left_alone }
 import ./waves { Waves }
 
 // `dyes` has each bead's color, which lags behind its molecule's so that a change washes over it.
@@ -44,6 +44,23 @@ pub type World {
   // A tool is in use only from a press until the release.
   claim every method except [press, release, refill, start_trial] {
     @stroke?.tool == old @stroke?.tool
+  }
+  // A trial never runs past its last step. Until it's disturbed, its bath is the one that its
+  // settings and the clock decide, whatever else has happened.
+  claim if @trial is some(trial) { @bath.steps < 60 * trial.settings.seconds }
+  claim if @trial is some(trial) and not trial.is_disturbed {
+    @rod is none
+      and @stroke?.tool is none | some(:lens)
+      and identical(some(@bath), left_alone(trial.settings, @bath.steps))
+  }
+  // A trial keeps its settings, and stays disturbed, until its last step or a new bath.
+  claim every method except [step, refill, start_trial] { @trial?.settings == old @trial?.settings }
+  claim every method except [start_trial] {
+    if @trial is some(trial) {
+      old @trial is some(before)
+        and trial.settings == before.settings
+        and (trial.is_disturbed or not before.is_disturbed)
+    }
   }
 
 pub fn World.new(recipe: Recipe) -> World { World { bath: recipe.mix(1) } }
@@ -86,11 +103,15 @@ fn World.disturb(edit self) {
 }
 
 pub fn World.set_warmth(edit self, level: F32) {
+  claim @trial?.is_disturbed != false
+
   @disturb()
   @bath.conditions.warmth = level
 }
 
 pub fn World.set_coiling(edit self, level: F32) {
+  claim @trial?.is_disturbed != false
+
   @disturb()
   @bath.conditions.coiling = level
 }
@@ -98,6 +119,7 @@ pub fn World.set_coiling(edit self, level: F32) {
 pub fn World.press(edit self, at: Vec2) {
   claim (old @tool).may_do(old @bath.bonds.beads, @bath.bonds.beads)
   claim @stroke?.tool == if old @tool == :rod { old @stroke?.tool } else { some(old @tool) }
+  claim if old @tool == :lens { @trial == old @trial } else { @trial?.is_disturbed != false }
 
   @pointer = at
   if @tool != :lens { @disturb() }
@@ -112,7 +134,7 @@ pub fn World.dip(edit self, at: Vec2) {
 
 // The pointer may have moved since the last step, so the stroke first catches up with it.
 pub fn World.release(edit self) {
-  claim @stroke is none
+  claim @stroke is none and @trial == old @trial
   claim if old @stroke?.tool is some(in_use) {
     in_use.may_do(old @bath.bonds.beads, @bath.bonds.beads)
   } else {
@@ -165,18 +187,28 @@ pub fn World.step(edit self) -> ignorable Outcome? {
 
   claim keeps_carried_apart(before, @bath.bonds.beads, @bath.bodies)
 
+  // A trial ends at the very step when the clock reaches its seconds, with a result that's true of
+  // the bath. If it wasn't disturbed, its settings alone decide that.
+  claim (result is not none)
+    == (old @trial is some(trial) and @bath.steps == 60 * trial.settings.seconds)
+  claim @trial == if result is none { old @trial } else { none }
+  claim if result is some(outcome) and old @trial is some(trial) {
+    outcome == Outcome(trial, @bath.census) and outcome.chart.total() == @bath.bonds.beads.size
+  }
+
+  claim if result is some(outcome) and not outcome.is_disturbed {
+    identical(some(@bath), left_alone(outcome.settings, 60 * outcome.settings.seconds))
+  }
+
   if edit @stroke is some(stroke) and @pointer is some(at) { stroke.extend(at, edit @bath) }
   @move_rod()
   @follow_rod()
   @bath.step()
   @waves.step(@bath.bodies)
   @history.step(@bath.census)
+  finished = if @trial?.seconds_left(@bath) == 0 { @trial.take() } else { none }
   @dye_beads()
-
-  trial = try @trial
-  if trial.seconds_left(@bath) > 0 { return none }
-  @trial = none
-  Outcome(trial, @bath.census)
+  Outcome(try finished, @bath.census)
 }
 
 fn World.move_rod(edit self) {

@@ -31,7 +31,9 @@ pub fn press_in_tank(tab: BrowserTab, tool: Tool) {
   tab.pointer_up()
 }
 
-pub fn status(tab: BrowserTab) -> Text { tab.texts(css(".trial-status > *")).filter(text => not text.is_empty()).join(" | ") }
+pub fn status(tab: BrowserTab) -> Text {
+  tab.texts(css(".trial-status > *")).filter(text => not text.is_empty()).join(" | ")
+}
 
 pub fn clock(tab: BrowserTab) -> Text? { tab.attribute(css("time"), "datetime") }
 
