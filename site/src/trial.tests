@@ -3,6 +3,7 @@ import ./bonds { Bonds }
 import ./chart { Bar }
 import ./helpers { add_bridged_ring, add_molecule }
 import ./settings { first_settings }
+import ./tank
 import ./tools { Tool }
 import ./world { World }
 
@@ -125,4 +126,24 @@ test "the largest molecule decides a result's material, and a net decides a tie"
   add_molecule(edit bonds, chain)
   if not is_net_first { add_bridged_ring(edit bonds, net) }
   expect Outcome(Trial { settings: small }, Census(bonds)).material == material
+}
+
+test "the largest and the smallest trials run to their end, and chart every bead" {
+  set_time_limit(10m)
+  (plain, starters, stoppers, branchers) =
+    each((1400, 60, 20, 20), (0, 1500, 0, 0), (0, 1, 0, 1499), (0, 0, 1, 0))
+  settings = Settings {
+    plain,
+    starters,
+    stoppers,
+    branchers,
+    warmth: 100,
+    coiling: 100,
+    seconds: 120,
+    shuffle: 9999,
+  }
+
+  var world = started(settings)
+  expect finish(edit world).chart.total() == settings.beads() and world.bath.steps == 7200
+  expect world.bath.bodies.all(body => tank.is_in_liquid(body.at))
 }
