@@ -27,6 +27,7 @@ main {
   display: grid;
   grid-template: "stage panel" minmax(0, 1fr) "tools panel" auto "trial panel" auto / minmax(0, 1fr) clamp(320px, 100vw - 850px, 420px);
   height: 100dvh;
+  min-height: 600px;
 }
 
 .stage { grid-area: stage; position: relative; overflow: hidden; }
@@ -114,7 +115,7 @@ canvas:not(:focus-visible) + .keys { display: none; }
 
 .results { display: grid; grid-template-columns: minmax(0, 1fr); gap: 8px; padding: 12px 12px 24px; border-top: 1px solid var(--rule); outline: none; }
 .results > :is(h2, p) { max-width: none; margin: 0; }
-.results .rows { max-height: 40dvh; margin-inline: 0; padding-inline: 0; font-size: 13px; }
+.results .rows { max-height: max(40dvh, 280px); margin-inline: 0; padding-inline: 0; font-size: 13px; }
 .results :is(th, td):nth-child(n + 3) { padding-inline: 8px; }
 .results tr { --row-background: #0e121b; }
 .results tbody tr:has(:checked) { --row-background: #2a3550; }

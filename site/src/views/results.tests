@@ -1,5 +1,5 @@
 import json
-import test_tabs { BrowserTab, becomes_true, css, open_blank_tab, open_tab, wait }
+import test_tabs { BrowserTab, css, open_tab, wait }
 import ../logbook { Logbook, logbook_of }
 import ./trial_form { clock, fields, open_running_lab, start_with, status }
 

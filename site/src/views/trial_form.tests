@@ -1,5 +1,5 @@
 // These run trials on the page. Nothing is drawn in the tank, since drawing is slow here.
-import test_tabs { BrowserTab, becomes_true, css, open_blank_tab, open_tab, role, wait }
+import test_tabs { BrowserTab, becomes_true, css, open_blank_tab, open_tab, wait }
 import ../tools { Tool }
 
 with test_tabs
@@ -121,7 +121,7 @@ test "a dial or any tool but the lens shows a trial as disturbed at once, and a 
   }
 }
 
-pub fn is_in_view(tab: BrowserTab, selector: Str, width: F64, height: F64) -> Bool {
+fn is_in_view(tab: BrowserTab, selector: Str, width: F64, height: F64) -> Bool {
   box = tab.bounding_box(css(selector))
   box.x >= 0 and box.y > -1 and box.x + box.width <= width and box.y + box.height <= height
 }
@@ -137,10 +137,12 @@ test "at 1280 by 720, the tank, its chart, the settings and the time left are al
   expect tab.bounding_box(css("canvas")).height > 500
 }
 
-test "on a phone, starting a trial brings the tank back into view" {
+test "on a phone that's held either way, starting a trial brings the tank back into view" {
+  (width, height) = each((390, 500), (844, 390))
   tab = open_tab("/")
-  tab.resize(390, 500)
+  tab.resize(width, height)
   start_with(tab, [])
-  expect is_in_view(tab, "canvas", 390, 500) and is_in_view(tab, ".trial-status", 390, 500)
+  for part in ["canvas", ".trial-status"] { expect is_in_view(tab, part, F64(width), F64(height)) }
+  expect tab.bounding_box(css("canvas")).height > 250
   expect not tab.overflows_horizontally(css("html"))
 }
