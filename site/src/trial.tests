@@ -47,6 +47,30 @@ test "a trial of 5 seconds has its result at step 300, and at no other" {
   run(edit world, 400)
 }
 
+// A class compares new results with stored ones, so a change to the program mustn't move these.
+test "an undisturbed trial gives the result that it always has" {
+  set_time_limit(120s)
+  first = outcome_of(first_settings)
+  expect first.tally
+    == Tally { molecules: 7, linked_percent: 69, average_tenths: some(850), longest: 101 }
+  expect first.material == :fiber
+  expect Bar.all.map(bar => first.chart.beads_in_bar(bar)) == [262, 0, 0, 0, 0, 151, 444, 0, 0]
+
+  mixed = outcome_of(Settings {
+    ..first_settings,
+    plain: 400,
+    starters: 12,
+    stoppers: 20,
+    branchers: 40,
+    seconds: 10,
+    shuffle: 7,
+  })
+
+  expect mixed.tally
+    == Tally { molecules: 12, linked_percent: 55, average_tenths: some(218), longest: 36 }
+  expect Bar.all.map(bar => mixed.chart.beads_in_bar(bar)) == [210, 0, 0, 46, 216, 0, 0, 0, 0]
+}
+
 test "more starters make shorter chains" {
   set_time_limit(120s)
   few = outcome_of(Settings { ..first_settings, starters: 5 })
