@@ -7,7 +7,8 @@ import ./bonds { BeadId, Bonds, Kind }
 import ./census { Census }
 import ./changes {
   carries_nothing, carries_the_same, has_only_been_cut, has_only_gained_beads, has_only_grown,
-  has_cut_sparingly, keeps_carried_apart, only_tips_have_bonded, was_cut_in_last_half_second,
+  has_cut_sparingly, has_only_stopped, keeps_carried_apart, only_tips_have_bonded,
+  was_cut_in_last_half_second,
 }
 import ./contacts
 import ./motion { Conditions, step_seconds, steps_per_second }
@@ -41,8 +42,8 @@ pub type Bath {
   claim @bodies.size == @bonds.beads.size <= 1500
   claim identical(@census, Census(@bonds))
   claim @census.members.size == @bonds.beads.size
-  // Only a step or a snip changes a bond or a tip, and only adding beads makes more of them.
-  claim every pub method except [step, snip] {
+  // Only a step, a snip or a stop changes a bead, and only adding beads makes more of them.
+  claim every pub method except [step, snip, stop] {
     has_only_gained_beads(old @bonds.beads, @bonds.beads)
   }
   claim every pub method except [add, scatter] { @bonds.beads.size == old @bonds.beads.size }
@@ -112,6 +113,27 @@ pub fn Bath.thickest_spot(self) -> Vec2 {
   }
 
   places.min_by(at => (at - middle).length()) else middle
+}
+
+// Of the active tips that are within `radius` of a place, the nearest.
+pub fn Bath.nearest_tip(self, at: Vec2, radius: F32) -> BeadId? {
+  var nearest: BeadId? = none, least = radius
+  for id, bead in @bonds.beads {
+    distance = (@bodies[id].at - at).length()
+    if bead.is_tip and distance < least { (nearest, least) = (id, distance) }
+  }
+
+  nearest
+}
+
+// Ends a tip's growth where it is.
+pub fn Bath.stop(edit self, tip: BeadId) {
+  require tip < @bonds.beads.size and @bonds.beads[tip].is_tip
+  claim has_only_stopped(tip, old @bonds.beads, @bonds.beads)
+  claim identical(@bodies, old @bodies)
+
+  @bonds.stop(tip)
+  @census = Census(@bonds)
 }
 
 // A spoon sweeps the beads near it along, and swirls them round itself.

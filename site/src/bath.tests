@@ -59,6 +59,19 @@ test "the thickest spot is on the largest molecule, though others are nearer to 
   expect bath.thickest_spot() == bath.bodies[2].at
 }
 
+test "the nearest tip is found, though a loose bead is nearer, but none beyond the radius" {
+  var bath = Bath(1)
+  expect bath.nearest_tip(vec2(0, 38), 6) is none
+  bath.add(:plain, [vec2(0, 38)])
+  bath.add(:starter, [vec2(5, 38), vec2(-4, 38), vec2(0, 43.5)])
+  expect bath.nearest_tip(vec2(0, 38), 6) == 2
+  expect bath.nearest_tip(vec2(0.5, 38), 6) is some(1 | 2)
+  expect bath.nearest_tip(vec2(0, 38), 3.9) is none
+
+  bath.stop(2)
+  expect bath.nearest_tip(vec2(0, 38), 6) == 1
+}
+
 test "the clock and the motion go on, however long a bath has been left" {
   seconds = each(1, 7, 400) * 86_400 - 1
   var bath = Bath { ..Bath(1), steps: seconds * 60, time: 86_399 }

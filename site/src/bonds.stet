@@ -1,6 +1,6 @@
 // Who holds hands with whom. These are the rules of the chemistry, and they know nothing of where a
 // bead is. Other modules can read the bonds, but can change them only by the methods here.
-import ./changes { has_only_gained_beads }
+import ./changes { has_only_gained_beads, has_only_stopped }
 
 pub table Kind | hands: Int {
   plain        | 2
@@ -43,8 +43,8 @@ pub type Bonds { pub readonly beads: List<Bead> }
       every earlier in 0..later { bead.partners[earlier] != bead.partners[later] }
     }
   }
-  // Only a touch makes a bond, and only a cut breaks one.
-  claim every pub method except [touch, cut] { has_only_gained_beads(old @beads, @beads) }
+  // Only a touch, a cut or a stop changes a bead.
+  claim every pub method except [touch, cut, stop] { has_only_gained_beads(old @beads, @beads) }
 
 pub fn Bonds.new() -> Bonds { Bonds { beads: [] } }
 
@@ -128,6 +128,17 @@ pub fn Bonds.cut(edit self, a: BeadId, b: BeadId) {
 fn Bead.let_go(edit self, partner: BeadId) {
   @partners.retain(other => other != partner)
   @is_tip = not @partners.is_empty() or @kind == :starter
+}
+
+// Turns a tip into a stopper. This is the only way that a bead changes its kind. A brancher that
+// holds two hands can't make do with one, so it stops growing and stays a brancher.
+pub fn Bonds.stop(edit self, tip: BeadId) {
+  require tip < @beads.size and @beads[tip].is_tip
+  claim has_only_stopped(tip, old @beads, @beads)
+
+  edit bead = @beads[tip]
+  bead.is_tip = false
+  if bead.partners.size <= Kind.stopper.hands { bead.kind = :stopper }
 }
 
 // The lists have the same kinds of bead in the same order, and all but two beads are unchanged.

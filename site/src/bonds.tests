@@ -49,3 +49,24 @@ test "a cut wakes both ends, but a bead that's cut free is loose" {
   bonds.cut(3, 2)
   expect bonds.beads[2].is_loose() and bonds.beads[3].is_loose()
 }
+
+test "a tip of any kind that's stopped is a stopper, which takes nothing and can be cut loose" {
+  var bonds = joined([:starter, each(Kind.plain, :brancher), :plain], [(0, 1)])
+  (tip, other) = each((0, 1), (1, 0))
+  bonds.stop(tip)
+  expect bonds.beads[tip] == Bead { kind: :stopper, partners: [other], is_tip: false }
+  expect bonds.beads[other].is_tip and bonds.touch(tip, 2) is none
+
+  bonds.cut(0, 1)
+  expect bonds.beads[tip].kind == :stopper and bonds.beads[tip].is_loose()
+}
+
+test "a brancher that holds two hands stops growing, but keeps its kind and both bonds" {
+  var bonds = joined([:starter, :brancher, :plain, :plain], [(0, 1), (1, 2)])
+  bonds.stop(1)
+  expect bonds.beads[1] == Bead { kind: :brancher, partners: [0, 2], is_tip: false }
+  expect bonds.touch(1, 3) is none and bonds.touch(2, 1) is none
+
+  bonds.cut(1, 2)
+  expect bonds.beads[1].is_tip
+}

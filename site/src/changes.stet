@@ -42,6 +42,21 @@ pub spec fn has_only_been_cut(before: [Bead], after: [Bead]) -> Bool {
   }
 }
 
+// One tip has stopped growing and kept its bonds, and every other bead is as it was. It's now a
+// stopper, unless it holds more hands than a stopper has.
+pub spec fn has_only_stopped(tip: BeadId, before: [Bead], after: [Bead]) -> Bool {
+  after.size == before.size and tip < before.size and every id, bead in before {
+    if id == tip {
+      bead.is_tip
+        and not after[id].is_tip
+        and after[id].partners == bead.partners
+        and after[id].kind == if bead.partners.size <= 1 { :stopper } else { bead.kind }
+    } else {
+      identical(after[id], bead)
+    }
+  }
+}
+
 // No chain has been shredded: a bead has lost at most one bond, and none if it had been cut in the
 // last half second. Those that lost one are noted as cut now, and no others are.
 pub spec fn has_cut_sparingly(
