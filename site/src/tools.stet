@@ -2,7 +2,7 @@
 import shading { Vec2, direction, fract, sqrt }
 import ./bath { Bath }
 import ./bonds { Bead, Kind }
-import ./changes { has_only_been_cut, has_only_gained_beads }
+import ./changes { has_only_been_cut, has_only_gained_beads, has_only_stopped }
 import ./geometry { distance_to_segment }
 import ./motion { step_seconds }
 import ./rod
@@ -31,6 +31,16 @@ pub spec fn Tool.may_do(self, before: [Bead], after: [Bead]) -> Bool {
   }
 }
 
+// A press of the stopper brush stops a tip, if there's one in its ring, and does nothing else.
+pub spec fn Tool.may_do_at_press(self, at: Vec2, before: Bath, after: Bath) -> Bool {
+  if self == :stoppers and before.nearest_tip(at, 6) is some(tip) {
+    has_only_stopped(tip, before.bonds.beads, after.bonds.beads)
+      and identical(after.bodies, before.bodies)
+  } else {
+    @may_do(before.bonds.beads, after.bonds.beads)
+  }
+}
+
 spec fn has_only_painted(kind: Kind, before: [Bead], after: [Bead]) -> Bool {
   has_only_gained_beads(before, after)
     and every id in before.size..after.size { after[id].kind == kind }
@@ -45,7 +55,13 @@ pub type Stroke { pub readonly tool: Tool, at: Vec2, progress: F32 = 0, painted:
   claim every method { @tool == old @tool }
 
 pub fn Stroke.begin(tool: Tool, at: Vec2, edit bath: Bath) -> Stroke {
-  claim result.tool == tool and tool.may_do(old bath.bonds.beads, bath.bonds.beads)
+  claim result.tool == tool and tool.may_do_at_press(at, old bath, bath)
+
+  // Stopping a tip takes the place of the first dab, and the later ones fall where they would have.
+  if tool == :stoppers and bath.nearest_tip(at, tool.radius) is some(tip) {
+    bath.stop(tip)
+    return Stroke { tool, at, painted: tool.dab_size }
+  }
 
   var stroke = Stroke { tool, at }
   stroke.dab(edit bath)

@@ -1,7 +1,8 @@
 import shading { vec2 }
 import ./bath { bath_of, middle_of_bond }
 import ./bonds { BeadId }
-import ./helpers { chain_of, run }
+import ./chart { Chart }
+import ./helpers { add_molecule, chain_of, joined, run }
 import ./recipes { Recipe }
 import ./tank
 
@@ -173,5 +174,154 @@ test "in a growing bath, a bond under the blade is cut unless one of its beads j
     }
 
     for (a, b) in under_blade { expect bath.steps - max(last_cut[a], last_cut[b]) < 30 }
+  }
+}
+
+fn tap_stoppers(edit bath: Bath, at: Vec2) { _ = Stroke.begin(:stoppers, at, edit bath) }
+
+fn tips(bath: Bath) -> List<Int> {
+  List.filled_by(bath.bodies.size, id => Int(id)).filter(id => bath.bonds.beads[id].is_tip)
+}
+
+// A straight chain of 12, whose last bead has just been tapped.
+pub fn chain_with_one_end_stopped() -> Bath {
+  var bath = straight_chain(12)
+  tap_stoppers(edit bath, bath.bodies[11].at + vec2(1, 1))
+  bath
+}
+
+test "a tap of the stopper brush stops one end of a chain, and the other goes on growing" {
+  before = straight_chain(12)
+  var bath = chain_with_one_end_stopped()
+  expect tips(before) == [0, 11] and tips(bath) == [0]
+  expect bath.bonds.beads[11] == Bead { kind: :stopper, partners: [10], is_tip: false }
+  expect bath.bonds.beads[..11] == before.bonds.beads[..11]
+  expect bath.bodies == before.bodies and bath.census == before.census
+
+  bath.scatter(:plain, 400)
+  run(edit bath, 5)
+  expect bath.bonds.beads[11].partners == [10] and bath.census.molecule_of(0).size > 15
+}
+
+test "with both ends in the ring, a tap stops the nearer, and a second tap stops the other" {
+  horseshoe = List.filled_by(12, id => vec2(0, 38) + direction(F32(id) * 0.45) * 4.6)
+  var bath = bath_of(chain_of(12), horseshoe)
+  (nearer, farther) = each((0, 11), (11, 0))
+  at = horseshoe[nearer].mix(horseshoe[farther], 0.4)
+  bath.add(:plain, [at])
+  loose = copy bath.bonds.beads[12]
+
+  tap_stoppers(edit bath, at)
+  expect tips(bath) == [farther] and bath.bonds.beads[nearer].kind == :stopper
+  tap_stoppers(edit bath, at)
+  expect tips(bath).is_empty() and bath.bonds.beads[farther].kind == :stopper
+  expect bath.bonds.beads[12..] == [loose]
+
+  bath.scatter(:plain, 400)
+  run(edit bath, 10)
+  expect bath.census.molecule_of(0).size == 12 and bath.census.molecule_of(0).shape() == :chain
+}
+
+test "with no tip in the ring a tap paints four stoppers, and changes no bead that was there" {
+  var bonds = chain_of(20)
+  add_molecule(edit bonds, 12, is_closed: true)
+  chain = List.filled_by(20, id => vec2(F32(id) * 2.1 - 20, 38))
+  ring = List.filled_by(12, id => vec2(0, 45) + direction(F32(id) * 0.52) * 4)
+  var bath = bath_of(bonds, chain + ring)
+  bath.add(:plain, [vec2(0, 36), vec2(2, 35)])
+  before = copy bath
+
+  tap_stoppers(edit bath, vec2(0, 38))
+  expect bath.bonds.beads[..34] == before.bonds.beads and bath.bodies[..34] == before.bodies
+  expect bath.bonds.beads[34..]
+    == List.filled(4, Bead { kind: :stopper, partners: [], is_tip: false })
+}
+
+test "only the stopper brush stops a tip, and only one that's inside its ring" {
+  (tool, distance) = (each(Tool.all), each(F32(0), 5.9, 6.1))
+  var bath = Bath(1)
+  bath.add(:starter, [vec2(0, 38)])
+  _ = Stroke.begin(tool, vec2(0, 38) + direction(F32(each(0..6))) * distance, edit bath)
+  is_stopped = tool == :stoppers and distance < 6
+  expect bath.bonds.beads[0].kind == if is_stopped { :stopper } else { :starter }
+  expect bath.bodies.size == if is_stopped { 1 } else { 1 + tool.dab_size }
+}
+
+test "a lone starter becomes a loose stopper, which ends the tip that later takes it" {
+  var bath = bath_of(chain_of(6), List.filled_by(6, id => vec2(F32(id) * 2.1 - 20, 38)))
+  bath.add(:starter, [bath.bodies[5].at + vec2(2.5, 0)])
+  tap_stoppers(edit bath, bath.bodies[6].at)
+  expect kinds(bath)[6..] == [:stopper] and tips(bath) == [0, 5]
+  expect bath.bonds.beads[6].is_loose() and bath.bonds.beads[6].free_hands() == 1
+  expect Chart(bath.census).beads_in_bar(:one) == 1
+
+  bath.step()
+  expect bath.bonds.beads[6].partners == [5] and tips(bath) == [0]
+}
+
+test "in a full bath a tap stops a tip, and with none in the ring it does nothing" {
+  var bath = straight_chain(12)
+  bath.scatter(:plain, 1488)
+  tap_stoppers(edit bath, bath.bodies[11].at)
+  expect bath.bonds.beads[11].kind == :stopper and bath.bodies.size == 1500
+
+  before = copy bath
+  tap_stoppers(edit bath, bath.bodies[11].at)
+  expect bath.bonds == before.bonds and bath.bodies == before.bodies
+}
+
+test "a brush that's held after stopping a tip paints just where it would have" {
+  var stopping = Bath(1), painting = Bath(1)
+  stopping.add(:starter, [vec2(0, 38)])
+  var first = Stroke.begin(:stoppers, vec2(0, 38), edit stopping)
+  var second = Stroke.begin(:stoppers, vec2(0, 38), edit painting)
+  for _ in 0..60 {
+    first.extend(vec2(0, 38), edit stopping)
+    second.extend(vec2(0, 38), edit painting)
+  }
+
+  expect stopping.bodies.size == 9
+  expect stopping.bodies[1..].map(body => body.at) == painting.bodies[4..].map(body => body.at)
+}
+
+test "a tip that has just been stopped can be snipped free, and its neighbor wakes" {
+  var bath = chain_with_one_end_stopped()
+  snip_only(edit bath, 10, 11)
+  expect bath.bonds.beads[11] == Bead { kind: :stopper, partners: [], is_tip: false }
+  expect bath.census.molecule_of(0).size == 11 and tips(bath) == [0, 10]
+}
+
+test "a tap on a brancher that holds two hands stops just that tip, and it stays a brancher" {
+  bonds = joined([:starter, :brancher, :plain], [(0, 1), (1, 2)])
+  var bath = bath_of(bonds, [vec2(-2, 38), vec2(0, 38), vec2(2, 38)])
+  tap_stoppers(edit bath, vec2(0, 38))
+  expect kinds(bath) == [:starter, :brancher, :plain] and tips(bath) == [0, 2]
+  expect bonds_in(bath) == [(0, 1), (1, 2)]
+}
+
+test "in a growing net, each tap stops the nearest tip in the ring, or else paints" (
+  seed: u8,
+  taps: [(u8, i8, i8); 16],
+) {
+  set_time_limit(120s)
+  var bath = Bath(seed)
+  bath.scatter(:starter, 12)
+  bath.scatter(:brancher, 50)
+  bath.scatter(:plain, 90)
+  for (aim, x, y) in taps {
+    for _ in 0..15 { bath.step() }
+    before = copy bath
+    active = tips(before)
+    if active.is_empty() { return }
+    at = before.bodies[active[aim % active.size]].at + vec2(F32(x), F32(y)) / 20
+    tap_stoppers(edit bath, at)
+
+    stopped = active.filter(id => not bath.bonds.beads[id].is_tip)
+    distances = active.map(id => (before.bodies[id].at - at).length())
+    nearest = distances.sorted()[..1].filter(distance => distance < 6)
+    expect stopped.map(id => (before.bodies[id].at - at).length()) == nearest
+    expect bath.bodies.size == before.bodies.size + (if stopped.is_empty() { 4 } else { 0 })
+    expect bonds_in(bath) == bonds_in(before)
+    expect bath.bonds.beads.all(bead => bead.free_hands() >= 0)
   }
 }

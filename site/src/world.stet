@@ -117,7 +117,7 @@ pub fn World.set_coiling(edit self, level: F32) {
 }
 
 pub fn World.press(edit self, at: Vec2) {
-  claim (old @tool).may_do(old @bath.bonds.beads, @bath.bonds.beads)
+  claim (old @tool).may_do_at_press(at, old @bath, @bath)
   claim @stroke?.tool == if old @tool == :rod { old @stroke?.tool } else { some(old @tool) }
   claim if old @tool == :lens { @trial == old @trial } else { @trial?.is_disturbed != false }
 

@@ -1,6 +1,7 @@
 import ../bonds { Bonds }
 import ../census { Census }
 import ../helpers { add_bridged_ring, add_molecule, joined }
+import ../tools { chain_with_one_end_stopped }
 
 test "the lens gives a bead's kind, its molecule and its hands" {
   bonds =
@@ -24,4 +25,10 @@ test "the lens calls a molecule a net only if it has two loops" {
     "A starter in a branched chain of 44, with 2 of 2 hands held.",
     "A starter in a net of 45, with 2 of 2 hands held.",
   ]
+}
+
+test "the lens calls a tip that was stopped a stopper" {
+  bath = chain_with_one_end_stopped()
+  expect describe(bath.bonds.beads[11], bath.census.molecule_of(11))
+    == "A stopper in a chain of 12, with 1 of 1 hand held."
 }
