@@ -5,7 +5,7 @@ import ./helpers { add_bridged_ring, add_molecule }
 import ./settings { first_settings }
 import ./tank
 import ./tools { Tool }
-import ./world { World }
+import ./world { World, growing_ends }
 
 // Few beads are much quicker to test.
 const small = Settings { ..first_settings, plain: 120, starters: 4, branchers: 6, seconds: 5 }
@@ -114,6 +114,20 @@ test "every tool but the lens disturbs a trial, once it's pressed" {
   expect world.bath.steps == 300 and outcome.settings == small
   expect outcome.chart.total() == world.bath.bodies.size
   expect if world.tool == :lens { outcome == outcome_of(small) } else { outcome.is_disturbed }
+}
+
+test "stopping a tip disturbs a trial, and adds no bead to its settings or its chart" {
+  set_time_limit(120s)
+  var world = started(first_settings)
+  run(edit world, 600)
+  tip = growing_ends(world)[0]
+  world.tool = :stoppers
+  world.press(world.bath.bodies[tip].at)
+  world.release()
+  expect world.bath.bonds.beads[tip].kind == :stopper
+
+  outcome = finish(edit world)
+  expect outcome.is_disturbed and outcome.settings.stoppers == 0 and outcome.chart.total() == 857
 }
 
 test "a dial disturbs a trial, even if it's turned back" {

@@ -1,7 +1,7 @@
 import math { tau }
 import shading { direction, vec2 }
 import ./bath { bath_of, middle_of_bond }
-import ./bonds { Bonds }
+import ./bonds { Bead, Bonds }
 import ./census { Molecule, Shape }
 import ./chart { Chart }
 import ./helpers { add_bridged_ring, add_molecule }
@@ -230,4 +230,57 @@ test "a ring with four forks and a bridge is a net, and gives a lump until the b
   expect world.bath.census.molecules() == [Molecule { size: 45, held_hands: 2 * 45, forks: 4 }]
   expect world.verdict()?.material == :fiber
   expect Chart(world.bath.census).beads_of_shape(:branched) == 45
+}
+
+// The tips that are at a chain's end.
+pub fn growing_ends(world: World) -> List<BeadId> {
+  var ends = List<BeadId>()
+  for id, bead in world.bath.bonds.beads {
+    if bead.is_tip and bead.partners.size == 1 { ends.push(id) }
+  }
+
+  ends
+}
+
+test "only the press stops a tip, and the brush then paints as it's held and dragged" {
+  var world = World(:long_chains)
+  run(edit world, 3)
+  first = growing_ends(world)[0]
+  world.tool = :stoppers
+  world.press(world.bath.bodies[first].at)
+  expect world.bath.bonds.beads[first].kind == :stopper and world.bath.bodies.size == 857
+  run(edit world, 1)
+  expect world.bath.bodies.size == 865
+
+  kinds = world.bath.bonds.beads.map(bead => bead.kind)
+  for end in growing_ends(world) {
+    world.pointer = world.bath.bodies[end].at
+    world.step()
+  }
+
+  world.pointer = world.bath.bodies[growing_ends(world)[0]].at
+  world.release()
+  expect world.bath.bodies.size > 865
+  expect world.bath.bonds.beads[..865].map(bead => bead.kind) == kinds
+}
+
+// The highest of those that the rod is carrying.
+pub fn carried_end(world: World) -> BeadId {
+  carried = growing_ends(world).filter(id => world.bath.bodies[id].is_carried)
+  carried.min_by(id => world.bath.bodies[id].at.y) else panic("the rod has no tip")
+}
+
+test "a tip that the rod is carrying is stopped, and stays on the rod" {
+  var world = showing(:long_chains, 14)
+  tip = carried_end(world)
+  before = copy world
+
+  world.tool = :stoppers
+  world.press(world.bath.bodies[tip].at)
+  world.release()
+  expect world.bath.bonds.beads[tip]
+    == Bead { ..before.bath.bonds.beads[tip], kind: :stopper, is_tip: false }
+  expect world.bath.bodies == before.bath.bodies and world.verdict() == before.verdict()
+  run(edit world, 1)
+  expect world.bath.bodies[tip].is_carried and world.verdict()?.material == :fiber
 }
