@@ -8,7 +8,7 @@ import ./census { Shape }
 import ./chart { Bar, Chart }
 import ./recipes { Recipe }
 import ./tools { Tool }
-import ./world { World }
+import ./world { World, carried_end, growing_ends }
 
 with test_tabs
 
@@ -644,4 +644,107 @@ test "at 1280 by 720 the whole of a sketch's label is in view" {
     (tab.bounding_box(css(".findings b")), tab.bounding_box(css(".findings span")))
   expect tab.bounding_box(css("h1")).y >= 0.0 and length.y + length.height <= 720.0
   expect not material.overlaps(length) and not tab.overflows_horizontally(css(".findings li"))
+}
+
+// The end of a chain that has no other tip near it.
+fn lone_end(twin: World) -> Vec2 {
+  tips = places_of(twin, bead => bead.is_tip)
+  ends = growing_ends(twin).map(id => twin.bath.bodies[id].at)
+  ends.first_where(at => tips.count(tip => (tip - at).length() < 12) == 1)
+    else panic("it's crowded")
+}
+
+test "the mouse, a finger or the keys can stop a tip, which turns red and loses its glow" {
+  set_time_limit(20m)
+  tab = open_lab()
+  twin = grow(tab, :long_chains, 4)
+  at = lone_end(twin)
+  chart = tab.texts(css(".bars b, .legend li"))
+  expect figures(tab)[..2] == ["857", "12"] and glows_gold(tab, at)
+
+  tab.click("Stoppers")
+  match each("mouse", "finger", "keys") {
+    "mouse" => _ = tap(tab, at)
+    "finger" => {
+      touch(tab, at, 1)
+      tab.finger_up(finger: 1)
+    }
+    else => {
+      tab.focus(css("canvas"))
+      (across, down) =
+        ((at.x / 2).round().to_int_clamped(-32, 32), (at.y / 2).round().to_int_clamped(0, 38) - 19)
+      for _ in 0..across.abs() {
+        tab.press(if across < 0 { "left" } else { "right" })
+      }
+
+      for _ in 0..down.abs() {
+        tab.press(if down < 0 { "up" } else { "down" })
+      }
+
+      tab.press("space")
+    }
+  }
+
+  expect figures(tab)[..2] == ["857", "11"] and tab.texts(css(".bars b, .legend li")) == chart
+
+  // The press ended the pause.
+  tab.click("Pause")
+  watch(tab, 200ms)
+  expect hue_at(tab, at) == :red and not glows_gold(tab, at)
+  tab.click("Lens")
+  _ = point(tab, at)
+  expect tab.has_text(css(".hint"), "A stopper in a chain of")
+  expect tab.has_text(css(".hint"), "with 1 of 1 hand held.")
+}
+
+test "a tap can stop a tip on the rod, while the camera has risen to follow it" {
+  set_time_limit(20m)
+  tab = open_lab()
+  var twin = grow(tab, :net, 8)
+  tab.set_gpu_drawing(false)
+  tab.click("Dip the rod")
+  twin.dip(tap(tab, twin.bath.thickest_spot()))
+  wait(8s)
+  catch_up(edit twin, tab)
+  at = twin.bath.bodies[carried_end(twin)].at
+  expect at.y < 0 and twin.camera_rise > 12
+
+  tab.click("Stoppers")
+  (x, y) = pixel_of(tab, at, twin.camera_rise)
+  tab.point_at(css("canvas"), x, y)
+  tab.pointer_down()
+  tab.pointer_up()
+  expect figures(tab)[..2] == ["964", "{twin.bath.bonds.beads.count(bead => bead.is_tip) - 1}"]
+  tab.click("Lens")
+  tab.point_at(css("canvas"), x, y)
+  expect tab.has_text(css(".hint"), "A stopper in a ")
+}
+
+test "the stopper brush's hint tells of stopping a tip, which works in a full bath too" {
+  set_time_limit(20m)
+  tab = open_tab("/")
+  tab.click("Stoppers")
+  expect tab.has_text(css(".hint"), "Tap a glowing tip to make it a stopper, or paint")
+
+  tab.click("Only beads")
+  tab.click("Starters")
+  _ = tap(tab, vec2(0, 15))
+  tab.click("Beads")
+  for _ in 0..55 { _ = tap(tab, vec2(0, 70)) }
+  tab.click("Stoppers")
+  expect tab.is_visible(
+    "The bath is full, but you can still tap a glowing tip to make it a stopper."
+  )
+  _ = tap(tab, vec2(0, 70))
+  expect figures(tab)[..2] == ["1500", "1"]
+  _ = tap(tab, vec2(0, 15))
+  expect figures(tab)[..2] == ["1500", "0"]
+}
+
+test "the stopper brush's long hint doesn't make the tank smaller, or move the page on a phone" {
+  tab = open_tab("/")
+  tab.resize(each(1280, 390), 720)
+  before = tab.bounding_box(css(".toolbar")).height
+  tab.click("Stoppers")
+  expect tab.bounding_box(css(".toolbar")).height == before
 }
