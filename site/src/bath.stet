@@ -117,14 +117,40 @@ pub fn Bath.thickest_spot(self) -> Vec2 {
 
 // Of the active tips that are within `radius` of a place, the nearest.
 pub fn Bath.nearest_tip(self, at: Vec2, radius: F32) -> BeadId? {
+  claim (result is none)
+    == not any id, bead in @bonds.beads { bead.is_tip and @distance_to(id, at) < radius }
+  claim if result is some(tip) {
+    tip < @bodies.size
+      and @bonds.beads[tip].is_tip
+      and @distance_to(tip, at) < radius
+      and not any id, bead in @bonds.beads {
+        bead.is_tip and @distance_to(id, at) < @distance_to(tip, at)
+      }
+  }
+
   var nearest: BeadId? = none, least = radius
   for id, bead in @bonds.beads {
-    distance = (@bodies[id].at - at).length()
+    invariant every seen in 0..id {
+      not (@bonds.beads[seen].is_tip and @distance_to(seen, at) < least)
+    }
+
+    invariant if nearest is some(tip) {
+      tip < id
+        and @bonds.beads[tip].is_tip
+        and identical(least, @distance_to(tip, at))
+        and least < radius
+    } else {
+      identical(least, radius)
+    }
+
+    distance = @distance_to(id, at)
     if bead.is_tip and distance < least { (nearest, least) = (id, distance) }
   }
 
   nearest
 }
+
+fn Bath.distance_to(self, id: BeadId, at: Vec2) -> F32 { (@bodies[id].at - at).length() }
 
 // Ends a tip's growth where it is.
 pub fn Bath.stop(edit self, tip: BeadId) {

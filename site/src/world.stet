@@ -121,6 +121,17 @@ pub fn World.press(edit self, at: Vec2) {
   claim @stroke?.tool == if old @tool == :rod { old @stroke?.tool } else { some(old @tool) }
   claim if old @tool == :lens { @trial == old @trial } else { @trial?.is_disturbed != false }
 
+  // A press that changes a bead's kind adds no bead, leaves every bond, and changes no other bead.
+  claim every changed, was in old @bath.bonds.beads {
+    if @bath.bonds.beads[changed].kind != was.kind {
+      @bath.bonds.beads.size == old @bath.bonds.beads.size
+        and @bath.bonds.beads[changed].partners == was.partners
+        and every id, bead in old @bath.bonds.beads {
+          id == changed or identical(@bath.bonds.beads[id], bead)
+        }
+    }
+  }
+
   @pointer = at
   if @tool != :lens { @disturb() }
   if @tool == :rod { @dip(at) } else { @stroke = Stroke.begin(@tool, at, edit @bath) }
