@@ -26,3 +26,28 @@ Two bugs were found, and neither is in stopping a tip.
 - **A tapped brancher that holds two hands doesn't become a stopper.** This is README.md's open question, and a class will meet it. In ten baths of "A net", such beads were 11% of the active tips at 0:04, and 21% at 0:45. On the page at 0:25, 5 of 31 taps left a bead that the lens calls "a brancher", though the hint says "Tap a glowing tip to make it a stopper". Each did stop growing.
 - **Stored results that can't be read vanish with no warning.** With the text of three results cut short by hand, the page said "No results yet", and numbered the next trial 1. The old text is kept in the browser, but the page doesn't say so. I found no way for the page itself to damage it.
 - **A result that couldn't be stored gives up its number at a reload.** With a full store, trial 2 was lost at a reload, as the page had warned. The next trial was then also called 2, so a pupil's notes could name two different trials alike.
+
+## 2027-01-08, at da4e22f
+This second review looked where the first didn't, and found two more bugs. The code hasn't changed, so the two above still stand.
+
+### What was tried
+- **The built page, in real time:** double clicks and double taps on Start, Copy, Delete and "See the results", Enter held on Delete, and a middle button pressed during a stroke.
+- **Results:** storage that the browser denies outright, leaving in mid-trial and coming Back after another tab had saved, six pairs of trials that ended together in two windows, and German, French and Arabic browsers. No result was lost or misnumbered.
+- **The rod,** on the page: a net of 1,458 beads, a chain of 540, and baths of only starters and of nearly all branchers, each grown by a trial that kept up with the clock. Also the keys while the rod is up.
+- **The world,** without the page: a school day's 160 rounds of the demonstration, apart from its loops. "A net" always gave a lump, as it did in 16 more baths at warmth 0 or 100. "Long chains" always gave a fiber, and "Short chains" a drip in all but one. Of 361 snips in the bath and on the rod, none joined up again within a tenth of a second.
+- **Pictures** at 320 by 568, 844 by 390, 960 by 1000, 820 by 1180 and 1280 by 720. No real GPU, no browser but Chromium, and no real context menu was tried.
+
+### Bugs
+**1. A double click on "Start the trial" paints in the tank, and spoils the trial that it starts.**
+- *Input:* At 1280 by 720, run a trial with the settings that the page starts with. Click "See the results", and then double-click "Start the trial" without moving the mouse. The clicks were about 0.15 seconds apart.
+- *Right answer:* An undisturbed trial of 857 beads, which repeats the first: 7 molecules, 69% linked, an average of 85.0 and a longest of 101. The pupil aimed only at the button, and README.md says that it takes a tool pressed in the tank, or a dial, to disturb a trial. The same double click disturbs nothing when the page isn't scrolled.
+- *What it did:* The page jumped to the top, and a starter was painted where the button had been. The trial was "Disturbed" from 0:00, with 858 beads, and its row had 8 molecules, 78%, 84.3 and 96. Such a row can never be part of a fair test. A double tap at 390 by 740 did the same, when the button was in the upper part of the screen.
+- *Likewise:* At 1280 by 720, a double click on "See the results" painted a starter in the finished bath and set it running, so it no longer matched its row.
+
+**2. While the rod is up in a tall window, Space uses the tool away from its ring, and the keys can't reach the lower half of the tank.**
+- *Input:* At 820 by 1180, run a trial with the settings that the page starts with. When it has ended, choose "Dip the rod", and press Space in the tank with the mouse elsewhere. At once press Shift+Down twice and Shift+Left twice, and choose Stoppers. Pause at 0:37. The whole tank is in view, and a glowing tip of the fiber is inside the ring. Press Space in the tank.
+- *Right answer:* That tip becomes a stopper, which leaves 857 beads and 13 active tips. The ticket says that this works by keyboard, and on a tip that the rod is carrying. A click in the ring's middle does just that.
+- *What it did:* The ring jumped up by more than its own width, and four loose stoppers were painted there. The bath had 861 beads and still 14 tips. Five more presses of Shift+Down before Space made no difference, since the ring won't go below the middle of the tank. It also jumped at 960 by 1000, which is about half of a desktop's screen.
+
+### For the owner to decide
+- **Tips inside a lump hardly glow.** README.md says that the glow marks the active tips, and the hint says to tap a glowing one. In the pictures of a lump of 133 beads and one of 1,458, it showed only at the rim. Further in, a plain tip is still gold, but there's no telling a brancher or a starter that's growing from one that has stopped without the lens.
