@@ -1,0 +1,90 @@
+// Which presses use a tool, and where. Nothing is drawn in the tank, since drawing is slow here.
+import test_tabs { BrowserTab, css, open_tab, wait }
+import ./results { finish, rows }
+import ./trial_form { open_running_lab, start_with, status }
+
+with test_tabs
+
+// The beads, the active tips, the longest molecule and the clock.
+fn figures(tab: BrowserTab) -> List<Text> { tab.texts(css(".figures dd")) }
+
+// Clicks or taps a place in the window, whatever is there by now.
+fn press_window(tab: BrowserTab, x: F64, y: F64, by_finger: Bool = false) {
+  page = tab.bounding_box(css("main"))
+  if by_finger {
+    tab.finger_down(css("main"), x - page.x, y - page.y)
+    tab.finger_up()
+  } else {
+    tab.point_at(css("main"), x - page.x, y - page.y)
+    tab.pointer_down()
+    tab.pointer_up()
+  }
+}
+
+// Scrolls until the target is this far from the top of the window, or as near to that as it goes.
+fn scroll_until(tab: BrowserTab, target: Str, y: F64) {
+  tab.hover(target)
+  tab.scroll_by(target, 0, tab.bounding_box(target).y - y)
+}
+
+fn middle_of(tab: BrowserTab, target: Str) -> (F64, F64) {
+  box = tab.bounding_box(target)
+  (box.x + box.width / 2.0, box.y + box.height / 2.0)
+}
+
+fn press_twice(tab: BrowserTab, target: Str, by_finger: Bool = false) {
+  (x, y) = middle_of(tab, target)
+  press_window(tab, x, y, by_finger: by_finger)
+  wait(150ms)
+  press_window(tab, x, y, by_finger: by_finger)
+}
+
+test "a double click or tap on Start gives an undisturbed repeat" {
+  set_time_limit(20m)
+  by_finger = each(false, true)
+  tab = open_running_lab()
+  if by_finger { tab.resize(390, 740) }
+  start_with(tab, [])
+  finish(tab)
+  tab.click("See the results")
+  if by_finger { scroll_until(tab, "Start the trial", 0) }
+  press_twice(tab, "Start the trial", by_finger: by_finger)
+  expect figures(tab)[0] == "857" and status(tab) == "Trial: 0:30 left"
+
+  finish(tab)
+  expect rows(tab)
+    == [2, 1].map(number => "{number}, 850, 7, 0, 0, 50, 10, 30, 1, 7, 69%, 85.0, 101, A fiber")
+  for number in [1, 2] { tab.press_in("Select {number}", "space") }
+  expect tab.texts(css(".comparison h3")) == ["A repeat"]
+}
+
+test "a double click on See the results leaves the bath as its trial ended" {
+  set_time_limit(20m)
+  tab = open_running_lab()
+  start_with(tab, [])
+  finish(tab)
+  press_twice(tab, "See the results")
+  wait(1s)
+  expect figures(tab) == ["857", "14", "101", "0:30"] and tab.is_visible("Resume")
+  row = tab.bounding_box(css(".results tbody tr"))
+  expect row.y > 0 and row.y + row.height < 720
+}
+
+test "a press a second after Start, or a double click straight after choosing a tool, paints" {
+  set_time_limit(20m)
+  tab = open_running_lab()
+  start_with(tab, [])
+  finish(tab)
+  tab.click("See the results")
+  (x, y) = middle_of(tab, "Start the trial")
+  press_window(tab, x, y)
+  wait(1s)
+  press_window(tab, x, y)
+  expect figures(tab)[0] == "858" and status(tab).ends_with("Disturbed")
+
+  tab.click("Only beads")
+  expect figures(tab)[0] == "850"
+  tab.click("Starters")
+  tab.double_click(css("canvas"))
+  expect figures(tab)[0] == "852"
+}
