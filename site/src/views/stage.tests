@@ -1,6 +1,9 @@
 // Which presses use a tool, and where. Nothing is drawn in the tank, since drawing is slow here.
 import test_tabs { BrowserTab, css, open_tab, wait }
-import ./results { finish, rows }
+import ../logbook { logbook_of }
+import ../recipes { Recipe }
+import ../tools { Tool }
+import ./results { finish, rows, store }
 import ./trial_form { open_running_lab, start_with, status }
 
 with test_tabs
@@ -87,4 +90,59 @@ test "a press a second after Start, or a double click straight after choosing a 
   tab.click("Starters")
   tab.double_click(css("canvas"))
   expect figures(tab)[0] == "852"
+}
+
+// A first click may scroll the page or change its layout, and so bring the tank under the second.
+// No step comes without a GPU, so only a tool could add a bead or disturb the trial.
+test "no button's second click or tap uses a tool, in any window and however it's scrolled" {
+  set_time_limit(20m)
+  (width, height, by_finger) = each((1280, 720, false), (900, 600, false), (390, 740, true))
+  tab = open_tab("/")
+  tab.resize(width, height)
+  store(tab, logbook_of(20))
+  buttons = Tool.all.map(tool => "{tool.label}")
+    + Recipe.all.map(recipe => "{recipe.label}")
+    + ["Pause", "Start the trial", "Copy trial 20 into the settings", "Delete trial 19"]
+
+  var culprits = List<Text>()
+  for button in buttons {
+    tab.press_in("Stoppers", "enter")  // Its hint is the longest.
+    tab.press_in("Start the trial", "enter")
+    scroll_until(tab, button, 100)
+    box = tab.bounding_box(button)
+    (x, y) = (box.x + box.width / 2.0, box.y + 2.0)
+    press_window(tab, x, y, by_finger: by_finger)
+    once = (figures(tab), status(tab))
+
+    // A hand is never quite still.
+    wait(450ms)
+    press_window(tab, x + 9.0, y, by_finger: by_finger)
+    if (figures(tab), status(tab)) != once { culprits.push(button) }
+    wait(1s)
+  }
+
+  expect culprits == []
+}
+
+test "nor does Start's second click turn a dial or mix a bath, in a window that's tall enough" {
+  set_time_limit(20m)
+  control = each("Coiling", "Loops", "Demonstrate them in turn")
+  by_finger = each(false, true)
+  tab = open_tab("/")
+  tab.resize(700, 1450)
+  store(tab, logbook_of(20))
+  tab.press_in("Select 20", "space")  // This makes the page long enough to scroll that far.
+  tab.press_in("Start the trial", "enter")
+  (x, y) = middle_of(tab, control)
+  scroll_until(tab, "Start the trial", y - 15.0)
+  press_window(tab, x, y, by_finger: by_finger)
+  expect middle_of(tab, control) == (x, y)
+
+  wait(150ms)
+  press_window(tab, x, y, by_finger: by_finger)
+  expect status(tab) == "Trial: 0:30 left" and tab.value("Coiling") == "10"
+
+  wait(1s)
+  press_window(tab, x, y, by_finger: by_finger)
+  expect status(tab) != "Trial: 0:30 left"
 }
