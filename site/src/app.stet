@@ -1,5 +1,6 @@
 // The page: the tank, a panel beside it, and the trials below.
 import ./views/controls { Dials, PauseButton, Recipes }
+import ./views/double_click
 import ./views/findings { Findings }
 import ./views/length_chart { LengthChart }
 import ./views/results { Results }
@@ -8,11 +9,11 @@ import ./views/toolbar { Toolbar }
 import ./views/trial_form { TrialForm }
 
 view Page() {
-  <main class="dark">
+  <main class="dark" on.pointerdown={double_click.note(event)}>
     <div class="lab">
       <Stage/>
       <Toolbar/>
-      <aside class="panel">
+      <aside class="panel" on.pointerdown={event.stop_propagation()}>
         <header><h1>"Chains Joining Hands"</h1><PauseButton/></header>
         <LengthChart/>
         <Dials/>

@@ -2,6 +2,7 @@
 import icons { Icon }
 import ../lab
 import ../recipes { Recipe }
+import ./double_click
 
 pub view PauseButton() {
   <button
@@ -27,7 +28,17 @@ pub view Dials() {
 view Dial(label: Str, level: F32, on.turn: Int) {
   live percent: Int = (level * 100).round().to_int_clamped(0, 100)
 
-  <div class="dial">
+  // The second half of a double click mustn't turn it. A finger needs its touch prevented too.
+  var is_stray = false
+
+  <div
+    class="dial"
+    on.pointerdown={
+      @is_stray = double_click.is_second_half(event)
+      if @is_stray { event.prevent_default() }
+    }
+    on.touchstart={if @is_stray { event.prevent_default() }}
+  >
     <label>
       {label} <input type="range" min="0" max="100" value={@percent} on.input={on.turn(value)}/>
     </label>

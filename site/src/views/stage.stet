@@ -7,6 +7,7 @@ import ../art/scene
 import ../lab
 import ../motion
 import ./caption { Caption }
+import ./double_click
 import ./findings { Verdict }
 import ./trial_status { TrialStatus }
 
@@ -58,6 +59,12 @@ fn pointer_of(event: PointerEvent) -> lab.Pointer {
 }
 
 fn pointer_down(event: PointerEvent) {
+  event.stop_propagation()
+  if double_click.is_second_half(event) {
+    event.prevent_default()  // Nor does it take the focus, which would give Space to the tool.
+    return
+  }
+
   if event.button != 0 { return }
   lab.point(pointer_of(event))
   lab.press(:pointer(event.id))

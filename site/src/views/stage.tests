@@ -70,7 +70,7 @@ test "a double click on See the results leaves the bath as its trial ended" {
   wait(1s)
   expect figures(tab) == ["857", "14", "101", "0:30"] and tab.is_visible("Resume")
   row = tab.bounding_box(css(".results tbody tr"))
-  expect row.y > 0 and row.y + row.height < 720
+  expect row.y > 0 and row.y + row.height < 720 and tab.is_focused(css(".results"))
 }
 
 test "a press a second after Start, or a double click straight after choosing a tool, paints" {
@@ -135,11 +135,15 @@ test "nor does Start's second click turn a dial or mix a bath, in a window that'
   tab.press_in("Start the trial", "enter")
   (x, y) = middle_of(tab, control)
   scroll_until(tab, "Start the trial", y - 15.0)
-  press_window(tab, x, y, by_finger: by_finger)
-  expect middle_of(tab, control) == (x, y)
+  if by_finger {
+    for _ in 0..2 { press_window(tab, x, y, by_finger: true) }
+  } else {
+    start = tab.bounding_box("Start the trial")
+    tab.point_at("Start the trial", x - start.x, y - start.y)
+    tab.double_click("Start the trial")
+  }
 
-  wait(150ms)
-  press_window(tab, x, y, by_finger: by_finger)
+  expect middle_of(tab, control) == (x, y)
   expect status(tab) == "Trial: 0:30 left" and tab.value("Coiling") == "10"
 
   wait(1s)
