@@ -41,7 +41,7 @@ fn pixel_of(tab: BrowserTab, at: Vec2, rise: F32 = 0) -> (F64, F64) {
 
 // Points at the nearest whole pixel, and returns exactly where that is. A twin needs to know, since
 // the least difference soon grows.
-fn point(tab: BrowserTab, at: Vec2) -> Vec2 {
+pub fn point(tab: BrowserTab, at: Vec2) -> Vec2 {
   (x, y) = pixel_of(tab, at)
   tab.point_at(css("canvas"), x.round(), y.round())
   box = tab.bounding_box(css("canvas"))
@@ -123,7 +123,8 @@ fn hue_of_shape(tab: BrowserTab, twin: World, wanted: Shape) -> Hue? {
   )
 }
 
-fn figures(tab: BrowserTab) -> List<Text> { tab.texts(css(".figures dd")) }
+// The beads, the active tips, the longest molecule and the clock.
+pub fn figures(tab: BrowserTab) -> List<Text> { tab.texts(css(".figures dd")) }
 
 fn figures_of(twin: World) -> List<Text> {
   beads = twin.bath.bonds.beads

@@ -1,5 +1,6 @@
 // Which presses use a tool, and where. Nothing is drawn in the tank, since drawing is slow here.
-import test_tabs { BrowserTab, css, open_tab, wait }
+import test_tabs { BrowserTab, becomes_true, css, open_tab, wait }
+import ../app { figures, point }
 import ../logbook { logbook_of }
 import ../recipes { Recipe }
 import ../tools { Tool }
@@ -7,9 +8,6 @@ import ./results { finish, rows, store }
 import ./trial_form { open_running_lab, start_with, status }
 
 with test_tabs
-
-// The beads, the active tips, the longest molecule and the clock.
-fn figures(tab: BrowserTab) -> List<Text> { tab.texts(css(".figures dd")) }
 
 // Clicks or taps a place in the window, whatever is there by now.
 fn press_window(tab: BrowserTab, x: F64, y: F64, by_finger: Bool = false) {
@@ -149,4 +147,74 @@ test "nor does Start's second click turn a dial or mix a bath, in a window that'
   wait(1s)
   press_window(tab, x, y, by_finger: by_finger)
   expect status(tab) != "Trial: 0:30 left"
+}
+
+// The molecules, the share linked and the average length.
+fn tally(tab: BrowserTab) -> List<Text> { tab.texts(css(".chart .tally dd")) }
+
+fn drag_through(tab: BrowserTab, places: [Vec2]) {
+  for at in places {
+    _ = point(tab, at)
+    wait(70ms)
+  }
+}
+
+test "scissors that are held as a trial ends cut nothing, until they're pressed again" {
+  set_time_limit(20m)
+  (left, right) = (vec2(-66, 38), vec2(66, 38))
+  path: List<Vec2> = each([vec2(-66, -10), vec2(66, -10), right], [right, vec2(0, 38), left])
+  tab = open_running_lab()
+  tab.click("Snip")
+  start_with(tab, [(:seconds, "10")])
+  expect becomes_true(12s, () => figures(tab)[3] == "0:09")
+  _ = point(tab, left)
+  tab.pointer_down()
+  finish(tab)
+  drag_through(tab, path)
+  tab.pointer_up()
+  expect tab.is_visible("Resume") and figures(tab)[1] == "14"
+  expect tally(tab)[0] == "7" and tally(tab)[2] == "37.3"
+  expect rows(tab)[0].contains(", 10, 1, 7, {tally(tab)[1]}, 37.3, ")
+
+  _ = point(tab, left)
+  tab.pointer_down()
+  expect tab.is_visible("Pause")
+  drag_through(tab, [right])
+  tab.pointer_up()
+  expect tally(tab)[0].to_int() is some(molecules) and molecules > 7
+}
+
+test "a brush that's held over a pause paints no more, whether it's let go or the bath resumes" {
+  set_time_limit(20m)
+  tab = open_running_lab()
+  tab.click("Only beads")
+  _ = point(tab, vec2(-30, 38))
+  tab.pointer_down()
+  wait(100ms)
+  tab.press_in("Pause", "enter")
+  expect figures(tab)[0] == "851"
+
+  if each("let go", "resume") == "resume" {
+    tab.press_in("Resume", "enter")
+    wait(2s)
+    expect figures(tab)[0] == "851" and figures(tab)[3] == "0:02"
+  }
+
+  drag_through(tab, [vec2(30, 20)])
+  tab.pointer_up()
+  expect figures(tab)[0] == "851"
+}
+
+test "a pause frees the tool for another hand, and the first hand's release doesn't end that" {
+  tab = open_tab("/")
+  tab.click("Only beads")
+  tab.finger_down(css("canvas"), 200, 300, finger: 1)
+  tab.press_in("Pause", "enter")
+  tab.finger_down(css("canvas"), 400, 300, finger: 2)
+  expect figures(tab)[0] == "852" and tab.is_visible("Pause")
+
+  tab.finger_up(finger: 1)
+  tab.finger_move(css("canvas"), 600, 300, finger: 2)
+  tab.finger_up(finger: 2)
+  expect figures(tab)[0] == "853"
 }
