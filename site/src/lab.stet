@@ -19,7 +19,6 @@ pub data Pointer { hand: Hand, uv: Vec2, aspect: F32 }
 
 pub var world = World(Lesson.growing.recipe)
 pub var lesson: Lesson? = Lesson.growing
-pub var is_paused = false
 var pointer: Pointer? = none
 
 // There's one tool. Whoever presses it has it until they let go, and the others are ignored.
@@ -35,24 +34,23 @@ pub live cannot_store = @results.has_failed
 pub live lengths = Chart(@world.bath.census)
 
 pub live is_changing_bath =
-  not @is_paused and @lesson is some(current) and current.seconds_left(@world) < 0.5
+  not @world.is_paused and @lesson is some(current) and current.seconds_left(@world) < 0.5
 
 pub fn step() {
-  if @is_paused { return }
+  if @world.is_paused { return }
   if @lesson is some(current) { @lesson = current.teach(edit @world) }
-  if @world.step() is some(outcome) {
-    @is_paused = true
-    @just_recorded = @results.change(book => book.add(outcome))
-  }
+  if @world.step() is some(outcome) { @just_recorded = @results.change(book => book.add(outcome)) }
 
   // The camera may have moved under a pointer that's still.
   if @pointer is some(seen) { point(seen) }
 }
 
-pub fn toggle_pause() { (@is_paused, @just_recorded) = (not @is_paused, none) }
+pub fn toggle_pause() {
+  @world.toggle_pause()
+  @just_recorded = none
+}
 
-// A pupil who takes over wants to see what happens.
-fn take_over() { (@is_paused, @lesson, @just_recorded) = (false, none, none) }
+fn take_over() { (@lesson, @just_recorded) = (none, none) }
 
 pub fn refill(recipe: Recipe) {
   take_over()

@@ -30,6 +30,7 @@ pub type World {
   pub readonly history: History = History(),
   pub readonly notebook: Notebook = Notebook(),
   pub readonly trial: Trial? = none,
+  pub readonly is_paused: Bool = false,
   stroke: Stroke? = none,
   seed: Int = 1,
 }
@@ -39,11 +40,22 @@ pub type World {
   claim every method except [step, press, release, refill, start_trial] {
     identical(@bath.bonds, old @bath.bonds)
   }
+  // While the bath is paused, no bead or bond changes, and nothing moves.
+  claim every method {
+    if old @is_paused and @is_paused {
+      identical(@bath.bonds, old @bath.bonds) and identical(@bath.bodies, old @bath.bodies)
+    }
+  }
+  // Only the button and a trial's end pause it, and only the button, a press or a new bath resume
+  // it.
+  claim every method except [toggle_pause, step, press, refill, start_trial] {
+    @is_paused == old @is_paused
+  }
   // The clock goes on only at a step, and goes back only for a new bath.
   claim every method except [step, refill, start_trial] { @bath.steps == old @bath.steps }
-  // A tool is in use only from a press until the release.
+  // A tool is in use only from a press until the release, or until the bath pauses.
   claim every method except [press, release, refill, start_trial] {
-    @stroke?.tool == old @stroke?.tool
+    @stroke?.tool == if @is_paused and not old @is_paused { none } else { old @stroke?.tool }
   }
   // A trial never runs past its last step. Until it's disturbed, its bath is the one that its
   // settings and the clock decide, whatever else has happened.
@@ -68,6 +80,7 @@ pub fn World.new(recipe: Recipe) -> World { World { bath: recipe.mix(1) } }
 // Each new bath has its own seed. The hot plate stays as it was set.
 pub fn World.refill(edit self, recipe: Recipe) {
   claim @stroke is none and @rod is none and @trial is none and @bath.steps == 0
+  claim not @is_paused
   claim every bead in @bath.bonds.beads { bead.partners.size == 0 }
 
   var mixed = recipe.mix(@seed + 1)
@@ -78,7 +91,7 @@ pub fn World.refill(edit self, recipe: Recipe) {
 
 pub fn World.start_trial(edit self, settings: Settings) {
   claim @stroke is none and @rod is none and identical(@bath, settings.mix())
-  claim @trial == Trial { settings, is_disturbed: false }
+  claim @trial == Trial { settings, is_disturbed: false } and not @is_paused
 
   self = @with_bath(settings.mix())
   @trial = Trial { settings }
@@ -96,6 +109,12 @@ fn World.with_bath(self, take bath: Bath) -> World {
     notebook: copy @notebook,
     seed: @seed,
   }
+}
+
+pub fn World.toggle_pause(edit self) {
+  claim @is_paused != old @is_paused
+
+  @is_paused = not @is_paused
 }
 
 fn World.disturb(edit self) {
@@ -120,6 +139,7 @@ pub fn World.press(edit self, at: Vec2) {
   claim (old @tool).may_do_at_press(at, old @bath, @bath)
   claim @stroke?.tool == if old @tool == :rod { old @stroke?.tool } else { some(old @tool) }
   claim if old @tool == :lens { @trial == old @trial } else { @trial?.is_disturbed != false }
+  claim @is_paused == (old @is_paused and old @tool == :lens)
 
   // A press that changes a bead's kind adds no bead, leaves every bond, and changes no other bead.
   claim every changed, was in old @bath.bonds.beads {
@@ -133,7 +153,11 @@ pub fn World.press(edit self, at: Vec2) {
   }
 
   @pointer = at
-  if @tool != :lens { @disturb() }
+  if @tool != :lens {
+    @disturb()
+    @is_paused = false
+  }
+
   if @tool == :rod { @dip(at) } else { @stroke = Stroke.begin(@tool, at, edit @bath) }
 }
 
@@ -178,12 +202,13 @@ pub fn World.verdict(self) -> Sample? {
   if rod.is_showing() { rod.sample(@bath.census) } else { none }
 }
 
-// Returns a trial's result, if this was its last step.
+// Returns a trial's result, if this was its last step, and the bath then pauses.
 pub fn World.step(edit self) -> ignorable Outcome? {
   spec before = old @bath.bonds.beads
   spec in_use = old @stroke?.tool
 
-  claim @bath.steps == old @bath.steps + 1
+  claim if old @is_paused { identical(self, old self) } else { @bath.steps == old @bath.steps + 1 }
+  claim @is_paused == (old @is_paused or result is not none)
 
   // No bead is ever lost, and only a brush adds one.
   claim keeps_beads(before, @bath.bonds.beads)
@@ -211,6 +236,7 @@ pub fn World.step(edit self) -> ignorable Outcome? {
     identical(some(@bath), left_alone(outcome.settings, 60 * outcome.settings.seconds))
   }
 
+  if @is_paused { return none }
   if edit @stroke is some(stroke) and @pointer is some(at) { stroke.extend(at, edit @bath) }
   @move_rod()
   @follow_rod()
@@ -218,11 +244,14 @@ pub fn World.step(edit self) -> ignorable Outcome? {
   @waves.step(@bath.bodies)
   @history.step(@bath.census)
   finished = if @trial?.seconds_left(@bath) == 0 { @trial.take() } else { none }
+  if finished is not none { @toggle_pause() }
   @dye_beads()
   Outcome(try finished, @bath.census)
 }
 
 fn World.move_rod(edit self) {
+  proved require not @is_paused
+
   if edit @rod is some(rod) {
     (before, was_showing) = (rod.tip, rod.is_showing())
     rod.step(edit @bath)

@@ -38,7 +38,7 @@ test "a second dip is ignored while the rod is out" {
   expect world.rod?.tip.x == -30
 }
 
-type Move = press(Tool, i8, i8) | drag(i8, i8) | lift | warm(u8) | coil(u8)
+type Move = press(Tool, i8, i8) | drag(i8, i8) | lift | pause | warm(u8) | coil(u8)
 
 fn play(edit world: World, move: Move) {
   match move {
@@ -48,6 +48,7 @@ fn play(edit world: World, move: Move) {
     }
     :drag(x, y) => world.pointer = vec2(F32(x), F32(y) + 38)
     :lift => world.release()
+    :pause => world.toggle_pause()
     :warm(level) => world.set_warmth(F32(level) / 255)
     :coil(level) => world.set_coiling(F32(level) / 255)
   }
@@ -67,6 +68,7 @@ test "whatever a pupil does, every bead is charted and ends up back in the liqui
   }
 
   world.release()
+  if world.is_paused { world.toggle_pause() }
   while world.rod is not none { world.step() }
   run(edit world, 4)
   for id, body in world.bath.bodies {
