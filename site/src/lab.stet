@@ -21,7 +21,8 @@ pub var world = World(Lesson.growing.recipe)
 pub var lesson: Lesson? = Lesson.growing
 var pointer: Pointer? = none
 
-// There's one tool. Whoever presses it has it until they let go, and the others are ignored.
+// There's one tool. Whoever presses it has it until they let go or the bath pauses, and the
+// others are ignored.
 var holder: Hand? = none
 
 // The number of the result that the bath has paused at, until it goes on or is replaced.
@@ -39,7 +40,10 @@ pub live is_changing_bath =
 pub fn step() {
   if @world.is_paused { return }
   if @lesson is some(current) { @lesson = current.teach(edit @world) }
-  if @world.step() is some(outcome) { @just_recorded = @results.change(book => book.add(outcome)) }
+  if @world.step() is some(outcome) {
+    @holder = none
+    @just_recorded = @results.change(book => book.add(outcome))
+  }
 
   // The camera may have moved under a pointer that's still.
   if @pointer is some(seen) { point(seen) }
@@ -47,6 +51,7 @@ pub fn step() {
 
 pub fn toggle_pause() {
   @world.toggle_pause()
+  if @world.is_paused { @holder = none }
   @just_recorded = none
 }
 

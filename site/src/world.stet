@@ -40,7 +40,8 @@ pub type World {
   claim every method except [step, press, release, refill, start_trial] {
     identical(@bath.bonds, old @bath.bonds)
   }
-  // While the bath is paused, no bead or bond changes, and nothing moves.
+  // While the bath is paused, only the lens can be in use, and no bead or bond changes or moves.
+  claim if @is_paused { @stroke?.tool is none | some(:lens) }
   claim every method {
     if old @is_paused and @is_paused {
       identical(@bath.bonds, old @bath.bonds) and identical(@bath.bodies, old @bath.bodies)
@@ -111,10 +112,13 @@ fn World.with_bath(self, take bath: Bath) -> World {
   }
 }
 
+// A pause drops the stroke where it is. Unlike a release, it doesn't catch up with the pointer,
+// since that could change a bath whose result has just been taken.
 pub fn World.toggle_pause(edit self) {
   claim @is_paused != old @is_paused
 
   @is_paused = not @is_paused
+  if @is_paused { @stroke = none }
 }
 
 fn World.disturb(edit self) {
