@@ -110,3 +110,49 @@ test "trials that run in two tabs at once each get a row and a number" {
   wait(1s)
   expect numbers(first) == ["2", "1"] and rows(first) == rows(second)
 }
+
+// A bath that's running is slow to test, so each tab waits with its own paused.
+fn open_paused_lab() -> BrowserTab {
+  tab = open_running_lab()
+  tab.click("Pause")
+  tab
+}
+
+// These tests tell their trials apart by the number of beads.
+fn run_trial_of(tab: BrowserTab, beads: Int) {
+  start_with(tab, quick + [(:plain, "{beads}")])
+  finish(tab)
+}
+
+fn numbers_and_beads(tab: BrowserTab) -> List<(Int, Int)> {
+  rows(tab).map(row => {
+    [number, beads, ..] =
+      row.split_text(", ").filter_map(cell => cell.to_int()) else panic("no row")
+    (number, beads)
+  })
+}
+
+fn warnings(tab: BrowserTab) -> List<Text> { tab.texts(css(".results .alert")) }
+
+test "once there's room, a tab stores its waiting result beside another tab's" {
+  set_time_limit(20m)
+  (a, b) = (open_paused_lab(), open_paused_lab())
+  run_trial_of(a, 11)
+  a.set_storage_full(true)
+  run_trial_of(a, 12)
+  expect warnings(a).size == 1
+  a.set_storage_full(false)
+  run_trial_of(b, 21)
+  expect numbers_and_beads(b) == [(2, 21), (1, 11)]
+  run_trial_of(a, 13)
+
+  all = [(4, 13), (3, 12), (2, 21), (1, 11)]
+  for tab in [a, b] {
+    expect numbers_and_beads(tab) == all and warnings(tab).is_empty()
+  }
+
+  for tab in [a, b] {
+    tab.reload()
+    expect numbers_and_beads(tab) == all
+  }
+}
