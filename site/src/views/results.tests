@@ -1,6 +1,9 @@
 import json
+import random
 import test_tabs { BrowserTab, css, open_tab, wait }
 import ../logbook { Logbook, logbook_of }
+import ../settings { first_settings }
+import ../trial { Outcome, outcome_of }
 import ./trial_form { clock, fields, open_running_lab, start_with, status }
 
 with test_tabs
@@ -155,4 +158,65 @@ test "once there's room, a tab stores its waiting result beside another tab's" {
     tab.reload()
     expect numbers_and_beads(tab) == all
   }
+}
+
+fn stored_book(tab: BrowserTab) -> Logbook {
+  json.decode<Logbook>(tab.stored(:local, "results") else "\{}")
+}
+
+fn stored_rows(tab: BrowserTab) -> List<(Int, Int)> {
+  stored_book(tab).records.map(record => (record.number, Int(record.outcome.settings.plain)))
+}
+
+fn quick_outcome(beads: Int) -> Outcome {
+  outcome_of(Settings { ..first_settings, plain: beads, starters: 0, seconds: 5 })
+}
+
+type Event = trial_here | delete_here | trial_there | delete_there | fill_or_free
+
+// The test plays the other tab, by writing to the storage.
+test "however two tabs and a full store take turns, no result is lost or stored under two numbers" {
+  set_time_limit(20m)
+  var rng = random.new(each(1..=4)), events = Event.all[..] + Event.all + Event.all
+  rng.shuffle(edit events)
+  tab = open_paused_lab()
+  tab.set_storage_full(true)
+
+  var is_full = true, kept = List<Int>(), stored_as = Map<Int, Int>()
+  for turn, event in [Event.trial_here, :trial_there][..] + events + [Event.trial_here] {
+    beads = turn + 1
+    var book = stored_book(tab)
+    match event {
+      :trial_here => run_trial_of(tab, beads)
+      :trial_there => _ = book.add(quick_outcome(beads))
+      :delete_here | :delete_there => {
+        choices = if event == :delete_here { numbers_and_beads(tab) } else { stored_rows(tab) }
+        if choices.is_empty() { continue }
+        (number, deleted) = choices[rng.below(choices.size)]
+        if event == :delete_here { tab.click("Delete trial {number}") } else { book.delete(number) }
+        kept.retain(other => other != deleted)
+      }
+      :fill_or_free => {
+        is_full = not is_full
+        tab.set_storage_full(is_full)
+      }
+    }
+
+    if event is :trial_here | :trial_there { kept.push(beads) }
+    if event is :trial_there | :delete_there { store(tab, book) }
+    wait(1s)
+
+    shown = numbers_and_beads(tab)
+    expect shown.map(row => row.1).sorted() == kept
+    for (number, result) in stored_rows(tab) {
+      expect stored_as.get_or_insert(number, result) == result
+      expect shown.has((number, result)) == kept.has(result)
+    }
+
+    if event is :trial_here | :delete_here {
+      expect warnings(tab).is_empty() != is_full and (is_full or stored_rows(tab) == shown)
+    }
+  }
+
+  expect Set.of(stored_as.values()).size == stored_as.size
 }
