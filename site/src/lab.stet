@@ -1,10 +1,9 @@
 // The page's state, and all the ways to change it.
 import shading { Vec2, vec2 }
-import storage
+import ./archive
 import ./camera
 import ./chart { Chart }
 import ./lessons { Lesson }
-import ./logbook { Logbook }
 import ./recipes { Recipe }
 import ./settings { Settings }
 import ./tank
@@ -26,11 +25,8 @@ var pointer: Pointer? = none
 var holder: Hand? = none
 
 // The number of the result that the bath has paused at, until it goes on or is replaced.
-pub var just_recorded: Int? = none
-
-live results = storage.slot("results", Logbook(), shows_notice: false)
-pub live records = @results.value.records
-pub live cannot_store = @results.has_failed
+var is_at_result = false
+pub live just_recorded: Int? = if @is_at_result { archive.latest_number } else { none }
 
 pub live lengths = Chart(@world.bath.census)
 
@@ -41,8 +37,8 @@ pub fn step() {
   if @world.is_paused { return }
   if @lesson is some(current) { @lesson = current.teach(edit @world) }
   if @world.step() is some(outcome) {
-    @holder = none
-    @just_recorded = @results.change(book => book.add(outcome))
+    (@holder, @is_at_result) = (none, true)
+    archive.add(outcome)
   }
 
   // The camera may have moved under a pointer that's still.
@@ -52,10 +48,10 @@ pub fn step() {
 pub fn toggle_pause() {
   @world.toggle_pause()
   if @world.is_paused { @holder = none }
-  @just_recorded = none
+  @is_at_result = false
 }
 
-fn take_over() { (@lesson, @just_recorded) = (none, none) }
+fn take_over() { (@lesson, @is_at_result) = (none, false) }
 
 pub fn refill(recipe: Recipe) {
   take_over()
@@ -68,8 +64,8 @@ pub fn start_trial(settings: Settings) {
 }
 
 pub fn delete_result(number: Int) {
-  if @just_recorded == number { @just_recorded = none }
-  @results.change(book => book.delete(number))
+  if @just_recorded == number { @is_at_result = false }
+  archive.delete(number)
 }
 
 pub fn set_demonstrating(is_on: Bool) {

@@ -2,6 +2,7 @@
 import fields
 import icons { Icon }
 import extra/data_table { column }
+import ../archive
 import ../lab
 import ../logbook { Record }
 import ../settings { Setting, Settings }
@@ -51,15 +52,16 @@ fn columns() -> List<data_table.Column> {
 }
 
 pub view Results() {
-  live rows = lab.records.map(row_of)
+  live rows = archive.records.map(row_of)
   live table = data_table.table(@rows, row => "{row.number}", columns(), selectable: true)
-  live chosen = lab.records.filter(record => @table.selected.has("{record.number}")).reversed()
+  live chosen = archive.records.filter(record => @table.selected.has("{record.number}")).reversed()
 
   <section id="results" class="results" tabindex="-1">
     <h2>"Results"</h2>
-    if lab.cannot_store {
+    if archive.cannot_store {
       <p class="alert warning" role="alert">
-        "This browser can't store the results, so they'll last only until the page is reloaded."
+        "This browser can't store the results, so they'll last only until the page is reloaded. "
+        "Until a result is stored, its number may change, or be given to another trial."
       </p>
     }
     <data_table.Table

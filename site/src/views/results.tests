@@ -83,6 +83,7 @@ test "the latest 20 rows survive a reload, a deleted row stays gone, and the num
 test "if the browser can't store the results, trials still work and the page says so" {
   set_time_limit(20m)
   warning = "This browser can't store the results, so they'll last only until the page is reloaded."
+    + " Until a result is stored, its number may change, or be given to another trial."
   tab = open_running_lab()
   store(tab, logbook_of(2))
   expect not tab.is_visible(warning)
@@ -193,7 +194,7 @@ test "however two tabs and a full store take turns, no result is lost or stored 
         choices = if event == :delete_here { numbers_and_beads(tab) } else { stored_rows(tab) }
         if choices.is_empty() { continue }
         (number, deleted) = choices[rng.below(choices.size)]
-        if event == :delete_here { tab.click("Delete trial {number}") } else { book.delete(number) }
+        if event == :delete_here { tab.press_in("Delete trial {number}", "enter") } else { book.delete(number) }
         kept.retain(other => other != deleted)
       }
       :fill_or_free => {
@@ -204,7 +205,6 @@ test "however two tabs and a full store take turns, no result is lost or stored 
 
     if event is :trial_here | :trial_there { kept.push(beads) }
     if event is :trial_there | :delete_there { store(tab, book) }
-    wait(1s)
 
     shown = numbers_and_beads(tab)
     expect shown.map(row => row.1).sorted() == kept
@@ -219,4 +219,26 @@ test "however two tabs and a full store take turns, no result is lost or stored 
   }
 
   expect Set.of(stored_as.values()).size == stored_as.size
+}
+
+test "a waiting result gives way to a stored one, even unheard of, and its status follows it" {
+  set_time_limit(20m)
+  tab = open_paused_lab()
+  store(tab, logbook_of(1))
+  tab.set_storage_full(true)
+  run_trial_of(tab, 12)
+  expect status(tab) == "Trial 2 is recorded. See the results"
+  store(tab, logbook_of(2))
+  expect status(tab) == "Trial 3 is recorded. See the results"
+
+  tab.set_storage_full(false)
+  tab.store(:local, "results", json.encode(logbook_of(3)), is_heard: false)
+  tab.click("Delete trial 1")
+  expect stored_rows(tab) == [(4, 12), (3, 97), (2, 98)] and warnings(tab).is_empty()
+
+  var book = stored_book(tab)
+  _ = book.add(quick_outcome(21))
+  store(tab, book)
+  expect numbers(tab) == ["5", "4", "3", "2"]
+  expect status(tab) == "Trial 4 is recorded. See the results"
 }

@@ -1,0 +1,42 @@
+// The results as this tab shows them: those in the browser's storage, and any that are waiting.
+import storage
+import ./backlog { Backlog }
+import ./logbook { Logbook }
+import ./trial { Outcome }
+
+// A slot whose save has failed no longer follows the other tabs. So one slot only reads, and another
+// with the same key only writes.
+live reader = storage.slot("results", Logbook())
+live writer = storage.slot("results", Logbook(), shows_notice: false)
+
+var backlog = Backlog()
+var latest_stored = 0
+
+live shown = @backlog.applied_to(@reader.value)
+pub live records = @shown.records
+pub live cannot_store = not @backlog.is_empty()
+
+live is_latest_waiting = @shown.issued > @reader.value.issued
+
+// The number that this tab's latest result has now.
+pub live latest_number = if @is_latest_waiting { @shown.issued } else { @latest_stored }
+
+pub fn add(outcome: Outcome) {
+  @backlog.add(outcome)
+  save()
+}
+
+pub fn delete(number: Int) {
+  @backlog.delete(number, @reader.value)
+  save()
+}
+
+fn save() {
+  // Another tab may have saved since this one last heard.
+  @reader.read_again()
+  latest = @latest_number
+  @writer.set(@shown)
+  if @writer.has_failed { return }
+  (@backlog, @latest_stored) = (Backlog(), latest)
+  @reader.read_again()
+}
