@@ -4,8 +4,8 @@ import ./backlog { Backlog }
 import ./logbook { Logbook }
 import ./trial { Outcome }
 
-// A slot whose save has failed no longer follows the other tabs. So one slot only reads, and another
-// with the same key only writes.
+// A slot whose save has failed no longer follows the other tabs. So one slot only reads, and
+// another with the same key only writes.
 live reader = storage.slot("results", Logbook())
 live writer = storage.slot("results", Logbook(), shows_notice: false)
 

@@ -1,12 +1,13 @@
 // The changes to the results that a tab hasn't yet been able to store. Another tab may store its
 // own meanwhile, so these are kept apart from the logbook, and are made afresh to whatever is
 // stored.
-import ./logbook { Logbook }
+import ./logbook { Logbook, Record }
 import ./trial { Outcome }
 
 // A waiting result has no number of its own, so it's known by its place among those that were
 // added.
-type Change = add(Outcome) | delete_stored(number: Int) | delete_waiting(place: Int)
+type Place = Int where it >= 1
+type Change = add(Outcome) | delete_stored(number: Int) | delete_waiting(Place)
 
 pub type Backlog { changes: List<Change> = [] }
 
@@ -22,10 +23,31 @@ pub fn Backlog.delete(edit self, number: Int, stored: Logbook) {
   @changes.push(if place > 0 { :delete_waiting(place) } else { :delete_stored(number) })
 }
 
+spec fn results_in(changes: [Change]) -> Int { changes.count(change => change is :add(_)) }
+
 // The waiting results are numbered after the stored ones.
 pub fn Backlog.applied_to(self, stored: Logbook) -> Logbook {
+  claim result.issued == stored.issued + results_in(@changes)
+
+  // A stored result's number is never given to another.
+  claim every record in result.records {
+    record.number > stored.issued or stored.records.has(record)
+  }
+
+  // While they all fit in the table, no result is lost, stored or waiting, unless it was deleted.
+  spec all_fit = stored.records.size + results_in(@changes) <= 20
+  claim if all_fit { has_kept(stored, @changes, result) }
+
   var book = copy stored
-  for change in @changes {
+  for at, change in @changes {
+    invariant book.issued == stored.issued + results_in(@changes[..at])
+    invariant every record in book.records {
+      record.number > stored.issued or stored.records.has(record)
+    }
+
+    invariant book.records.size <= stored.records.size + results_in(@changes[..at])
+    invariant if all_fit { has_kept(stored, @changes[..at], book) }
+
     match change {
       :add(outcome) => _ = book.add(outcome)
       // If the storage has been emptied since, that number may now be a waiting result's.
@@ -35,4 +57,18 @@ pub fn Backlog.applied_to(self, stored: Logbook) -> Logbook {
   }
 
   book
+}
+
+spec fn has_kept(stored: Logbook, changes: [Change], book: Logbook) -> Bool {
+  (every record in stored.records {
+    book.records.has(record) or changes.has(:delete_stored(record.number))
+  })
+    and every at, change in changes {
+      if change is :add(outcome) {
+        place = results_in(changes[..at]) + 1
+        (any record in book.records {
+          record.number == stored.issued + place and record.outcome == outcome
+        }) or any later in changes { later is :delete_waiting(deleted) and deleted == place }
+      }
+    }
 }

@@ -194,7 +194,12 @@ test "however two tabs and a full store take turns, no result is lost or stored 
         choices = if event == :delete_here { numbers_and_beads(tab) } else { stored_rows(tab) }
         if choices.is_empty() { continue }
         (number, deleted) = choices[rng.below(choices.size)]
-        if event == :delete_here { tab.press_in("Delete trial {number}", "enter") } else { book.delete(number) }
+        if event == :delete_here {
+          tab.press_in("Delete trial {number}", "enter")
+        } else {
+          book.delete(number)
+        }
+
         kept.retain(other => other != deleted)
       }
       :fill_or_free => {
