@@ -1,12 +1,13 @@
 // These open the page in a tab that has a GPU. A bath always grows the same way from its seed, so a
 // test learns where to look by running a twin of the page's world.
 import shading { Vec2, direction, vec2 }
-import test_tabs { BrowserTab, css, open_blank_tab, open_tab, wait }
+import test_tabs { BrowserTab, becomes_true, css, open_blank_tab, open_tab, wait }
 import ./bonds { Bead }
 import ./camera
 import ./census { Shape }
 import ./chart { Bar, Chart }
 import ./recipes { Recipe }
+import ./settings { first_settings }
 import ./tools { Tool }
 import ./world { World, carried_end, growing_ends }
 
@@ -748,4 +749,50 @@ test "the stopper brush's long hint doesn't make the tank smaller, or move the p
   before = tab.bounding_box(css(".toolbar")).height
   tab.click("Stoppers")
   expect tab.bounding_box(css(".toolbar")).height == before
+}
+
+// Whether the stopper brush's red ring is drawn round this place. Its line is thin, so this looks
+// for it at each side that's in the picture, a pixel either way.
+fn is_ring_at(tab: BrowserTab, at: Vec2, rise: F32) -> Bool {
+  [F32(-1), 1].all(side => {
+    (x, y) = pixel_of(tab, at + vec2(side * Tool.stoppers.radius, 0), rise)
+    [-1.0, 0.0, 1.0].any(nudge => {
+      color = tab.color_at(css("canvas"), x + nudge, y)
+      color.r > color.g + 40 and color.r > color.b + 40
+    })
+  })
+}
+
+test "while the rod is up in a tall window, Space stops the tip in its ring, low in the tank" {
+  set_time_limit(20m)
+  tab = open_lab()
+  tab.set_gpu_drawing(false)
+  tab.resize(820, 1180)
+  tab.click("Start the trial")
+  expect becomes_true(40s, () => tab.is_visible("See the results"))
+  var twin = World(:long_chains)
+  twin.start_trial(first_settings)
+  catch_up(edit twin, tab)
+
+  tab.click("Dip the rod")
+  tab.press_in(css("canvas"), "space")
+  for key in ["down", "down", "left", "left"] { tab.press("shift+{key}") }
+  tab.click("Stoppers")
+  wait(7s)
+  tab.click("Pause")
+  twin.tool = :rod
+  twin.press(vec2(0, 38))
+  catch_up(edit twin, tab)
+  watch(tab, 200ms)
+  expect is_ring_at(tab, vec2(-16, 54), twin.camera_rise) and figures(tab)[..2] == ["857", "14"]
+
+  tab.press_in(css("canvas"), "space")
+  expect figures(tab)[..2] == ["857", "13"]
+  tab.press_in("Pause", "enter")
+  watch(tab, 200ms)
+  expect is_ring_at(tab, vec2(-16, 54), twin.camera_rise)
+
+  for _ in 0..5 { tab.press_in(css("canvas"), "shift+down") }
+  watch(tab, 200ms)
+  expect is_ring_at(tab, vec2(-16, 76), twin.camera_rise) and tab.is_visible("A fiber")
 }
