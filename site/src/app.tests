@@ -752,12 +752,12 @@ test "the stopper brush's long hint doesn't make the tank smaller, or move the p
 }
 
 // Whether the stopper brush's red ring is drawn round this place. Its line is thin, so this looks
-// for it at each side that's in the picture, a pixel either way.
+// a pixel either way.
 fn is_ring_at(tab: BrowserTab, at: Vec2, rise: F32) -> Bool {
   [F32(-1), 1].all(side => {
     (x, y) = pixel_of(tab, at + vec2(side * Tool.stoppers.radius, 0), rise)
     [-1.0, 0.0, 1.0].any(nudge => {
-      color = tab.color_at(css("canvas"), x + nudge, y)
+      color = tab.color_at(css("canvas"), x + nudge, y - 1.0)
       color.r > color.g + 40 and color.r > color.b + 40
     })
   })
@@ -795,4 +795,78 @@ test "while the rod is up in a tall window, Space stops the tip in its ring, low
   for _ in 0..5 { tab.press_in(css("canvas"), "shift+down") }
   watch(tab, 200ms)
   expect is_ring_at(tab, vec2(-16, 76), twin.camera_rise) and tab.is_visible("A fiber")
+}
+
+// Dips the rod in a bath of loose beads by the keys, and leaves the stopper brush at the floor.
+fn dip_by_keys(tab: BrowserTab) -> World {
+  tab.set_gpu_drawing(false)
+  tab.click("Only beads")
+  tab.click("Dip the rod")
+  for key in ["space"][..] + List.filled(5, "shift+down") { tab.press_in(css("canvas"), key) }
+  tab.click("Stoppers")
+
+  var twin = World(:long_chains)
+  twin.refill(:only_beads)
+  twin.dip(vec2(0, 38))
+  twin
+}
+
+fn shows_ring_at(tab: BrowserTab, at: Vec2, rise: F32) -> Bool {
+  watch(tab, 140ms)
+  is_ring_at(tab, at, rise)
+}
+
+// The lens is the tool that leaves the bath paused, and so the camera still.
+fn press_lens(tab: BrowserTab, key: Str) {
+  tab.press_in("Lens", "enter")
+  tab.press_in(css("canvas"), key)
+  tab.press_in("Stoppers", "enter")
+}
+
+test "in a window of any shape, a key never moves a ring that it presses, and the arrows reach all of the tank in view" {
+  set_time_limit(20m)
+  (width, height) = each((1280, 600), (960, 800), (820, 1000), (390, 740))
+  tab = open_lab()
+  tab.set_gpu_drawing(false)
+  tab.resize(width, height)
+  var twin = dip_by_keys(tab)
+  wait(7s)
+  tab.press_in("Pause", "enter")
+  catch_up(edit twin, tab)
+
+  (box, rise) = (tab.bounding_box(css("canvas")), twin.camera_rise)
+  shown = camera.framing(F32(box.width / box.height), rise)
+  lowest = min(76, shown.top_left.y + shown.size.y)
+  expect rise > 40 and shows_ring_at(tab, vec2(0, lowest), rise)
+  press_lens(tab, "space")
+  expect shows_ring_at(tab, vec2(0, lowest), rise)
+
+  // The mouse can leave the ring anywhere in the picture, even outside the tank.
+  for (uv, key) in [(vec2(0.12, 0.1), "space"), (vec2(0.6, 0.9), "enter")] {
+    tab.point_at(css("canvas"), F64(uv.x) * box.width, F64(uv.y) * box.height)
+    press_lens(tab, key)
+    expect shows_ring_at(tab, shown.top_left + uv * shown.size, rise)
+  }
+
+  for _ in 0..20 { tab.press_in(css("canvas"), "shift+down") }
+  expect shows_ring_at(tab, vec2(shown.top_left.x + 0.6 * shown.size.x, lowest), rise)
+}
+
+test "a tool that a key is holding is let go as the camera leaves it behind, and its ring comes back" {
+  set_time_limit(20m)
+  tab = open_lab()
+  var twin = dip_by_keys(tab)
+  tab.focus(css("canvas"))
+  tab.key_down("space")
+  wait(6s)
+  painted = figures(tab)[0]
+  wait(1s)
+  expect painted != "854" and figures(tab)[0] == painted
+  tab.key_up("space")
+  expect figures(tab)[0] == painted
+
+  wait(8s)
+  tab.press_in("Pause", "enter")
+  catch_up(edit twin, tab)
+  expect shows_ring_at(tab, vec2(0, 76), twin.camera_rise)
 }
