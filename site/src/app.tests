@@ -800,10 +800,9 @@ test "while the rod is up in a tall window, Space stops the tip in its ring, low
 // Dips the rod in a bath of loose beads by the keys, and leaves the stopper brush at the floor.
 fn dip_by_keys(tab: BrowserTab) -> World {
   tab.set_gpu_drawing(false)
-  tab.click("Only beads")
-  tab.click("Dip the rod")
+  for button in ["Only beads", "Dip the rod"] { tab.press_in(button, "enter") }
   for key in ["space"][..] + List.filled(5, "shift+down") { tab.press_in(css("canvas"), key) }
-  tab.click("Stoppers")
+  tab.press_in("Stoppers", "enter")
 
   var twin = World(:long_chains)
   twin.refill(:only_beads)

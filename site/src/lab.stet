@@ -16,9 +16,12 @@ pub type Hand = pointer(id: Int) | keys
 // `uv` runs from (0, 0) to (1, 1) across a picture, whose width over its height is `aspect`.
 pub data Pointer { hand: Hand, uv: Vec2, aspect: F32 }
 
+// A pointer aims at a place in the picture, and the keys at a place in the world.
+type Aim = pointer(Pointer) | keys(at: Vec2)
+
 pub var world = World(Lesson.growing.recipe)
 pub var lesson: Lesson? = Lesson.growing
-var pointer: Pointer? = none
+var aim: Aim? = none
 
 // There's one tool. Whoever presses it has it until they let go or the bath pauses, and the
 // others are ignored.
@@ -42,7 +45,7 @@ pub fn step() {
   }
 
   // The camera may have moved under a pointer that's still.
-  if @pointer is some(seen) { point(seen) }
+  if @aim is some(:pointer(seen)) { point(seen) }
 }
 
 pub fn toggle_pause() {
@@ -88,16 +91,32 @@ pub fn choose(tool: Tool) { @world.tool = tool }
 
 pub fn point(seen: Pointer) {
   if not may_use_tool(seen.hand) { return }
-  @pointer = seen
+  @aim = :pointer(seen)
   @world.pointer = place_of(seen)
 }
 
+pub fn point_by_keys(aspect: F32) {
+  aim_keys(camera.nearest_in_view(ring_or_middle(), aspect, @world.camera_rise))
+}
+
+pub fn move_by_keys(offset: Vec2, aspect: F32) {
+  aim_keys(camera.nearest_in_reach(ring_or_middle() + offset, aspect, @world.camera_rise))
+}
+
 // The keys take the tool on from where it is, or else from the middle of the tank.
-pub fn move_by_keys(offset: Vec2) {
-  if not may_use_tool(:keys) { return }
-  from = @world.pointer else vec2(0, tank.depth / 2)
-  @pointer = none
-  @world.pointer = camera.nearest_in_view(from + offset, @world.camera_rise)
+fn ring_or_middle() -> Vec2 { @world.pointer else vec2(0, tank.depth / 2) }
+
+fn aim_keys(at: Vec2) {
+  if may_use_tool(:keys) { (@aim, @world.pointer) = (:keys(at), at) }
+}
+
+// While the keys' place is out of view, the ring waits at the picture's edge, to show where a press
+// would act. A tool that's held is let go, since nobody aimed it there.
+pub fn keep_ring_in_view(aspect: F32) {
+  some(:keys(at)) = @aim else return
+  shown = camera.nearest_in_view(at, aspect, @world.camera_rise)
+  if shown != at { release(:keys) }
+  @world.pointer = shown
 }
 
 // Presses the tool where this hand has just put it.
@@ -116,7 +135,7 @@ pub fn release(hand: Hand) {
 }
 
 pub fn leave(hand: Hand) {
-  if may_use_tool(hand) { (@pointer, @world.pointer) = (none, none) }
+  if may_use_tool(hand) { (@aim, @world.pointer) = (none, none) }
 }
 
 fn may_use_tool(hand: Hand) -> Bool { @holder is none or @holder == hand }

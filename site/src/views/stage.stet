@@ -2,6 +2,7 @@
 import browser
 import gpu
 import graphics
+import page
 import shading { Vec2, vec2 }
 import ../art/scene
 import ../lab
@@ -44,9 +45,16 @@ task play {
       unspent -= step_seconds
     }
 
+    lab.keep_ring_in_view(aspect())
     graphics.resize_to_display(canvas)
     scene.draw(lab.world, canvas)
   }
+}
+
+// The picture's width over its height.
+fn aspect() -> F32 {
+  box = page.rect("#stage") else panic("the stage is always on the page")
+  F32(max(box.width, 1.0) / max(box.height, 1.0))
 }
 
 fn pointer_of(event: PointerEvent) -> lab.Pointer {
@@ -83,11 +91,11 @@ fn key_down(event: KeyEvent) {
   if event.ctrl or event.alt or event.meta { return }
   if arrow(event.key) is some(way) {
     event.prevent_default()
-    lab.move_by_keys(way * (if event.shift { 8 } else { 2 }))
+    lab.move_by_keys(way * (if event.shift { 8 } else { 2 }), aspect())
   } else if event.key is " " | "Enter" {
     event.prevent_default()
     if event.repeat { return }
-    lab.move_by_keys(Vec2.zero())
+    lab.point_by_keys(aspect())
     lab.press(:keys)
   }
 }
@@ -96,7 +104,7 @@ fn key_up(event: KeyEvent) {
   if event.key is " " | "Enter" { lab.release(:keys) }
 
   // Someone who has tabbed to the tank needs to see where the tool is.
-  if event.key == "Tab" { lab.move_by_keys(Vec2.zero()) }
+  if event.key == "Tab" { lab.point_by_keys(aspect()) }
 }
 
 pub view Stage() {
