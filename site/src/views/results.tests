@@ -247,3 +247,25 @@ test "a waiting result gives way to a stored one, even unheard of, and its statu
   expect numbers(tab) == ["5", "4", "3", "2"]
   expect status(tab) == "Trial 4 is recorded. See the results"
 }
+
+const unread = "The earlier results couldn't be read, so the numbers start again."
+
+test "damaged results are reported for the rest of that visit, and the numbers start again" {
+  set_time_limit(20m)
+  tab = open_paused_lab()
+  expect warnings(tab).is_empty()
+  var book = Logbook()
+  for beads in 1..=3 { _ = book.add(quick_outcome(beads)) }
+  store(tab, book)
+  text = json.encode(book)
+  damaged = text[..text.size - 40]
+  tab.store(:local, "results", damaged)
+  tab.reload()
+  expect rows(tab).is_empty() and warnings(tab) == [unread]
+
+  run_trial_of(tab, 11)
+  expect numbers_and_beads(tab) == [(1, 11)] and warnings(tab) == [unread]
+  expect tab.stored(:local, "results.unread") == damaged
+  tab.reload()
+  expect numbers_and_beads(tab) == [(1, 11)] and warnings(tab).is_empty()
+}
