@@ -269,3 +269,32 @@ test "damaged results are reported for the rest of that visit, and the numbers s
   tab.reload()
   expect numbers_and_beads(tab) == [(1, 11)] and warnings(tab).is_empty()
 }
+
+type Damage = cut_short(by: u16) | lose_byte(at: u16) | replace_with(Text)
+
+test "whatever happens to the stored text, the page shows its results or says that it can't" (
+  damage: Damage,
+  is_page_open: Bool,
+) {
+  set_time_limit(20m)
+  good = json.encode(logbook_of(3))
+  text = match damage {
+    :cut_short(by) => good[..good.size - by % good.size]
+    :lose_byte(at) => good[..at % good.size] + good[at % good.size + 1..]
+    :replace_with(other) => other
+  }
+
+  tab = open_tab("/")
+  tab.store(:local, "results", text)
+  if is_page_open { wait(300ms) } else { tab.reload() }
+  if json.try_decode<Logbook>(text) is some(book) {
+    expect numbers(tab) == book.records.map(record => "{record.number}")
+      and warnings(tab).is_empty()
+  } else {
+    expect numbers(tab).is_empty() and warnings(tab) == [unread]
+
+    // It goes on saying so after another tab has begun a new table.
+    store(tab, logbook_of(1))
+    expect numbers(tab) == ["1"] and warnings(tab) == [unread]
+  }
+}
