@@ -21,6 +21,18 @@ live is_latest_waiting = @shown.issued > @reader.value.issued
 // The number that this tab's latest result has now.
 pub live latest_number = if @is_latest_waiting { @shown.issued } else { @latest_stored }
 
+// A tab that read the results before they were damaged still has them, and stores them again.
+live is_unreadable = @reader.is_unreadable and @reader.found is none
+
+// A save replaces the damaged text, so this is remembered for the rest of the visit.
+pub var was_unreadable = false
+
+task notice_damage {
+  run while @is_unreadable
+
+  @was_unreadable = true
+}
+
 pub fn add(outcome: Outcome) {
   @backlog.add(outcome)
   save()
@@ -34,6 +46,7 @@ pub fn delete(number: Int) {
 fn save() {
   // Another tab may have saved since this one last heard.
   @reader.read_again()
+  if @is_unreadable { @was_unreadable = true }
   latest = @latest_number
   @writer.set(@shown)
   if @writer.has_failed { return }

@@ -58,6 +58,11 @@ pub view Results() {
 
   <section id="results" class="results" tabindex="-1">
     <h2>"Results"</h2>
+    if archive.was_unreadable {
+      <p class="alert warning" role="alert">
+        "The earlier results couldn't be read, so the numbers start again."
+      </p>
+    }
     if archive.cannot_store {
       <p class="alert warning" role="alert">
         "This browser can't store the results, so they'll last only until the page is reloaded. "

@@ -298,3 +298,20 @@ test "whatever happens to the stored text, the page shows its results or says th
     expect numbers(tab) == ["1"] and warnings(tab) == [unread]
   }
 }
+
+test "a tab that read the results before they were damaged keeps them, and stores them again" {
+  tab = open_tab("/")
+  store(tab, logbook_of(3))
+  tab.store(:local, "results", "damaged")
+  wait(300ms)
+  tab.click("Delete trial 2")
+  expect stored_rows(tab) == [(3, 97), (1, 99)] and warnings(tab).is_empty()
+}
+
+test "stored text that's cut down to nothing is damaged, unlike a first visit's" {
+  tab = open_tab("/")
+  expect warnings(tab).is_empty()
+  tab.store(:local, "results", "")
+  tab.reload()
+  expect warnings(tab) == [unread]
+}
