@@ -726,7 +726,7 @@ test "the stopper brush's hint tells of stopping a tip, which works in a full ba
   set_time_limit(20m)
   tab = open_tab("/")
   tab.click("Stoppers")
-  expect tab.has_text(css(".hint"), "Tap a glowing tip to make it a stopper, or paint")
+  expect tab.has_text(css(".hint"), "Tap a glowing tip to stop it, or paint")
 
   tab.click("Only beads")
   tab.click("Starters")
@@ -734,9 +734,7 @@ test "the stopper brush's hint tells of stopping a tip, which works in a full ba
   tab.click("Beads")
   for _ in 0..55 { _ = tap(tab, vec2(0, 70)) }
   tab.click("Stoppers")
-  expect tab.is_visible(
-    "The bath is full, but you can still tap a glowing tip to make it a stopper."
-  )
+  expect tab.is_visible("The bath is full, but you can still tap a glowing tip to stop it.")
   _ = tap(tab, vec2(0, 70))
   expect figures(tab)[..2] == ["1500", "1"]
   _ = tap(tab, vec2(0, 15))

@@ -7,7 +7,7 @@ import ../tools { Tool }
 
 table hint(tool: Tool) -> Str {
   :starters  => "Paint in starters. Each begins a chain, whose glowing tips grab passing beads."
-  :stoppers  => "Tap a glowing tip to make it a stopper, or paint in loose ones. Each has one hand, and ends growth."
+  :stoppers  => "Tap a glowing tip to stop it, or paint in loose stoppers. Each has one hand, and ends growth."
   :branchers => "Paint in branchers. Each has three hands, and turns one tip into two."
   :beads     => "Paint in more two-handed beads, to feed the chains."
   :stir      => "Drag through the bath to stir it, or hold still to make a whirlpool."
@@ -55,7 +55,7 @@ pub view Toolbar() {
     </div>
     <p class="hint">
       if lab.world.tool == :stoppers and lab.world.bath.is_full() {
-        "The bath is full, but you can still tap a glowing tip to make it a stopper."
+        "The bath is full, but you can still tap a glowing tip to stop it."
       } else if lab.world.tool.paints is not none and lab.world.bath.is_full() {
         "The bath is full. Mix a new one to paint some more."
       } else if lab.world.tool == :lens and lab.world.bead_under_pointer() is some(id) {
