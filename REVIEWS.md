@@ -1,4 +1,5 @@
 # Reviews
+Each review describes the commit that it names. The four bugs below have since been fixed, and README.md has today's rules.
 
 ## 2027-01-08, at 6fbc918
 Two bugs were found, and neither is in stopping a tip.

@@ -1,11 +1,9 @@
 // The changes to the results that a tab hasn't yet been able to store. Another tab may store its
-// own meanwhile, so these are kept apart from the logbook, and are made afresh to whatever is
-// stored.
-import ./logbook { Logbook, Record }
+// own meanwhile, so these are kept apart, and are applied afresh to whatever is stored.
+import ./logbook { Logbook }
 import ./trial { Outcome }
 
-// A waiting result has no number of its own, so it's known by its place among those that were
-// added.
+// A waiting result's number can change, so it's known by its place among those that were added.
 type Place = Int where it >= 1
 type Change = add(Outcome) | delete_stored(number: Int) | delete_waiting(Place)
 

@@ -1,6 +1,6 @@
 // A click on a button can scroll the page or change its layout, so that the second half of a double
-// click lands on something that the pupil never aimed at. Stet drops such a click on a
-// button or a switch, but not on the tank or a slider.
+// click lands on something that the pupil never aimed at. Stet drops such a click on a button or a
+// switch, but not on the tank or a slider.
 import shading { vec2 }
 
 // These allow for a slow double click, and for a finger that doesn't land twice on the same spot.
