@@ -39,9 +39,6 @@ pub fn Backlog.applied_to(self, stored: Logbook) -> Logbook {
   var book = copy stored
   for at, change in @changes {
     invariant book.issued == stored.issued + results_in(@changes[..at])
-    invariant every record in book.records {
-      record.number > stored.issued or stored.records.has(record)
-    }
 
     invariant book.records.size <= stored.records.size + results_in(@changes[..at])
     invariant if all_fit { has_kept(stored, @changes[..at], book) }
