@@ -6,10 +6,11 @@ import ./bonds { Bead }
 import ./camera
 import ./census { Shape }
 import ./chart { Bar, Chart }
+import ./helpers { carried_end, growing_ends }
 import ./recipes { Recipe }
 import ./settings { first_settings }
 import ./tools { Tool }
-import ./world { World, carried_end, growing_ends }
+import ./world { World }
 
 with test_tabs
 

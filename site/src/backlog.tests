@@ -1,4 +1,4 @@
-import ./logbook { logbook_of }
+import ./helpers { logbook_of }
 
 test "with no other tab, changes that wait give the table that they would have at once" (
   stored_count: u8,

@@ -1,10 +1,10 @@
-import ./helpers { run }
+import ./helpers { run_seconds }
 import ./recipes { Recipe }
 
 test "nothing links without a starter" {
   var bath = Bath(1)
   bath.add(:plain, List.filled_by(30, id => vec2(F32(id % 6), 30 + F32(id / 6))))
-  run(edit bath, 5)
+  run_seconds(edit bath, 5)
   expect bath.bonds.beads.all(bead => bead.is_loose())
 }
 
@@ -12,7 +12,7 @@ test "one starter gathers the beads around it into one chain" {
   var bath = Bath(1)
   bath.add(:starter, [vec2(0, 38)])
   bath.scatter(:plain, 400)
-  run(edit bath, 8)
+  run_seconds(edit bath, 8)
   grown = bath.census.molecules().filter(molecule => molecule.size > 1)
   expect grown.size == 1 and grown[0].size >= 10
 }
@@ -22,7 +22,7 @@ test "two tips that bump both stop, and take nothing afterward" {
   bath.add(:starter, [vec2(0, 38), vec2(1.5, 38)])
   bath.step()
   bath.add(:plain, List.filled_by(12, id => vec2(0, 38) + direction(F32(id)) * 3))
-  run(edit bath, 3)
+  run_seconds(edit bath, 3)
   expect bath.census.molecule_of(0).size == 2
   expect not bath.bonds.beads.any(bead => bead.is_tip)
 }
@@ -45,8 +45,8 @@ test "a full bath takes no more beads" {
 test "chains grow faster in a warm bath" {
   var cold = Recipe.long_chains.mix(1), warm = Recipe.long_chains.mix(1)
   (cold.conditions.warmth, warm.conditions.warmth) = (0, 1)
-  run(edit cold, 4)
-  run(edit warm, 4)
+  run_seconds(edit cold, 4)
+  run_seconds(edit warm, 4)
   expect warm.census.largest_size() >= 2 * cold.census.largest_size()
 }
 
@@ -75,12 +75,13 @@ test "the nearest tip is found, though a loose bead is nearer, but none beyond t
 test "the clock and the motion go on, however long a bath has been left" {
   seconds = each(1, 7, 400) * 86_400 - 1
   var bath = Bath { ..Bath(1), steps: seconds * 60, time: 86_399 }
-  run(edit bath, 2)
+  run_seconds(edit bath, 2)
   expect bath.whole_seconds() == seconds + 2
   expect (bath.time - 1).abs() < 0.001
 }
 
-// A bath that has these bonds, with each bead at its place.
+// A bath that has these bonds, with each bead at its place. It's here, and not in helpers.tests,
+// since it sets fields that only this module may.
 pub fn bath_of(bonds: Bonds, places: [Vec2]) -> Bath {
   bodies = places.map(at => Body { at, heading: vec2(1, 0), age: 10 })
   Bath { ..Bath(1), bonds, bodies, census: Census(bonds) }

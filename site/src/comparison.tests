@@ -1,13 +1,4 @@
-import ./census { Census }
-import ./helpers { chains_of }
-import ./settings { first_settings }
-import ./trial { Trial }
-
-// A result of the first settings, but with each of these one higher.
-pub fn outcome_with(raised: [Setting], is_disturbed: Bool = false) -> Outcome {
-  typed = Setting.all.map(setting => "{first_settings.get(setting) + Int(raised.has(setting))}")
-  Outcome(Trial { settings: Settings.read(typed), is_disturbed }, Census(chains_of([2])))
-}
+import ./helpers { outcome_with }
 
 test "no change is a repeat, one is fair and two aren't, with or without a new shuffle" {
   (one, other) = (each(Setting.all[..7]), each(Setting.all[..7]))

@@ -1,5 +1,13 @@
-import ./bath { Bath }
+// Molecules, baths and results that several files of tests use.
+import shading { vec2 }
+import ./bath { Bath, bath_of }
 import ./bonds { BeadId, Bonds, Kind }
+import ./census { Census }
+import ./logbook { Logbook }
+import ./settings { Setting, Settings, first_settings }
+import ./tools { Stroke }
+import ./trial { Outcome, Trial }
+import ./world { World }
 
 // Beads of these kinds, after each of the touches has made a bond.
 pub fn joined(kinds: [Kind], touches: [(BeadId, BeadId)]) -> Bonds {
@@ -84,6 +92,70 @@ fn attach(edit bonds: Bonds, tip: BeadId, kind: Kind) -> BeadId {
   added
 }
 
-pub fn run(edit bath: Bath, seconds: Int) {
+pub fn run_seconds(edit bath: Bath, seconds: Int) {
   for _ in 0..seconds * 60 { bath.step() }
+}
+
+pub fn straight_chain(size: Size) -> Bath {
+  bath_of(chain_of(size), List.filled_by(size, id => vec2(F32(id) * 2.1 - 20, 38)))
+}
+
+// A straight chain of 12, whose last bead has just been tapped.
+pub fn chain_with_one_end_stopped() -> Bath {
+  var bath = straight_chain(12)
+  _ = Stroke.begin(:stoppers, bath.bodies[11].at + vec2(1, 1), edit bath)
+  bath
+}
+
+// The tips that are at a chain's end.
+pub fn growing_ends(world: World) -> List<BeadId> {
+  var ends = List<BeadId>()
+  for id, bead in world.bath.bonds.beads {
+    if bead.is_tip and bead.partners.size == 1 { ends.push(id) }
+  }
+
+  ends
+}
+
+// The highest of those that the rod is carrying.
+pub fn carried_end(world: World) -> BeadId {
+  carried = growing_ends(world).filter(id => world.bath.bodies[id].is_carried)
+  carried.min_by(id => world.bath.bodies[id].at.y) else panic("the rod has no tip")
+}
+
+pub fn world_in_trial(settings: Settings) -> World {
+  var world = World(:long_chains)
+  world.start_trial(settings)
+  world
+}
+
+pub fn run_to_result(edit world: World) -> Outcome {
+  while world.trial is not none {
+    if world.step() is some(outcome) { return outcome }
+  }
+
+  panic("there was no result")
+}
+
+pub fn outcome_of(settings: Settings) -> Outcome {
+  var world = world_in_trial(settings)
+  run_to_result(edit world)
+}
+
+// A result of the first settings, but with each of these one higher.
+pub fn outcome_with(raised: [Setting], is_disturbed: Bool = false) -> Outcome {
+  typed = Setting.all.map(setting => "{first_settings.get(setting) + Int(raised.has(setting))}")
+  Outcome(Trial { settings: Settings.read(typed), is_disturbed }, Census(chains_of([2])))
+}
+
+// Trial n had n starters, and ended with a chain of n + 1 among 100 beads.
+pub fn logbook_of(trials: Size) -> Logbook {
+  var book = Logbook()
+  for n in 1..=trials {
+    settings = Settings { ..first_settings, plain: 100 - n, starters: n }
+    bonds = chains_of([n + 1] + List.filled(99 - n, 1))
+    _ = book.add(Outcome(Trial { settings }, Census(bonds)))
+  }
+
+  book
 }

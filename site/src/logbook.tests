@@ -1,19 +1,4 @@
-import ./census { Census }
-import ./helpers { chains_of }
-import ./settings { Settings, first_settings }
-import ./trial { Trial }
-
-// Trial n had n starters, and ended with a chain of n + 1 among 100 beads.
-pub fn logbook_of(trials: Size) -> Logbook {
-  var book = Logbook()
-  for n in 1..=trials {
-    settings = Settings { ..first_settings, plain: 100 - n, starters: n }
-    bonds = chains_of([n + 1] + List.filled(99 - n, 1))
-    _ = book.add(Outcome(Trial { settings }, Census(bonds)))
-  }
-
-  book
-}
+import ./helpers { logbook_of }
 
 fn numbers(book: Logbook) -> List<Int> { book.records.map(record => record.number) }
 

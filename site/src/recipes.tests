@@ -1,6 +1,6 @@
 import ./census { Shape }
 import ./chart { Chart }
-import ./helpers { run }
+import ./helpers { run_seconds }
 import ./tank
 
 // The shape that has the most beads, apart from the single ones.
@@ -13,7 +13,7 @@ test "each recipe grows what it's named for, and keeps it in the tank" {
   set_time_limit(120s)
   recipe = each(Recipe.all)
   var grown = recipe.mix(1)
-  run(edit grown, 15)
+  run_seconds(edit grown, 15)
   expect grown.bodies.all(body => tank.is_in_liquid(body.at))
   match recipe {
     :long_chains => expect main_shape(grown) == :chain and grown.census.largest_size() >= 50

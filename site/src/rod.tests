@@ -1,4 +1,4 @@
-import ./helpers { run }
+import ./helpers { run_seconds }
 import ./recipes { Recipe }
 
 fn dip_until(edit rod: Rod, edit bath: Bath, age: F32) {
@@ -13,7 +13,7 @@ test "a rod holds up what each bath has made, and then gives it all back" {
   (recipe, material) =
     each((Recipe.short_chains, Material.drip), (:long_chains, :fiber), (:net, :lump))
   var bath = recipe.mix(1), rod = Rod(vec2(10, 35))
-  run(edit bath, 20)
+  run_seconds(edit bath, 20)
   count = bath.bodies.size
 
   dip_until(edit rod, edit bath, 9)
@@ -51,7 +51,7 @@ test "a rod touches the beads along its wet end, and the nearest to its tip come
 
 test "a piece that's snipped from a fiber is no longer carried" {
   var bath = Recipe.long_chains.mix(1)
-  run(edit bath, 4)
+  run_seconds(edit bath, 4)
   var rod = Rod(bath.thickest_spot())
   dip_until(edit rod, edit bath, 5)
   before = bath.bodies.count(body => body.is_carried)

@@ -2,7 +2,9 @@ import shading { vec2 }
 import ./bath { bath_of, middle_of_bond }
 import ./bonds { BeadId }
 import ./chart { Chart }
-import ./helpers { add_molecule, chain_of, joined, run }
+import ./helpers {
+  add_molecule, chain_of, chain_with_one_end_stopped, joined, run_seconds, straight_chain,
+}
 import ./recipes { Recipe }
 import ./tank
 
@@ -45,20 +47,20 @@ test "stirring sweeps the nearby beads along, and adds none" {
 
 test "one snip parts a chain into two, which stay apart" {
   var bath = Recipe.long_chains.mix(1)
-  run(edit bath, 4)
+  run_seconds(edit bath, 4)
   [left, right] = copy bath.bonds.beads[0].partners else panic("the starter has a free hand")
   (far_left, far_right) = (bath.bonds.beads[left].partners[1], bath.bonds.beads[right].partners[1])
   before = bath.census.molecules().size
 
   _ = Stroke.begin(:snip, bath.bodies[0].at, edit bath)
   expect bath.census.molecules().size == before + 1
-  run(edit bath, 1)
+  run_seconds(edit bath, 1)
   expect bath.census.members[far_left].root != bath.census.members[far_right].root
 }
 
 test "a quick slash cuts what lay between two places of the pointer" {
   var bath = Recipe.long_chains.mix(1)
-  run(edit bath, 4)
+  run_seconds(edit bath, 4)
   (at, before) = (bath.bodies[0].at, bath.census.molecule_of(0).size)
   var stroke = Stroke.begin(:snip, at - vec2(0, 200), edit bath)
   stroke.extend(at + vec2(0, 200), edit bath)
@@ -69,7 +71,7 @@ test "a quick slash cuts what lay between two places of the pointer" {
 fn bonded_pair() -> (Bath, Vec2) {
   var bath = Bath(1)
   bath.add(:starter, [vec2(0, 38), vec2(1.5, 38)])
-  run(edit bath, 1)
+  run_seconds(edit bath, 1)
   middle = bath.bodies[0].at.mix(bath.bodies[1].at, 0.5)
   (bath, middle)
 }
@@ -89,10 +91,6 @@ test "the scissors miss a bond whose middle is beyond their reach" {
   var bath = pair
   _ = Stroke.begin(:snip, middle + direction(F32(each(0..6))) * F32(distance), edit bath)
   expect bath.bonds.beads[0].partners.is_empty() == is_cut
-}
-
-fn straight_chain(size: Size) -> Bath {
-  bath_of(chain_of(size), List.filled_by(size, id => vec2(F32(id) * 2.1 - 20, 38)))
 }
 
 // Each bond is listed once, with its earlier bead first.
@@ -157,7 +155,7 @@ test "in a growing bath, a bond under the blade is cut unless one of its beads j
   bath.scatter(:starter, 6)
   bath.scatter(:brancher, 30)
   bath.scatter(:plain, 120)
-  run(edit bath, 1)
+  run_seconds(edit bath, 1)
   for (delay, aim) in snips {
     for _ in 0..delay % 40 { bath.step() }
     before = bonds_in(bath).sorted_by(((a, b)) => max(bath.bodies[a].rested, bath.bodies[b].rested))
@@ -183,13 +181,6 @@ fn tips(bath: Bath) -> List<Int> {
   List.filled_by(bath.bodies.size, id => Int(id)).filter(id => bath.bonds.beads[id].is_tip)
 }
 
-// A straight chain of 12, whose last bead has just been tapped.
-pub fn chain_with_one_end_stopped() -> Bath {
-  var bath = straight_chain(12)
-  tap_stoppers(edit bath, bath.bodies[11].at + vec2(1, 1))
-  bath
-}
-
 test "a tap of the stopper brush stops one end of a chain, and the other goes on growing" {
   before = straight_chain(12)
   var bath = chain_with_one_end_stopped()
@@ -199,7 +190,7 @@ test "a tap of the stopper brush stops one end of a chain, and the other goes on
   expect bath.bodies == before.bodies and bath.census == before.census
 
   bath.scatter(:plain, 400)
-  run(edit bath, 5)
+  run_seconds(edit bath, 5)
   expect bath.bonds.beads[11].partners == [10] and bath.census.molecule_of(0).size > 15
 }
 
@@ -218,7 +209,7 @@ test "with both ends in the ring, a tap stops the nearer, and a second tap stops
   expect bath.bonds.beads[12..] == [loose]
 
   bath.scatter(:plain, 400)
-  run(edit bath, 10)
+  run_seconds(edit bath, 10)
   expect bath.census.molecule_of(0).size == 12 and bath.census.molecule_of(0).shape() == :chain
 }
 

@@ -1,42 +1,25 @@
 import shading { vec2 }
 import ./bonds { Bonds }
 import ./chart { Bar }
-import ./helpers { add_bridged_ring, add_molecule }
+import ./helpers {
+  add_bridged_ring, add_molecule, growing_ends, outcome_of, run_to_result, world_in_trial,
+}
 import ./settings { first_settings }
 import ./tank
 import ./tools { Tool }
-import ./world { World, growing_ends }
+import ./world { World }
 
 // Few beads are much quicker to test.
 const small = Settings { ..first_settings, plain: 120, starters: 4, branchers: 6, seconds: 5 }
 
-fn started(settings: Settings) -> World {
-  var world = World(:long_chains)
-  world.start_trial(settings)
-  world
-}
-
-fn run(edit world: World, steps: Int) {
+fn run_steps(edit world: World, steps: Int) {
   for _ in 0..steps { expect world.step() is none }
 }
 
-fn finish(edit world: World) -> Outcome {
-  while world.trial is not none {
-    if world.step() is some(outcome) { return outcome }
-  }
-
-  panic("there was no result")
-}
-
-pub fn outcome_of(settings: Settings) -> Outcome {
-  var world = started(settings)
-  finish(edit world)
-}
-
 test "a trial of 5 seconds has its result at step 300, and at no other" {
-  var world = started(Settings { ..first_settings, plain: 100, starters: 0, seconds: 5 })
+  var world = world_in_trial(Settings { ..first_settings, plain: 100, starters: 0, seconds: 5 })
   expect world.trial?.seconds_left(world.bath) == 5
-  run(edit world, 299)
+  run_steps(edit world, 299)
   expect world.trial?.seconds_left(world.bath) == 1
 
   outcome = world.step() else panic("there was no result")
@@ -45,7 +28,7 @@ test "a trial of 5 seconds has its result at step 300, and at no other" {
   expect outcome.material == :drip and outcome.chart.beads_in_bar(Bar.one) == 100
   expect world.trial is none and world.is_paused
   world.toggle_pause()
-  run(edit world, 400)
+  run_steps(edit world, 400)
   expect world.bath.steps == 700
 }
 
@@ -90,29 +73,29 @@ test "a trial gives the same result whatever came before, even a tool that's sti
   world.dip(vec2(0, 38))
   world.tool = each(Tool.all)
   world.press(vec2(-20, 38))
-  run(edit world, 90)
+  run_steps(edit world, 90)
 
   world.start_trial(small)
   world.pointer = vec2(20, 38)
-  run(edit world, 60)
+  run_steps(edit world, 60)
   world.release()
-  expect finish(edit world) == outcome_of(small)
+  expect run_to_result(edit world) == outcome_of(small)
 }
 
 test "every tool but the lens disturbs a trial, once it's pressed" {
-  var world = started(small)
+  var world = world_in_trial(small)
   world.tool = each(Tool.all)
   world.pointer = vec2(0, 38)
-  run(edit world, 60)
+  run_steps(edit world, 60)
   expect world.trial?.is_disturbed == false
 
   world.press(vec2(0, 38))
   expect world.trial?.is_disturbed == (world.tool != :lens)
   world.pointer = vec2(30, 38)
-  run(edit world, 60)
+  run_steps(edit world, 60)
   world.release()
 
-  outcome = finish(edit world)
+  outcome = run_to_result(edit world)
   expect world.bath.steps == 300 and outcome.settings == small
   expect outcome.chart.total() == world.bath.bodies.size
   expect if world.tool == :lens { outcome == outcome_of(small) } else { outcome.is_disturbed }
@@ -120,36 +103,36 @@ test "every tool but the lens disturbs a trial, once it's pressed" {
 
 test "stopping a tip disturbs a trial, and adds no bead to its settings or its chart" {
   set_time_limit(120s)
-  var world = started(first_settings)
-  run(edit world, 600)
+  var world = world_in_trial(first_settings)
+  run_steps(edit world, 600)
   tip = growing_ends(world)[0]
   world.tool = :stoppers
   world.press(world.bath.bodies[tip].at)
   world.release()
   expect world.bath.bonds.beads[tip].kind == :stopper
 
-  outcome = finish(edit world)
+  outcome = run_to_result(edit world)
   expect outcome.is_disturbed and outcome.settings.stoppers == 0 and outcome.chart.total() == 857
 }
 
 test "a dial disturbs a trial, even if it's turned back" {
-  var world = started(small)
+  var world = world_in_trial(small)
   is_warmth = each(true, false)
   for level in [1, if is_warmth { F32(0.5) } else { 0.1 }] {
     if is_warmth { world.set_warmth(level) } else { world.set_coiling(level) }
   }
 
-  expect finish(edit world).is_disturbed
+  expect run_to_result(edit world).is_disturbed
 }
 
 test "a new bath abandons a trial, and another trial starts undisturbed" {
-  var world = started(small)
+  var world = world_in_trial(small)
   world.set_warmth(1)
-  run(edit world, 100)
+  run_steps(edit world, 100)
   world.start_trial(small)
   expect world.trial == Trial { settings: small, is_disturbed: false }
   world.refill(:only_beads)
-  run(edit world, 400)
+  run_steps(edit world, 400)
 }
 
 test "the largest molecule decides a result's material, and a net decides a tie" {
@@ -183,7 +166,7 @@ test "the largest and the smallest trials run to their end, and chart every bead
     shuffle: 9999,
   }
 
-  var world = started(settings)
-  expect finish(edit world).chart.total() == settings.beads() and world.bath.steps == 7200
+  var world = world_in_trial(settings)
+  expect run_to_result(edit world).chart.total() == settings.beads() and world.bath.steps == 7200
   expect world.bath.bodies.all(body => tank.is_in_liquid(body.at))
 }

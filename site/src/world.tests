@@ -4,11 +4,11 @@ import ./bath { bath_of, middle_of_bond }
 import ./bonds { Bead, Bonds }
 import ./census { Molecule, Shape }
 import ./chart { Chart }
-import ./helpers { add_bridged_ring, add_molecule }
+import ./helpers { add_bridged_ring, add_molecule, carried_end, growing_ends }
 import ./sample { Material }
 import ./tank
 
-fn run(edit world: World, seconds: Int) {
+fn run_seconds(edit world: World, seconds: Int) {
   for _ in 0..seconds * 60 { world.step() }
 }
 
@@ -23,7 +23,7 @@ test "the notebook keeps the last four dips, even when there's a new bath" {
   var world = small_world()
   for _ in 0..5 {
     world.dip(world.bath.thickest_spot())
-    run(edit world, 14)
+    run_seconds(edit world, 14)
   }
 
   world.refill(:loops)
@@ -62,7 +62,7 @@ test "whatever a pupil does, every bead is charted and ends up back in the liqui
   world.bath.scatter(:starter, 3)
   for move in moves {
     play(edit world, move)
-    run(edit world, 1)
+    run_seconds(edit world, 1)
     expect Chart(world.bath.census).total() == world.bath.bodies.size
     if world.verdict() is some(sample) { expect sample.largest.size == largest_carried(world).size }
   }
@@ -70,7 +70,7 @@ test "whatever a pupil does, every bead is charted and ends up back in the liqui
   world.release()
   if world.is_paused { world.toggle_pause() }
   while world.rod is not none { world.step() }
-  run(edit world, 4)
+  run_seconds(edit world, 4)
   for id, body in world.bath.bodies {
     expect tank.is_in_liquid(body.at)
     expect world.bath.bonds.beads[id].partners.all(
@@ -82,7 +82,7 @@ test "whatever a pupil does, every bead is charted and ends up back in the liqui
 test "the tool that was pressed goes on working along a drag, until it's released" {
   var world = World { bath: Bath(1), tool: :snip }
   for x in [F32(-20), 20] { world.bath.add(:starter, [vec2(x, 38), vec2(x + 1.5, 38)]) }
-  run(edit world, 1)
+  run_seconds(edit world, 1)
 
   world.press(vec2(0, 5))
   world.tool = :beads
@@ -118,7 +118,7 @@ fn largest_carried(world: World) -> Molecule {
 // The rod has just begun to show what it drew from a bath of this age.
 fn showing(recipe: Recipe, seconds: Int) -> World {
   var world = World(recipe)
-  run(edit world, seconds)
+  run_seconds(edit world, seconds)
   world.dip(world.bath.thickest_spot())
   while world.notebook.entries.is_empty() { world.step() }
   world
@@ -157,7 +157,7 @@ fn world_of_pairs() -> World {
     world.bath.add(:starter, [at, at + vec2(1.5, 0)])
   }
 
-  run(edit world, 1)
+  run_seconds(edit world, 1)
   world
 }
 
@@ -189,7 +189,7 @@ fn world_of(bonds: Bonds) -> World {
   turn = tau / F32(bonds.beads.size)
   places = List.filled_by(bonds.beads.size, id => vec2(0, 38) + direction(F32(id) * turn) * 14)
   var world = World { bath: bath_of(bonds, places) }
-  run(edit world, 3)
+  run_seconds(edit world, 3)
   world
 }
 
@@ -234,24 +234,14 @@ test "a ring with four forks and a bridge is a net, and gives a lump until the b
   expect Chart(world.bath.census).beads_of_shape(:branched) == 45
 }
 
-// The tips that are at a chain's end.
-pub fn growing_ends(world: World) -> List<BeadId> {
-  var ends = List<BeadId>()
-  for id, bead in world.bath.bonds.beads {
-    if bead.is_tip and bead.partners.size == 1 { ends.push(id) }
-  }
-
-  ends
-}
-
 test "only the press stops a tip, and the brush then paints as it's held and dragged" {
   var world = World(:long_chains)
-  run(edit world, 3)
+  run_seconds(edit world, 3)
   first = growing_ends(world)[0]
   world.tool = :stoppers
   world.press(world.bath.bodies[first].at)
   expect world.bath.bonds.beads[first].kind == :stopper and world.bath.bodies.size == 857
-  run(edit world, 1)
+  run_seconds(edit world, 1)
   expect world.bath.bodies.size == 865
 
   kinds = world.bath.bonds.beads.map(bead => bead.kind)
@@ -266,12 +256,6 @@ test "only the press stops a tip, and the brush then paints as it's held and dra
   expect world.bath.bonds.beads[..865].map(bead => bead.kind) == kinds
 }
 
-// The highest of those that the rod is carrying.
-pub fn carried_end(world: World) -> BeadId {
-  carried = growing_ends(world).filter(id => world.bath.bodies[id].is_carried)
-  carried.min_by(id => world.bath.bodies[id].at.y) else panic("the rod has no tip")
-}
-
 test "a tip that the rod is carrying is stopped, and stays on the rod" {
   var world = showing(:long_chains, 14)
   tip = carried_end(world)
@@ -283,6 +267,6 @@ test "a tip that the rod is carrying is stopped, and stays on the rod" {
   expect world.bath.bonds.beads[tip]
     == Bead { ..before.bath.bonds.beads[tip], kind: :stopper, is_tip: false }
   expect world.bath.bodies == before.bath.bodies and world.verdict() == before.verdict()
-  run(edit world, 1)
+  run_seconds(edit world, 1)
   expect world.bath.bodies[tip].is_carried and world.verdict()?.material == :fiber
 }

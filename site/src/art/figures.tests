@@ -1,6 +1,6 @@
 import shading { Camera2d }
 import ../bath { bath_of }
-import ../helpers { chain_of, joined, run }
+import ../helpers { chain_of, joined, run_seconds }
 import ../recipes { Recipe }
 
 test "each bead is drawn with as many arms as it has hands, whether they're held or free" {
@@ -38,7 +38,7 @@ test "a loose bead, a loose stopper and a loose brancher are drawn with two, one
 
 test "every hand in a growing bath is drawn" {
   var bath = each(Recipe.net, :loops, :short_chains).mix(1)
-  run(edit bath, 4)
+  run_seconds(edit bath, 4)
   figures = figures_of(bath)
   for id, bead in bath.bonds.beads {
     expect arms_at(figures, bath.bodies[id].at) == bead.kind.hands
@@ -75,7 +75,7 @@ test "a chain's tips have open mouths, and the bead between them smiles" {
 
 test "in a growing bath, a bead of any kind has an open mouth exactly if it's an active tip" {
   var bath = each(Recipe.net, :loops, :short_chains).mix(1)
-  run(edit bath, 4)
+  run_seconds(edit bath, 4)
   figures = figures_of(bath)
   for id, bead in bath.bonds.beads {
     expect mouth_at(figures, bath.bodies[id].at) == if bead.is_tip { :open } else { :smiling }

@@ -1,9 +1,10 @@
 import json
 import random
 import test_tabs { BrowserTab, css, open_tab, wait }
-import ../logbook { Logbook, logbook_of }
+import ../helpers { logbook_of, outcome_of }
+import ../logbook { Logbook }
 import ../settings { first_settings }
-import ../trial { Outcome, outcome_of }
+import ../trial { Outcome }
 import ./trial_form { clock, fields, open_running_lab, start_with, status }
 
 with test_tabs

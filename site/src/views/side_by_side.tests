@@ -1,10 +1,9 @@
 import test_tabs { BrowserTab, becomes_true, css, open_tab, wait }
 import ../census { Census }
-import ../comparison { outcome_with }
-import ../helpers { chains_of, singles_chains_and_a_loop }
-import ../logbook { Logbook, logbook_of }
+import ../helpers { chains_of, logbook_of, outcome_of, outcome_with, singles_chains_and_a_loop }
+import ../logbook { Logbook }
 import ../settings { Setting, Settings, first_settings }
-import ../trial { Outcome, Trial, outcome_of }
+import ../trial { Outcome, Trial }
 import ./results { finish, rows, store }
 import ./trial_form { clock, open_running_lab, press_in_tank, start_with, status }
 

@@ -1,7 +1,7 @@
 // Which presses use a tool, and where. Nothing is drawn in the tank, since drawing is slow here.
 import test_tabs { BrowserTab, becomes_true, css, open_tab, wait }
 import ../app { figures, point }
-import ../logbook { logbook_of }
+import ../helpers { logbook_of }
 import ../recipes { Recipe }
 import ../tools { Tool }
 import ./results { finish, rows, store }

@@ -1,7 +1,6 @@
 import ../bonds { Bonds }
 import ../census { Census }
-import ../helpers { add_bridged_ring, add_molecule, joined }
-import ../tools { chain_with_one_end_stopped }
+import ../helpers { add_bridged_ring, add_molecule, chain_with_one_end_stopped, joined }
 
 test "the lens gives a bead's kind, its molecule and its hands" {
   bonds =
