@@ -1,132 +1,20 @@
-// These open the page in a tab that has a GPU. A bath always grows the same way from its seed, so a
-// test learns where to look by running a twin of the page's world.
-import shading { Vec2, direction, vec2 }
-import test_tabs { BrowserTab, becomes_true, css, open_blank_tab, open_tab, wait }
-import ./bonds { Bead }
+import shading { Vec2, vec2 }
+import test_tabs { BrowserTab, becomes_true, css, open_tab, wait }
 import ./camera
 import ./census { Shape }
 import ./chart { Bar, Chart }
 import ./helpers { carried_end, growing_ends }
+import ./page_helpers { figures, open_lab, pixel_of, point, slide, tap, touch }
+import ./picture_helpers {
+  Hue, catch_up, glows_gold, grow, hue_at, hue_of_beads, hue_of_shape, open_small_lab, places_of,
+  watch,
+}
 import ./recipes { Recipe }
 import ./settings { first_settings }
 import ./tools { Tool }
 import ./world { World }
 
 with test_tabs
-
-fn open_lab() -> BrowserTab {
-  tab = open_blank_tab()
-  tab.add_gpu()
-  tab.resize(1100, 730)
-  tab.set_frame_rate(15)
-  tab.visit("/")
-  watch(tab, 230ms)
-  tab
-}
-
-// Lets time pass, and draws only the last two frames, since drawing is slow here.
-fn watch(tab: BrowserTab, time: Duration) {
-  tab.set_gpu_drawing(false)
-  wait(time - 140ms)
-  tab.set_gpu_drawing(true)
-  wait(140ms)
-}
-
-type Hue = dark | gray | white | gold | red | pink | violet | green | blue
-
-fn pixel_of(tab: BrowserTab, at: Vec2, rise: F32 = 0) -> (F64, F64) {
-  box = tab.bounding_box(css("canvas"))
-  shown = camera.framing(F32(box.width / box.height), rise)
-  uv = ((at - shown.top_left) / shown.size).to_f64()
-  (uv.x * box.width, uv.y * box.height)
-}
-
-// Points at the nearest whole pixel, and returns exactly where that is. A twin needs to know, since
-// the least difference soon grows.
-pub fn point(tab: BrowserTab, at: Vec2) -> Vec2 {
-  (x, y) = pixel_of(tab, at)
-  tab.point_at(css("canvas"), x.round(), y.round())
-  box = tab.bounding_box(css("canvas"))
-  size = vec2(F32(box.width), F32(box.height))
-  shown = camera.framing(size.x / size.y, 0)
-  shown.top_left + vec2(F32(x.round()), F32(y.round())) / size * shown.size
-}
-
-fn tap(tab: BrowserTab, at: Vec2) -> Vec2 {
-  tapped = point(tab, at)
-  tab.pointer_down()
-  tab.pointer_up()
-  tapped
-}
-
-fn touch(tab: BrowserTab, at: Vec2, finger: Int) {
-  (x, y) = pixel_of(tab, at)
-  tab.finger_down(css("canvas"), x, y, finger: finger)
-}
-
-fn slide(tab: BrowserTab, to: Vec2, finger: Int) {
-  (x, y) = pixel_of(tab, to)
-  tab.finger_move(css("canvas"), x, y, finger: finger)
-}
-
-fn hue_at(tab: BrowserTab, at: Vec2, rise: F32 = 0) -> Hue {
-  (x, y) = pixel_of(tab, at, rise)
-  color = tab.color_at(css("canvas"), x, y)
-  hue_of(Int(color.r), Int(color.g), Int(color.b))
-}
-
-fn hue_of(red: Int, green: Int, blue: Int) -> Hue {
-  (most, least) = (max(red, max(green, blue)), min(red, min(green, blue)))
-  if most < 100 { return :dark }
-  if least > 180 and most - least < 30 { return :white }
-  if most - least < 65 { return :gray }
-  if red == least and blue == most { return :blue }
-  if blue == most { return :violet }
-  if green == most { return :green }
-  if blue > green { return :pink }
-  if green > red / 2 { :gold } else { :red }
-}
-
-// Mixes a bath and pauses it after a while. The result is a twin of the page's world.
-fn grow(tab: BrowserTab, recipe: Recipe, seconds: Int) -> World {
-  tab.click(recipe.label)
-  watch(tab, 1s * seconds)
-  tab.click("Pause")
-  var twin = World(:long_chains)
-  twin.refill(recipe)
-  catch_up(edit twin, tab)
-  twin
-}
-
-// Steps the twin until its clock agrees with the page's.
-fn catch_up(edit twin: World, tab: BrowserTab) {
-  stamp = tab.attribute(css("time"), "datetime") else ""
-  seconds = stamp.replace("PT", "").replace("S", "").to_float() else panic("there's no clock")
-  while F64(twin.bath.steps) / 60.0 < seconds - 0.005 { twin.step() }
-}
-
-// The commonest hue at the first few such beads, since one of them may be behind another.
-fn hue_of_beads(tab: BrowserTab, twin: World, is_wanted: fn(Bead, Shape) -> Bool) -> Hue? {
-  var hues = List<Hue>()
-  for id, bead in twin.bath.bonds.beads {
-    if hues.size < 3 and is_wanted(bead, twin.bath.census.molecule_of(id).shape()) {
-      hues.push(hue_at(tab, twin.bath.bodies[id].at, twin.camera_rise))
-    }
-  }
-
-  hues.max_by(hue => hues.count(other => other == hue))
-}
-
-fn hue_of_shape(tab: BrowserTab, twin: World, wanted: Shape) -> Hue? {
-  hue_of_beads(
-    tab,
-    twin,
-    (bead, shape) => shape == wanted and bead.kind == :plain and not bead.is_tip,
-  )
-}
-
-// The beads, the active tips, the longest molecule and the clock.
-pub fn figures(tab: BrowserTab) -> List<Text> { tab.texts(css(".figures dd")) }
 
 fn figures_of(twin: World) -> List<Text> {
   beads = twin.bath.bonds.beads
@@ -139,7 +27,7 @@ test "a browser with no GPU is told so" {
 
 test "loose beads, chains, their bonds and their tips are drawn where they are" {
   set_time_limit(20m)
-  tab = open_lab()
+  tab = open_small_lab()
   twin = grow(tab, :long_chains, 4)
   expect hue_of_shape(tab, twin, :single) == :gray
   expect hue_of_shape(tab, twin, :chain) == :blue
@@ -155,7 +43,7 @@ test "loose beads, chains, their bonds and their tips are drawn where they are" 
 
 test "stoppers, branchers, loops, branches and nets each have their color" {
   set_time_limit(20m)
-  tab = open_lab()
+  tab = open_small_lab()
   match each(Shape.chain, :ring, :branched, :net) {
     :ring => expect hue_of_shape(tab, grow(tab, :loops, 8), :ring) == :pink
     :branched => expect hue_of_shape(tab, grow(tab, :net, 5), :branched) == :green
@@ -188,7 +76,7 @@ test "a new bath's chart has every bead in its first bar" {
 
 test "the chart follows the bath, and stands still while that's paused" {
   set_time_limit(20m)
-  tab = open_lab()
+  tab = open_small_lab()
   twin = grow(tab, :loops, 6)
   watch(tab, 2s)
   chart = Chart(twin.bath.census)
@@ -241,7 +129,7 @@ test "a new bath keeps the warmth, and has its own coiling" {
 
 test "the bath is still there after the GPU is lost" {
   set_time_limit(20m)
-  tab = open_lab()
+  tab = open_small_lab()
   twin = grow(tab, :long_chains, 3)
   tab.lose_gpu(missing_for: 1s)
   watch(tab, 3s)
@@ -250,7 +138,7 @@ test "the bath is still there after the GPU is lost" {
 
 test "a painted starter appears under the pointer, and grows a chain" {
   set_time_limit(20m)
-  tab = open_lab()
+  tab = open_small_lab()
   tab.click("Only beads")
   tapped = tap(tab, vec2(30, 20))
   watch(tab, 600ms)
@@ -270,7 +158,7 @@ test "a painted starter appears under the pointer, and grows a chain" {
 
 test "a brush paints along a drag, and stops when it's let go outside the tank" {
   set_time_limit(20m)
-  tab = open_lab()
+  tab = open_small_lab()
   tab.click("Only beads")
   tab.click("Stoppers")
   _ = point(tab, vec2(-30, 40))
@@ -309,7 +197,7 @@ test "the rod draws out a drip, a fiber or a lump, and the page says which" {
     (:long_chains, 14, "A fiber", :blue),
     (:net, 14, "A rubbery lump", :violet),
   )
-  tab = open_lab()
+  tab = open_small_lab()
   var twin = grow(tab, recipe, seconds)
   tab.click("Dip the rod")
   twin.dip(tap(tab, twin.bath.thickest_spot()))
@@ -343,7 +231,7 @@ test "the rod draws out a drip, a fiber or a lump, and the page says which" {
 
 test "the lens enlarges a bead and describes it, and leaves the bath paused" {
   set_time_limit(20m)
-  tab = open_lab()
+  tab = open_small_lab()
   twin = grow(tab, :long_chains, 3)
   tab.click("Lens")
   center = tap(tab, twin.bath.bodies[0].at)
@@ -367,7 +255,7 @@ test "the demonstration runs until a pupil paints, and can be started again" {
 
 test "a page that's left alone goes on to the next lesson" {
   set_time_limit(20m)
-  tab = open_lab()
+  tab = open_small_lab()
   watch(tab, 57s)
   expect tab.texts(css(".findings b")) == ["A fiber"]
   expect tab.has_text(css(".caption"), "tie a net") and figures(tab)[0] == "964"
@@ -388,7 +276,7 @@ test "the page fits a phone" {
 
 test "the liquid has a surface, and the hot plate glows only while it's warm" {
   set_time_limit(20m)
-  tab = open_lab()
+  tab = open_small_lab()
   _ = grow(tab, :only_beads, 1)
   expect hue_at(tab, vec2(0, 78.4)) == :gold
   expect [F32(-0.3), 0, 0.3].any(y => hue_at(tab, vec2(0, y)) == :gray)
@@ -399,7 +287,7 @@ test "the liquid has a surface, and the hot plate glows only while it's warm" {
 
 test "a slash cuts, though it's let go before the next frame" {
   set_time_limit(20m)
-  tab = open_lab()
+  tab = open_small_lab()
   twin = grow(tab, :long_chains, 3)
   tab.click("Snip")
   tips = twin.bath.bonds.beads.count(bead => bead.is_tip)
@@ -413,7 +301,7 @@ test "a slash cuts, though it's let go before the next frame" {
 
 test "the scissors don't cut what lies between two fingers" {
   set_time_limit(20m)
-  tab = open_lab()
+  tab = open_small_lab()
   twin = grow(tab, :long_chains, 3)
   tab.click("Snip")
   tips = twin.bath.bonds.beads.count(bead => bead.is_tip)
@@ -466,7 +354,7 @@ test "a stroke is the same, whatever another finger or the mouse does meanwhile"
 
 test "a bath that a pupil is steering by a dial isn't replaced by the next lesson" {
   set_time_limit(20m)
-  tab = open_lab()
+  tab = open_small_lab()
   tab.type("Coiling", "100")
   watch(tab, 57s)
   expect tab.value("Coiling") == "100" and figures(tab)[0] == "857"
@@ -513,7 +401,7 @@ test "a pupil who has only a keyboard can paint a starter" {
 
 test "every tool does by the keys what it does by a drag" {
   set_time_limit(20m)
-  tab = open_lab()
+  tab = open_small_lab()
   var twin = grow(tab, :long_chains, 3), at = vec2(-56, 36)
   tab.set_gpu_drawing(false)
   tab.focus(css("canvas"))
@@ -562,8 +450,7 @@ test "a tool that's held by a key is let go when the tank loses the focus" {
 
 test "the clock counts whole seconds, stops for a pause, and starts again with a new bath" {
   set_time_limit(20m)
-  tab = open_lab()
-  tab.set_gpu_drawing(false)
+  tab = open_small_lab()
   tab.click("Only beads")
   wait(2700ms)
   expect figures(tab)[3] == "0:02"
@@ -581,29 +468,9 @@ test "the clock counts whole seconds, stops for a pause, and starts again with a
   expect figures(tab)[3] == "0:01"
 }
 
-fn places_of(twin: World, is_wanted: fn(Bead) -> Bool) -> List<Vec2> {
-  var places = List<Vec2>()
-  for id, bead in twin.bath.bonds.beads {
-    if is_wanted(bead) { places.push(twin.bath.bodies[id].at) }
-  }
-
-  places
-}
-
-// Whether the liquid is lit gold on most sides of this place.
-fn glows_gold(tab: BrowserTab, at: Vec2) -> Bool {
-  lit = [F32(0), 1.3, 2.5, 3.8, 5].count(angle => {
-    (x, y) = pixel_of(tab, at + direction(angle) * 2)
-    color = tab.color_at(css("canvas"), x, y)
-    color.r > color.b and color.g > color.b
-  })
-
-  lit >= 3
-}
-
 test "the picture has a gold glow round a tip, and none round a starter that has stopped" {
   set_time_limit(20m)
-  tab = open_lab()
+  tab = open_small_lab()
   twin = grow(tab, :long_chains, 4)
   tips = places_of(twin, bead => bead.is_tip)
   stopped = places_of(twin, bead => bead.kind == :starter and not bead.is_tip)
@@ -623,7 +490,7 @@ fn has_open_mouth(tab: BrowserTab, bead: Vec2) -> Bool {
 
 test "under the lens a tip's mouth is open, and that of a bead in the middle of a chain isn't" {
   set_time_limit(20m)
-  tab = open_lab()
+  tab = open_small_lab()
   twin = grow(tab, :long_chains, 4)
   tab.click("Lens")
   tips = places_of(twin, bead => bead.kind == :plain and bead.is_tip)
@@ -634,7 +501,7 @@ test "under the lens a tip's mouth is open, and that of a bead in the middle of 
 
 test "at 1280 by 720 the whole of a sketch's label is in view" {
   set_time_limit(20m)
-  tab = open_lab()
+  tab = open_small_lab()
   twin = grow(tab, :net, 14)
   tab.set_gpu_drawing(false)
   tab.resize(1280, 720)
@@ -659,7 +526,7 @@ fn lone_end(twin: World) -> Vec2 {
 
 test "the mouse, a finger or the keys can stop a tip, which turns red and loses its glow" {
   set_time_limit(20m)
-  tab = open_lab()
+  tab = open_small_lab()
   twin = grow(tab, :long_chains, 4)
   at = lone_end(twin)
   chart = tab.texts(css(".bars b, .legend li"))
@@ -702,7 +569,7 @@ test "the mouse, a finger or the keys can stop a tip, which turns red and loses 
 
 test "a tap can stop a tip on the rod, while the camera has risen to follow it" {
   set_time_limit(20m)
-  tab = open_lab()
+  tab = open_small_lab()
   var twin = grow(tab, :net, 8)
   tab.set_gpu_drawing(false)
   tab.click("Dip the rod")
@@ -764,9 +631,7 @@ fn is_ring_at(tab: BrowserTab, at: Vec2, rise: F32) -> Bool {
 
 test "while the rod is up in a tall window, Space stops the tip in its ring, low in the tank" {
   set_time_limit(20m)
-  tab = open_lab()
-  tab.set_gpu_drawing(false)
-  tab.resize(820, 1180)
+  tab = open_lab(width: 820, height: 1180)
   tab.click("Start the trial")
   expect becomes_true(40s, () => tab.is_visible("See the results"))
   var twin = World(:long_chains)
@@ -798,7 +663,6 @@ test "while the rod is up in a tall window, Space stops the tip in its ring, low
 
 // Dips the rod in a bath of loose beads by the keys, and leaves the stopper brush at the floor.
 fn dip_by_keys(tab: BrowserTab) -> World {
-  tab.set_gpu_drawing(false)
   for button in ["Only beads", "Dip the rod"] { tab.press_in(button, "enter") }
   for key in ["space"][..] + List.filled(5, "shift+down") { tab.press_in(css("canvas"), key) }
   tab.press_in("Stoppers", "enter")
@@ -824,9 +688,7 @@ fn press_lens(tab: BrowserTab, key: Str) {
 test "in a window of any shape, a key never moves a ring that it presses, and the arrows reach all of the tank in view" {
   set_time_limit(20m)
   (width, height) = each((1280, 600), (960, 800), (820, 1000), (390, 740))
-  tab = open_lab()
-  tab.set_gpu_drawing(false)
-  tab.resize(width, height)
+  tab = open_lab(width: width, height: height)
   var twin = dip_by_keys(tab)
   wait(7s)
   tab.press_in("Pause", "enter")
@@ -852,7 +714,7 @@ test "in a window of any shape, a key never moves a ring that it presses, and th
 
 test "a tool that a key is holding is let go as the camera leaves it behind, and its ring comes back" {
   set_time_limit(20m)
-  tab = open_lab()
+  tab = open_small_lab()
   var twin = dip_by_keys(tab)
   tab.focus(css("canvas"))
   tab.key_down("space")

@@ -3,30 +3,15 @@ import random
 import test_tabs { BrowserTab, css, open_tab, wait }
 import ../helpers { logbook_of, outcome_of }
 import ../logbook { Logbook }
+import ../page_helpers {
+  clock_stamp, fields, finish_trial, open_lab, quick_trial, rows, start_with, status, store,
+}
 import ../settings { first_settings }
 import ../trial { Outcome }
-import ./trial_form { clock, fields, open_running_lab, start_with, status }
 
 with test_tabs
 
-pub fn store(tab: BrowserTab, book: Logbook) {
-  tab.store(:local, "results", json.encode(book))
-  wait(300ms)
-}
-
-// Each row's cells, from its number to its material.
-pub fn rows(tab: BrowserTab) -> List<Text> {
-  cells = tab.texts(css(".results tbody td:not(:has(input, button))"))
-  List.filled_by(cells.size / 14, row => cells[14 * row..14 * row + 14].join(", "))
-}
-
-pub fn finish(tab: BrowserTab) {
-  while status(tab).contains("left") { wait(1s) }
-}
-
 fn numbers(tab: BrowserTab) -> List<Text> { tab.texts(css(".results tbody b")) }
-
-const quick: List<(Setting, Str)> = [(:plain, "100"), (:starters, "0"), (:seconds, "5")]
 
 test "an empty table says how to fill it" {
   expect open_tab("/").is_visible("No results yet. Start a trial, and let it run to its end.")
@@ -34,10 +19,10 @@ test "an empty table says how to fill it" {
 
 test "a trial leaves one row, and no second one when its bath goes on" {
   set_time_limit(20m)
-  tab = open_running_lab(frames_a_second: 7)
-  start_with(tab, quick)
-  finish(tab)
-  expect clock(tab) == "PT5.000S" and status(tab) == "Trial 1 is recorded. See the results"
+  tab = open_lab(frames_a_second: 7)
+  start_with(tab, quick_trial)
+  finish_trial(tab)
+  expect clock_stamp(tab) == "PT5.000S" and status(tab) == "Trial 1 is recorded. See the results"
   expect rows(tab) == ["1, 100, 0, 0, 0, 50, 10, 5, 1, 0, 0%, –, 1, A drip"]
   tab.click("See the results")
   expect tab.is_focused(css(".results"))
@@ -62,22 +47,22 @@ test "a row shows each of its settings and figures, and can be copied into the s
 
 test "the latest 20 rows survive a reload, a deleted row stays gone, and the numbers go on" {
   set_time_limit(20m)
-  tab = open_running_lab()
+  tab = open_lab()
   store(tab, logbook_of(20))
-  start_with(tab, quick)
-  finish(tab)
+  start_with(tab, quick_trial)
+  finish_trial(tab)
   expect numbers(tab) == List.filled_by(20, at => "{21 - at}")
 
   kept = rows(tab).filter(row => not row.starts_with("7, "))
   tab.press_in("Delete trial 7", "enter")
-  start_with(tab, quick)
+  start_with(tab, quick_trial)
   wait(2s)
   tab.reload()
   wait(4s)
   expect kept.size == 19 and rows(tab) == kept and status(tab) == ""
 
-  start_with(tab, quick)
-  finish(tab)
+  start_with(tab, quick_trial)
+  finish_trial(tab)
   expect numbers(tab)[0] == "22" and rows(tab)[1..] == kept
 }
 
@@ -85,13 +70,13 @@ test "if the browser can't store the results, trials still work and the page say
   set_time_limit(20m)
   warning = "This browser can't store the results, so they'll last only until the page is reloaded."
     + " Until a result is stored, its number may change, or be given to another trial."
-  tab = open_running_lab()
+  tab = open_lab()
   store(tab, logbook_of(2))
   expect not tab.is_visible(warning)
   tab.set_storage_full(true)
   for _ in 0..2 {
-    start_with(tab, quick)
-    finish(tab)
+    start_with(tab, quick_trial)
+    finish_trial(tab)
   }
 
   tab.click("Delete trial 1")
@@ -107,26 +92,26 @@ test "if the browser can't store the results, trials still work and the page say
 
 test "trials that run in two tabs at once each get a row and a number" {
   set_time_limit(20m)
-  (first, second) = (open_running_lab(), open_running_lab())
-  start_with(first, quick)
-  start_with(second, quick + [(:plain, "99")])
-  finish(first)
-  finish(second)
+  (first, second) = (open_lab(), open_lab())
+  start_with(first, quick_trial)
+  start_with(second, quick_trial + [(:plain, "99")])
+  finish_trial(first)
+  finish_trial(second)
   wait(1s)
   expect numbers(first) == ["2", "1"] and rows(first) == rows(second)
 }
 
 // A bath that's running is slow to test, so each tab waits with its own paused.
 fn open_paused_lab() -> BrowserTab {
-  tab = open_running_lab()
+  tab = open_lab()
   tab.click("Pause")
   tab
 }
 
 // These tests tell their trials apart by the number of beads.
 fn run_trial_of(tab: BrowserTab, beads: Int) {
-  start_with(tab, quick + [(:plain, "{beads}")])
-  finish(tab)
+  start_with(tab, quick_trial + [(:plain, "{beads}")])
+  finish_trial(tab)
 }
 
 fn numbers_and_beads(tab: BrowserTab) -> List<(Int, Int)> {

@@ -2,10 +2,11 @@ import test_tabs { BrowserTab, becomes_true, css, open_tab, wait }
 import ../census { Census }
 import ../helpers { chains_of, logbook_of, outcome_of, outcome_with, singles_chains_and_a_loop }
 import ../logbook { Logbook }
+import ../page_helpers {
+  clock_stamp, finish_trial, open_lab, press_in_tank, rows, start_with, status, store,
+}
 import ../settings { Setting, Settings, first_settings }
 import ../trial { Outcome, Trial }
-import ./results { finish, rows, store }
-import ./trial_form { clock, open_running_lab, press_in_tank, start_with, status }
 
 fn reason_for(raised: [Setting], disturbed: [Int] = []) -> Text {
   reason(
@@ -111,7 +112,7 @@ const five_starters = Settings { ..first_settings, starters: 5 }
 fn open_after_trial_1() -> BrowserTab {
   var book = Logbook()
   _ = book.add(outcome_of(five_starters))
-  tab = open_running_lab()
+  tab = open_lab()
   store(tab, book)
   tab.click("Copy trial 1 into the settings")
   tab
@@ -124,9 +125,9 @@ fn beads_charted(tab: BrowserTab, side: Int) -> Int {
 test "a trial repeats, whatever came before, however it's paused and at another frame rate"
     with test_tabs {
   set_time_limit(20m)
-  tab = open_running_lab()
+  tab = open_lab()
   start_with(tab, [(:starters, "5")])
-  finish(tab)
+  finish_trial(tab)
   (bars, tally) = (tab.texts(css(".chart .bars b")), tab.texts(css(".chart .tally dd")))
 
   tab.click("A net")
@@ -145,7 +146,7 @@ test "a trial repeats, whatever came before, however it's paused and at another 
     press_in_tank(tab, :lens)
   }
 
-  finish(tab)
+  finish_trial(tab)
   expect rows(tab)[0] == "2" + rows(tab)[1][1..]
   expect compare(tab, 1, 2) == ["A repeat", "No setting differs."]
   expect bars_of(tab, 1) == bars and bars_of(tab, 2) == bars and beads_charted(tab, 2) == 855
@@ -156,9 +157,9 @@ test "one change is a fair test, and two aren't" with test_tabs {
   set_time_limit(20m)
   tab = open_after_trial_1()
   start_with(tab, [(:starters, "80"), (:shuffle, "2")])
-  finish(tab)
+  finish_trial(tab)
   start_with(tab, [(:warmth, "90")])
-  finish(tab)
+  finish_trial(tab)
 
   expect compare(tab, 1, 2)
     == ["A fair test", "It tests the starters.", "Starters: 5 and 80", "Shuffle: 1 and 2"]
@@ -184,8 +185,8 @@ test "a disturbed trial is recorded as it was, and an abandoned one isn't record
   expect status(tab) == "Trial: 0:20 left"
   press_in_tank(tab, :starters)
   expect status(tab) == "Trial: 0:20 left | Disturbed"
-  finish(tab)
-  expect clock(tab) == "PT30.000S"
+  finish_trial(tab)
+  expect clock_stamp(tab) == "PT30.000S"
   expect rows(tab)[0].starts_with("Disturbed 2, 850, 5, 0, 0, 50, 10, 30, 1, ")
   expect compare(tab, 1, 2) == ["Not a fair test", "Trial 2 was disturbed."]
   expect beads_charted(tab, 2) == 856

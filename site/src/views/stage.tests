@@ -1,11 +1,11 @@
 // Which presses use a tool, and where. Nothing is drawn in the tank, since drawing is slow here.
 import test_tabs { BrowserTab, becomes_true, css, open_tab, wait }
-import ../app { figures, point }
 import ../helpers { logbook_of }
+import ../page_helpers {
+  figures, finish_trial, open_lab, point, rows, start_with, status, store, tally,
+}
 import ../recipes { Recipe }
 import ../tools { Tool }
-import ./results { finish, rows, store }
-import ./trial_form { open_running_lab, start_with, status }
 
 with test_tabs
 
@@ -43,16 +43,16 @@ fn press_twice(tab: BrowserTab, target: Str, by_finger: Bool = false) {
 test "a double click or tap on Start gives an undisturbed repeat" {
   set_time_limit(20m)
   by_finger = each(false, true)
-  tab = open_running_lab()
+  tab = open_lab()
   if by_finger { tab.resize(390, 740) }
   start_with(tab, [])
-  finish(tab)
+  finish_trial(tab)
   tab.click("See the results")
   if by_finger { scroll_until(tab, "Start the trial", 0) }
   press_twice(tab, "Start the trial", by_finger: by_finger)
   expect figures(tab)[0] == "857" and status(tab) == "Trial: 0:30 left"
 
-  finish(tab)
+  finish_trial(tab)
   expect rows(tab)
     == [2, 1].map(number => "{number}, 850, 7, 0, 0, 50, 10, 30, 1, 7, 69%, 85.0, 101, A fiber")
   for number in [1, 2] { tab.press_in("Select {number}", "space") }
@@ -61,9 +61,9 @@ test "a double click or tap on Start gives an undisturbed repeat" {
 
 test "a double click on See the results leaves the bath as its trial ended" {
   set_time_limit(20m)
-  tab = open_running_lab()
+  tab = open_lab()
   start_with(tab, [])
-  finish(tab)
+  finish_trial(tab)
   press_twice(tab, "See the results")
   wait(1s)
   expect figures(tab) == ["857", "14", "101", "0:30"] and tab.is_visible("Resume")
@@ -73,9 +73,9 @@ test "a double click on See the results leaves the bath as its trial ended" {
 
 test "a press a second after Start, or a double click straight after choosing a tool, paints" {
   set_time_limit(20m)
-  tab = open_running_lab()
+  tab = open_lab()
   start_with(tab, [])
-  finish(tab)
+  finish_trial(tab)
   tab.click("See the results")
   (x, y) = middle_of(tab, "Start the trial")
   press_window(tab, x, y)
@@ -149,9 +149,6 @@ test "nor does Start's second click turn a dial or mix a bath, in a window that'
   expect status(tab) != "Trial: 0:30 left"
 }
 
-// The molecules, the share linked and the average length.
-fn tally(tab: BrowserTab) -> List<Text> { tab.texts(css(".chart .tally dd")) }
-
 fn drag_through(tab: BrowserTab, places: [Vec2]) {
   for at in places {
     _ = point(tab, at)
@@ -163,13 +160,13 @@ test "scissors that are held as a trial ends cut nothing, until they're pressed 
   set_time_limit(20m)
   (left, right) = (vec2(-66, 38), vec2(66, 38))
   path: List<Vec2> = each([vec2(-66, -10), vec2(66, -10), right], [right, vec2(0, 38), left])
-  tab = open_running_lab()
+  tab = open_lab()
   tab.click("Snip")
   start_with(tab, [(:seconds, "10")])
   expect becomes_true(12s, () => figures(tab)[3] == "0:09")
   _ = point(tab, left)
   tab.pointer_down()
-  finish(tab)
+  finish_trial(tab)
   drag_through(tab, path)
   tab.pointer_up()
   expect tab.is_visible("Resume") and figures(tab)[1] == "14"
@@ -186,7 +183,7 @@ test "scissors that are held as a trial ends cut nothing, until they're pressed 
 
 test "a brush that's held over a pause paints no more, whether it's let go or the bath resumes" {
   set_time_limit(20m)
-  tab = open_running_lab()
+  tab = open_lab()
   tab.click("Only beads")
   _ = point(tab, vec2(-30, 38))
   tab.pointer_down()

@@ -1,43 +1,9 @@
 // These run trials on the page. Nothing is drawn in the tank, since drawing is slow here.
-import test_tabs { BrowserTab, becomes_true, css, open_blank_tab, open_tab, wait }
+import test_tabs { BrowserTab, becomes_true, css, open_tab, wait }
+import ../page_helpers { clock_stamp, fields, figures, open_lab, press_in_tank, start_with, status }
 import ../tools { Tool }
 
 with test_tabs
-
-pub fn open_running_lab(frames_a_second: Int = 15) -> BrowserTab {
-  tab = open_blank_tab()
-  tab.add_gpu()
-  tab.set_gpu_drawing(false)
-  tab.resize(1280, 720)
-  tab.set_frame_rate(frames_a_second)
-  tab.visit("/")
-  wait(300ms)
-  tab
-}
-
-pub fn fields(tab: BrowserTab) -> List<Text> {
-  Setting.all.map(setting => tab.value("{setting.label} in the trial"))
-}
-
-pub fn start_with(tab: BrowserTab, changes: [(Setting, Str)]) {
-  for (setting, text) in changes { tab.type("{setting.label} in the trial", text) }
-  tab.click("Start the trial")
-}
-
-pub fn press_in_tank(tab: BrowserTab, tool: Tool) {
-  tab.click(tool.label)
-  tab.point_at(css("canvas"), 400, 300)
-  tab.pointer_down()
-  tab.pointer_up()
-}
-
-pub fn status(tab: BrowserTab) -> Text {
-  tab.texts(css(".trial-status > *")).filter(text => not text.is_empty()).join(" | ")
-}
-
-pub fn clock(tab: BrowserTab) -> Text? { tab.attribute(css("time"), "datetime") }
-
-fn beads_in_all(tab: BrowserTab) -> Text { tab.texts(css(".figures dd"))[0] }
 
 test "the settings start as long chains" {
   expect fields(open_tab("/")) == ["850", "7", "0", "0", "50", "10", "30", "1"]
@@ -45,9 +11,9 @@ test "the settings start as long chains" {
 
 test "a refused trial says what's allowed, and the demonstration carries on in the same bath" {
   set_time_limit(20m)
-  tab = open_running_lab()
+  tab = open_lab()
   wait(1s)
-  before = clock(tab)
+  before = clock_stamp(tab)
   expect before != "PT0.000S"
 
   start_with(tab, [(:plain, "1400"), (:starters, "60"), (:stoppers, "41")])
@@ -64,12 +30,12 @@ test "a refused trial says what's allowed, and the demonstration carries on in t
   expect tab.texts(css("form [role=alert]"))
     == ["The four kinds of bead must add up to between 1 and 1,500. These make 0."]
 
-  expect clock(tab) == before and beads_in_all(tab) == "857" and status(tab) == ""
+  expect clock_stamp(tab) == before and figures(tab)[0] == "857" and status(tab) == ""
   wait(1s)
-  expect clock(tab) != before and tab.is_checked("Demonstrate them in turn")
+  expect clock_stamp(tab) != before and tab.is_checked("Demonstrate them in turn")
 
   start_with(tab, [(:plain, "1400"), (:starters, "60"), (:stoppers, "40")])
-  expect beads_in_all(tab) == "1500" and not tab.has_text(css("form"), "must")
+  expect figures(tab)[0] == "1500" and not tab.has_text(css("form"), "must")
 }
 
 test "starting by the keys sets the dials, and ends the pause and the demonstration" {
@@ -86,12 +52,12 @@ test "starting by the keys sets the dials, and ends the pause and the demonstrat
 
 test "a trial counts down and pauses at its very last step, however slowly the page draws" {
   set_time_limit(20m)
-  tab = open_running_lab(frames_a_second: each(7, 50))
+  tab = open_lab(frames_a_second: each(7, 50))
   start_with(tab, [(:plain, "100"), (:starters, "0"), (:seconds, "5")])
   expect becomes_true(10s, () => tab.texts(css("time")) == ["0:02"])
   expect status(tab) == "Trial: 0:03 left"
   wait(10s)
-  expect clock(tab) == "PT5.000S" and tab.texts(css("time")) == ["0:05"]
+  expect clock_stamp(tab) == "PT5.000S" and tab.texts(css("time")) == ["0:05"]
 
   tab.click("Resume")
   expect becomes_true(10s, () => tab.texts(css("time")) == ["0:06"])
