@@ -1,3 +1,4 @@
+import test_tabs { open_tab }
 import ../bonds { Bonds }
 import ../helpers { add_molecule, chain_of, joined }
 
@@ -23,4 +24,10 @@ test "when nothing can grow, the advice is to paint exactly if there's room" {
   said = advice(bonds.beads).lower_ascii()
   expect said.is_empty() == (has_tips and has_loose)
   if not said.is_empty() { expect said.contains("paint") == (size < 1500) }
+}
+
+test "a bath that has no tips says what it needs" with test_tabs {
+  tab = open_tab("/")
+  tab.click("Only beads")
+  expect tab.is_visible("No tip is active. Paint in a starter, or snip a chain.")
 }

@@ -1,152 +1,173 @@
-// Which presses use a tool, and where. Nothing is drawn in the tank, since drawing is slow here.
+// Which presses of a mouse or a finger use a tool, and where. keys.tests has the keyboard.
 import test_tabs { BrowserTab, becomes_true, css, open_tab, wait }
-import ../helpers { logbook_of }
+import ../helpers { carried_end, growing_ends }
 import ../page_helpers {
-  figures, finish_trial, open_lab, point, rows, start_with, status, store, tally,
+  figures, finish_trial, open_lab, pixel_of, point, rows, slide, start_with, tally, tap, touch,
 }
-import ../recipes { Recipe }
-import ../tools { Tool }
+import ../picture_helpers { catch_up, glows_gold, grow, hue_at, open_small_lab, places_of, watch }
+import ../world { World }
 
 with test_tabs
 
-// Clicks or taps a place in the window, whatever is there by now.
-fn press_window(tab: BrowserTab, x: F64, y: F64, by_finger: Bool = false) {
-  page = tab.bounding_box(css("main"))
-  if by_finger {
-    tab.finger_down(css("main"), x - page.x, y - page.y)
-    tab.finger_up()
-  } else {
-    tab.point_at(css("main"), x - page.x, y - page.y)
-    tab.pointer_down()
-    tab.pointer_up()
-  }
-}
-
-// Scrolls until the target is this far from the top of the window, or as near to that as it goes.
-fn scroll_until(tab: BrowserTab, target: Str, y: F64) {
-  tab.hover(target)
-  tab.scroll_by(target, 0, tab.bounding_box(target).y - y)
-}
-
-fn middle_of(tab: BrowserTab, target: Str) -> (F64, F64) {
-  box = tab.bounding_box(target)
-  (box.x + box.width / 2.0, box.y + box.height / 2.0)
-}
-
-fn press_twice(tab: BrowserTab, target: Str, by_finger: Bool = false) {
-  (x, y) = middle_of(tab, target)
-  press_window(tab, x, y, by_finger: by_finger)
-  wait(150ms)
-  press_window(tab, x, y, by_finger: by_finger)
-}
-
-test "a double click or tap on Start gives an undisturbed repeat" {
+test "a brush paints along a drag, and stops when it's let go outside the tank" {
   set_time_limit(20m)
-  by_finger = each(false, true)
-  tab = open_lab()
-  if by_finger { tab.resize(390, 740) }
-  start_with(tab, [])
-  finish_trial(tab)
-  tab.click("See the results")
-  if by_finger { scroll_until(tab, "Start the trial", 0) }
-  press_twice(tab, "Start the trial", by_finger: by_finger)
-  expect figures(tab)[0] == "857" and status(tab) == "Trial: 0:30 left"
-
-  finish_trial(tab)
-  expect rows(tab)
-    == [2, 1].map(number => "{number}, 850, 7, 0, 0, 50, 10, 30, 1, 7, 69%, 85.0, 101, A fiber")
-  for number in [1, 2] { tab.press_in("Select {number}", "space") }
-  expect tab.texts(css(".comparison h3")) == ["A repeat"]
-}
-
-test "a double click on See the results leaves the bath as its trial ended" {
-  set_time_limit(20m)
-  tab = open_lab()
-  start_with(tab, [])
-  finish_trial(tab)
-  press_twice(tab, "See the results")
-  wait(1s)
-  expect figures(tab) == ["857", "14", "101", "0:30"] and tab.is_visible("Resume")
-  row = tab.bounding_box(css(".results tbody tr"))
-  expect row.y > 0 and row.y + row.height < 720 and tab.is_focused(css(".results"))
-}
-
-test "a press a second after Start, or a double click straight after choosing a tool, paints" {
-  set_time_limit(20m)
-  tab = open_lab()
-  start_with(tab, [])
-  finish_trial(tab)
-  tab.click("See the results")
-  (x, y) = middle_of(tab, "Start the trial")
-  press_window(tab, x, y)
-  wait(1s)
-  press_window(tab, x, y)
-  expect figures(tab)[0] == "858" and status(tab).ends_with("Disturbed")
-
+  tab = open_small_lab()
   tab.click("Only beads")
-  expect figures(tab)[0] == "850"
-  tab.click("Starters")
-  tab.double_click(css("canvas"))
-  expect figures(tab)[0] == "852"
+  tab.click("Stoppers")
+  _ = point(tab, vec2(-30, 40))
+  tab.pointer_down()
+  _ = point(tab, vec2(30, 40))
+  watch(tab, 200ms)
+  expect figures(tab)[0] == "858"
+
+  // The way out of the tank is part of the drag, and makes one last dab.
+  tab.point_at(css("h1"), 5, 5)
+  tab.pointer_up()
+  expect figures(tab)[0] == "862"
+  _ = point(tab, vec2(0, 40))
+  watch(tab, 1s)
+  expect figures(tab)[0] == "862"
 }
 
-// A first click may scroll the page or change its layout, and so bring the tank under the second.
-// No step comes without a GPU, so only a tool could add a bead or disturb the trial.
-test "no button's second click or tap uses a tool, in any window and however it's scrolled" {
+test "a slash cuts, though it's let go before the next frame" {
   set_time_limit(20m)
-  (width, height, by_finger) = each((1280, 720, false), (900, 600, false), (390, 740, true))
-  tab = open_tab("/")
-  tab.resize(width, height)
-  store(tab, logbook_of(20))
-  buttons = Tool.all.map(tool => "{tool.label}")
-    + Recipe.all.map(recipe => "{recipe.label}")
-    + ["Pause", "Start the trial", "Copy trial 20 into the settings", "Delete trial 19"]
-
-  var culprits = List<Text>()
-  for button in buttons {
-    tab.press_in("Stoppers", "enter")  // Its hint is the longest.
-    tab.press_in("Start the trial", "enter")
-    scroll_until(tab, button, 100)
-    box = tab.bounding_box(button)
-    (x, y) = (box.x + box.width / 2.0, box.y + 2.0)
-    press_window(tab, x, y, by_finger: by_finger)
-    once = (figures(tab), status(tab))
-
-    // A hand is never quite still.
-    wait(450ms)
-    press_window(tab, x + 9.0, y, by_finger: by_finger)
-    if (figures(tab), status(tab)) != once { culprits.push(button) }
-    wait(1s)
-  }
-
-  expect culprits == []
+  tab = open_small_lab()
+  twin = grow(tab, :long_chains, 3)
+  tab.click("Snip")
+  tips = twin.bath.bonds.beads.count(bead => bead.is_tip)
+  y = twin.bath.bodies[0].at.y
+  _ = point(tab, vec2(-66, y))
+  tab.pointer_down()
+  _ = point(tab, vec2(66, y))
+  tab.pointer_up()
+  expect figures(tab)[1].to_int() is some(now) and now >= tips + 2
 }
 
-test "nor does Start's second click turn a dial or mix a bath, in a window that's tall enough" {
+// The end of a chain that has no other tip near it.
+fn lone_end(twin: World) -> Vec2 {
+  tips = places_of(twin, bead => bead.is_tip)
+  ends = growing_ends(twin).map(id => twin.bath.bodies[id].at)
+  ends.first_where(at => tips.count(tip => (tip - at).length() < 12) == 1)
+    else panic("it's crowded")
+}
+
+test "the mouse, a finger or the keys can stop a tip, which turns red and loses its glow" {
   set_time_limit(20m)
-  control = each("Coiling", "Loops", "Demonstrate them in turn")
-  by_finger = each(false, true)
-  tab = open_tab("/")
-  tab.resize(700, 1450)
-  store(tab, logbook_of(20))
-  tab.press_in("Select 20", "space")  // This makes the page long enough to scroll that far.
-  tab.press_in("Start the trial", "enter")
-  (x, y) = middle_of(tab, control)
-  scroll_until(tab, "Start the trial", y - 15.0)
-  if by_finger {
-    for _ in 0..2 { press_window(tab, x, y, by_finger: true) }
-  } else {
-    start = tab.bounding_box("Start the trial")
-    tab.point_at("Start the trial", x - start.x, y - start.y)
-    tab.double_click("Start the trial")
+  tab = open_small_lab()
+  twin = grow(tab, :long_chains, 4)
+  at = lone_end(twin)
+  chart = tab.texts(css(".bars b, .legend li"))
+  expect figures(tab)[..2] == ["857", "12"] and glows_gold(tab, at)
+
+  tab.click("Stoppers")
+  match each("mouse", "finger", "keys") {
+    "mouse" => _ = tap(tab, at)
+    "finger" => {
+      touch(tab, at, 1)
+      tab.finger_up(finger: 1)
+    }
+    else => {
+      tab.focus(css("canvas"))
+      (across, down) =
+        ((at.x / 2).round().to_int_clamped(-32, 32), (at.y / 2).round().to_int_clamped(0, 38) - 19)
+      for _ in 0..across.abs() {
+        tab.press(if across < 0 { "left" } else { "right" })
+      }
+
+      for _ in 0..down.abs() {
+        tab.press(if down < 0 { "up" } else { "down" })
+      }
+
+      tab.press("space")
+    }
   }
 
-  expect middle_of(tab, control) == (x, y)
-  expect status(tab) == "Trial: 0:30 left" and tab.value("Coiling") == "10"
+  expect figures(tab)[..2] == ["857", "11"] and tab.texts(css(".bars b, .legend li")) == chart
 
-  wait(1s)
-  press_window(tab, x, y, by_finger: by_finger)
-  expect status(tab) != "Trial: 0:30 left"
+  // The press ended the pause.
+  tab.click("Pause")
+  watch(tab, 200ms)
+  expect hue_at(tab, at) == :red and not glows_gold(tab, at)
+  tab.click("Lens")
+  _ = point(tab, at)
+  expect tab.has_text(css(".hint"), "A stopper in a chain of")
+  expect tab.has_text(css(".hint"), "with 1 of 1 hand held.")
+}
+
+test "a tap can stop a tip on the rod, while the camera has risen to follow it" {
+  set_time_limit(20m)
+  tab = open_small_lab()
+  var twin = grow(tab, :net, 8)
+  tab.set_gpu_drawing(false)
+  tab.click("Dip the rod")
+  twin.dip(tap(tab, twin.bath.thickest_spot()))
+  wait(8s)
+  catch_up(edit twin, tab)
+  at = twin.bath.bodies[carried_end(twin)].at
+  expect at.y < 0 and twin.camera_rise > 12
+
+  tab.click("Stoppers")
+  (x, y) = pixel_of(tab, at, twin.camera_rise)
+  tab.point_at(css("canvas"), x, y)
+  tab.pointer_down()
+  tab.pointer_up()
+  expect figures(tab)[..2] == ["964", "{twin.bath.bonds.beads.count(bead => bead.is_tip) - 1}"]
+  tab.click("Lens")
+  tab.point_at(css("canvas"), x, y)
+  expect tab.has_text(css(".hint"), "A stopper in a ")
+}
+
+test "the scissors don't cut what lies between two fingers" {
+  set_time_limit(20m)
+  tab = open_small_lab()
+  twin = grow(tab, :long_chains, 3)
+  tab.click("Snip")
+  tips = twin.bath.bonds.beads.count(bead => bead.is_tip)
+  y = twin.bath.bodies[0].at.y
+  touch(tab, vec2(-66, y), 1)
+  touch(tab, vec2(66, y), 2)
+  slide(tab, vec2(-66, y + 1), 1)
+  watch(tab, 200ms)
+  expect figures(tab)[1].to_int() is some(now) and now <= tips
+}
+
+type Intrusion = finger_rests | finger_taps | finger_drags | mouse_passes | mouse_clicks
+
+fn intrude(tab: BrowserTab, intrusion: Intrusion) {
+  match intrusion {
+    :finger_rests => touch(tab, vec2(40, 60), 2)
+    :finger_taps | :finger_drags => {
+      touch(tab, vec2(40, 60), 2)
+      if intrusion == :finger_drags { slide(tab, vec2(40, 20), 2) }
+      tab.finger_up(finger: 2)
+    }
+    :mouse_passes => {
+      _ = point(tab, vec2(40, 60))
+      tab.point_at(css("h1"), 5, 5)
+    }
+    :mouse_clicks => _ = tap(tab, vec2(40, 60))
+  }
+}
+
+// No step comes without a GPU, so a stroke makes one dab, and a second at its end if it has moved.
+test "a stroke is the same, whatever another finger or the mouse does meanwhile" {
+  set_time_limit(20m)
+  (intrusion, moment) = (each(Intrusion.all), each("still", "before moving", "after moving"))
+  tab = open_tab("/")
+  tab.click("Only beads")
+  tab.click("Beads")
+  touch(tab, vec2(-40, 60), 1)
+  if moment == "after moving" { slide(tab, vec2(-20, 60), 1) }
+  intrude(tab, intrusion)
+  if moment == "before moving" { slide(tab, vec2(-20, 60), 1) }
+  expect figures(tab)[0] == "862"
+
+  tab.finger_up(finger: 1)
+  expect figures(tab)[0] == if moment == "still" { "862" } else { "874" }
+
+  // The tool is then free for anyone.
+  touch(tab, vec2(0, 60), 3)
+  expect figures(tab)[0] == if moment == "still" { "874" } else { "886" }
 }
 
 fn drag_through(tab: BrowserTab, places: [Vec2]) {

@@ -1,6 +1,9 @@
+import shading { vec2 }
+import test_tabs { css, open_tab }
 import ../bonds { Bonds }
 import ../census { Census }
 import ../helpers { add_bridged_ring, add_molecule, chain_with_one_end_stopped, joined }
+import ../page_helpers { figures, tap }
 
 test "the lens gives a bead's kind, its molecule and its hands" {
   bonds =
@@ -30,4 +33,47 @@ test "the lens calls a tip that was stopped a stopper" {
   bath = chain_with_one_end_stopped()
   expect describe(bath.bonds.beads[11], bath.census.molecule_of(11))
     == "A stopper in a chain of 12, with 1 of 1 hand held."
+}
+
+test "the chosen brush paints, until the bath says that it's full" with test_tabs {
+  set_time_limit(20m)
+  tab = open_tab("/")
+  tab.click("Short chains")
+  tab.click("Beads")
+  expect tab.attribute("Beads", "aria-pressed") == "true"
+  expect tab.is_visible("Paint in more two-handed beads, to feed the chains.")
+  _ = tap(tab, vec2(0, 70))
+  expect figures(tab)[0] == "1192"
+  for _ in 0..27 { _ = tap(tab, vec2(0, 70)) }
+  expect figures(tab)[0] == "1500"
+  expect tab.is_visible("The bath is full. Mix a new one to paint some more.")
+}
+
+test "the stopper brush's hint tells of stopping a tip, which works in a full bath too"
+    with test_tabs {
+  set_time_limit(20m)
+  tab = open_tab("/")
+  tab.click("Stoppers")
+  expect tab.has_text(css(".hint"), "Tap a glowing tip to stop it, or paint")
+
+  tab.click("Only beads")
+  tab.click("Starters")
+  _ = tap(tab, vec2(0, 15))
+  tab.click("Beads")
+  for _ in 0..55 { _ = tap(tab, vec2(0, 70)) }
+  tab.click("Stoppers")
+  expect tab.is_visible("The bath is full, but you can still tap a glowing tip to stop it.")
+  _ = tap(tab, vec2(0, 70))
+  expect figures(tab)[..2] == ["1500", "1"]
+  _ = tap(tab, vec2(0, 15))
+  expect figures(tab)[..2] == ["1500", "0"]
+}
+
+test "the stopper brush's long hint doesn't make the tank smaller, or move the page on a phone"
+    with test_tabs {
+  tab = open_tab("/")
+  tab.resize(each(1280, 390), 720)
+  before = tab.bounding_box(css(".toolbar")).height
+  tab.click("Stoppers")
+  expect tab.bounding_box(css(".toolbar")).height == before
 }
