@@ -10,9 +10,9 @@ test "the demonstration runs until a pupil paints, and can be started again" {
   tab = open_tab("/")
   expect tab.has_text(css(".caption"), "A few starters share all the beads")
   _ = tap(tab, vec2(0, 70))
-  expect not tab.is_checked("Demonstrate them in turn") and figures(tab)[0] == "858"
+  expect not tab.is_checked("Demonstrate them in turn") and figures(tab).beads == 858
   tab.click("Demonstrate them in turn")
-  expect tab.is_checked("Demonstrate them in turn") and figures(tab)[0] == "857"
+  expect tab.is_checked("Demonstrate them in turn") and figures(tab).beads == 857
 }
 
 test "a page that's left alone goes on to the next lesson" {
@@ -20,7 +20,7 @@ test "a page that's left alone goes on to the next lesson" {
   tab = open_small_lab()
   watch(tab, 57s)
   expect tab.texts(css(".findings b")) == ["A fiber"]
-  expect tab.has_text(css(".caption"), "tie a net") and figures(tab)[0] == "964"
+  expect tab.has_text(css(".caption"), "tie a net") and figures(tab).beads == 964
 }
 
 test "a bath that a pupil is steering by a dial isn't replaced by the next lesson" {
@@ -28,7 +28,7 @@ test "a bath that a pupil is steering by a dial isn't replaced by the next lesso
   tab = open_small_lab()
   tab.type("Coiling", "100")
   watch(tab, 57s)
-  expect tab.value("Coiling") == "100" and figures(tab)[0] == "857"
+  expect tab.value("Coiling") == "100" and figures(tab).beads == 857
 }
 
 test "every way to steer the bath ends the demonstration, and just looking doesn't" {

@@ -20,11 +20,22 @@ pub fn open_lab(width: Int = 1280, height: Int = 720, frames_a_second: Int = 15)
   tab
 }
 
-// The beads, the active tips, the longest molecule and the clock.
-pub fn figures(tab: BrowserTab) -> List<Text> { tab.texts(css(".figures dd")) }
+// The two rows of figures under the chart.
+pub data Figures { beads: Int, tips: Int, longest: Int, time: Text }
+pub data ShownTally { molecules: Int, linked: Text, average: Text }
 
-// The molecules, the share linked and the average length.
-pub fn tally(tab: BrowserTab) -> List<Text> { tab.texts(css(".chart .tally dd")) }
+pub fn figures(tab: BrowserTab) -> Figures {
+  [beads, tips, longest, time] = tab.texts(css(".figures dd")) else panic("there are four figures")
+  Figures { beads: number_in(beads), tips: number_in(tips), longest: number_in(longest), time }
+}
+
+pub fn tally(tab: BrowserTab) -> ShownTally {
+  [molecules, linked, average] =
+    tab.texts(css(".chart .tally dd")) else panic("there are three figures")
+  ShownTally { molecules: number_in(molecules), linked, average }
+}
+
+fn number_in(text: Str) -> Int { text.to_int() else panic("a figure isn't a whole number") }
 
 // The clock's time to the very step, such as "PT5.000S".
 pub fn clock_stamp(tab: BrowserTab) -> Text? { tab.attribute(css("time"), "datetime") }

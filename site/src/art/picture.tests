@@ -2,7 +2,7 @@
 import shading { Vec2, vec2 }
 import test_tabs { BrowserTab, css }
 import ../census { Shape }
-import ../page_helpers { figures, point, tap }
+import ../page_helpers { Figures, figures, point, tap }
 import ../picture_helpers {
   Hue, catch_up, glows_gold, grow, hue_at, hue_of_beads, hue_of_shape, open_small_lab, places_of,
   watch,
@@ -83,8 +83,8 @@ test "a painted starter appears under the pointer, and grows a chain" {
   expect hue_at(tab, vec2(37, 20)) == :gold  // This is the brush's ring.
 
   watch(tab, 3s)
-  expect figures(tab)[..2] == ["851", "2"]
-  expect figures(tab)[2].to_int() is some(longest) and longest >= 6
+  expect figures(tab) is Figures { beads: 851, tips: 2, .. }
+  expect figures(tab).longest >= 6
 }
 
 test "the picture has a gold glow round a tip, and none round a starter that has stopped" {

@@ -1,6 +1,6 @@
 import test_tabs { BrowserTab, css, open_tab, wait }
 import ../helpers { logbook_of }
-import ../page_helpers { figures, finish_trial, open_lab, rows, start_with, status, store }
+import ../page_helpers { Figures, figures, finish_trial, open_lab, rows, start_with, status, store }
 import ../recipes { Recipe }
 import ../tools { Tool }
 
@@ -47,7 +47,7 @@ test "a double click or tap on Start gives an undisturbed repeat" {
   tab.click("See the results")
   if by_finger { scroll_until(tab, "Start the trial", 0) }
   press_twice(tab, "Start the trial", by_finger: by_finger)
-  expect figures(tab)[0] == "857" and status(tab) == "Trial: 0:30 left"
+  expect figures(tab).beads == 857 and status(tab) == "Trial: 0:30 left"
 
   finish_trial(tab)
   expect rows(tab)
@@ -63,7 +63,8 @@ test "a double click on See the results leaves the bath as its trial ended" {
   finish_trial(tab)
   press_twice(tab, "See the results")
   wait(1s)
-  expect figures(tab) == ["857", "14", "101", "0:30"] and tab.is_visible("Resume")
+  expect figures(tab) == Figures { beads: 857, tips: 14, longest: 101, time: "0:30" }
+    and tab.is_visible("Resume")
   row = tab.bounding_box(css(".results tbody tr"))
   expect row.y > 0 and row.y + row.height < 720 and tab.is_focused(css(".results"))
 }
@@ -78,13 +79,13 @@ test "a press a second after Start, or a double click straight after choosing a 
   press_window(tab, x, y)
   wait(1s)
   press_window(tab, x, y)
-  expect figures(tab)[0] == "858" and status(tab).ends_with("Disturbed")
+  expect figures(tab).beads == 858 and status(tab).ends_with("Disturbed")
 
   tab.click("Only beads")
-  expect figures(tab)[0] == "850"
+  expect figures(tab).beads == 850
   tab.click("Starters")
   tab.double_click(css("canvas"))
-  expect figures(tab)[0] == "852"
+  expect figures(tab).beads == 852
 }
 
 // A first click may scroll the page or change its layout, and so bring the tank under the second.

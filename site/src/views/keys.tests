@@ -2,7 +2,7 @@
 import shading { Vec2, vec2 }
 import test_tabs { BrowserTab, becomes_true, css, open_tab, wait }
 import ../camera
-import ../page_helpers { figures, open_lab, pixel_of, tap }
+import ../page_helpers { Figures, figures, open_lab, pixel_of, tap }
 import ../picture_helpers { catch_up, grow, open_small_lab, watch }
 import ../settings { first_settings }
 import ../tools { Tool }
@@ -17,12 +17,13 @@ test "a pupil who has only a keyboard can paint a starter" {
   tab.press("shift+tab")
   expect tab.is_focused(css("canvas"))
   tab.press("space")
-  expect figures(tab)[..2] == ["851", "1"]
+  expect figures(tab) is Figures { beads: 851, tips: 1, .. }
 }
 
-fn figures_of(twin: World) -> List<Text> {
-  beads = twin.bath.bonds.beads
-  ["{beads.size}", "{beads.count(bead => bead.is_tip)}", "{twin.bath.census.largest_size()}"]
+fn expect_figures_of(twin: World, tab: BrowserTab) {
+  (shown, beads) = (figures(tab), twin.bath.bonds.beads)
+  expect shown.beads == beads.size and shown.tips == beads.count(bead => bead.is_tip)
+  expect shown.longest == twin.bath.census.largest_size()
 }
 
 test "every tool does by the keys what it does by a drag" {
@@ -51,13 +52,13 @@ test "every tool does by the keys what it does by a drag" {
     at.x = -at.x
     twin.pointer = at
     twin.release()
-    expect figures(tab)[..3] == figures_of(twin)
+    expect_figures_of(twin, tab)
     if tool == :lens { expect tab.has_text(css(".hint"), " held.") }
   }
 
   watch(tab, 8s)
   catch_up(edit twin, tab)
-  expect figures(tab)[..3] == figures_of(twin)
+  expect_figures_of(twin, tab)
   expect tab.texts(css(".verdict h2")) == [twin.verdict()?.material.label else "no verdict"]
 }
 
@@ -67,11 +68,11 @@ test "a tool that's held by a key is let go when the tank loses the focus" {
   tab.focus(css("canvas"))
   tab.key_down("space")
   _ = tap(tab, vec2(0, 70))
-  expect figures(tab)[0] == "851"
+  expect figures(tab).beads == 851
 
   tab.focus("Pause")
   _ = tap(tab, vec2(0, 70))
-  expect figures(tab)[0] == "852"
+  expect figures(tab).beads == 852
 }
 
 // Whether the stopper brush's red ring is drawn round this place. Its line is thin, so this looks
@@ -105,10 +106,11 @@ test "while the rod is up in a tall window, Space stops the tip in its ring, low
   twin.press(vec2(0, 38))
   catch_up(edit twin, tab)
   watch(tab, 200ms)
-  expect is_ring_at(tab, vec2(-16, 54), twin.camera_rise) and figures(tab)[..2] == ["857", "14"]
+  expect is_ring_at(tab, vec2(-16, 54), twin.camera_rise)
+    and figures(tab) is Figures { beads: 857, tips: 14, .. }
 
   tab.press_in(css("canvas"), "space")
-  expect figures(tab)[..2] == ["857", "13"]
+  expect figures(tab) is Figures { beads: 857, tips: 13, .. }
   tab.press_in("Pause", "enter")
   watch(tab, 200ms)
   expect is_ring_at(tab, vec2(-16, 54), twin.camera_rise)
@@ -176,11 +178,11 @@ test "a tool that a key is holding is let go as the camera leaves it behind, and
   tab.focus(css("canvas"))
   tab.key_down("space")
   wait(6s)
-  painted = figures(tab)[0]
+  painted = figures(tab).beads
   wait(1s)
-  expect painted != "854" and figures(tab)[0] == painted
+  expect painted != 854 and figures(tab).beads == painted
   tab.key_up("space")
-  expect figures(tab)[0] == painted
+  expect figures(tab).beads == painted
 
   wait(8s)
   tab.press_in("Pause", "enter")

@@ -1,6 +1,6 @@
 import test_tabs { css, open_tab, wait }
 import ../helpers { add_bridged_ring, add_molecule, chains_of, singles_chains_and_a_loop }
-import ../page_helpers { figures }
+import ../page_helpers { Figures, ShownTally, figures, tally }
 import ../picture_helpers { grow, open_small_lab, watch }
 
 fn legend_of(census: Census) -> List<Text> {
@@ -51,8 +51,8 @@ test "a new bath's chart has every bead in its first bar" with test_tabs {
     "0 branched chains with 0 beads",
     "0 nets with 0 beads",
   ]
-  expect figures(tab) == ["964", "4", "1", "0:00"]
-  expect tab.texts(css(".tally dd")) == ["0", "0%", "–"]
+  expect figures(tab) == Figures { beads: 964, tips: 4, longest: 1, time: "0:00" }
+  expect tally(tab) == ShownTally { molecules: 0, linked: "0%", average: "–" }
 }
 
 test "the chart follows the bath, and stands still while that's paused" with test_tabs {
@@ -70,9 +70,11 @@ test "the chart follows the bath, and stands still while that's paused" with tes
 
   molecules = twin.bath.census.molecules().count(molecule => molecule.size > 1)
   linked = 880 - chart.beads_of_shape(:single)
-  expect tab.texts(css(".tally dd"))
-    == ["{molecules}", "{linked * 100 / 880}%", (F64(linked) / F64(molecules)).to_fixed(1)]
-  expect figures(tab)[..3] == ["880", "{tips}", "{twin.bath.census.largest_size()}"]
+  average = (F64(linked) / F64(molecules)).to_fixed(1)
+  expect tally(tab) == ShownTally { molecules, linked: "{linked * 100 / 880}%", average }
+  shown = figures(tab)
+  expect shown.beads == 880 and shown.tips == tips
+  expect shown.longest == twin.bath.census.largest_size()
 
   // The history may be up to a quarter of a second behind.
   band =
@@ -97,17 +99,17 @@ test "the clock counts whole seconds, stops for a pause, and starts again with a
   tab = open_small_lab()
   tab.click("Only beads")
   wait(2700ms)
-  expect figures(tab)[3] == "0:02"
+  expect figures(tab).time == "0:02"
 
   tab.click("Pause")
   wait(5s)
-  expect figures(tab)[3] == "0:02"
+  expect figures(tab).time == "0:02"
   tab.click("Resume")
   wait(600ms)
-  expect figures(tab)[3] == "0:03"
+  expect figures(tab).time == "0:03"
 
   tab.click("Loops")
-  expect figures(tab)[3] == "0:00"
+  expect figures(tab).time == "0:00"
   wait(1200ms)
-  expect figures(tab)[3] == "0:01"
+  expect figures(tab).time == "0:01"
 }

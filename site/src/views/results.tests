@@ -4,7 +4,8 @@ import test_tabs { BrowserTab, css, open_tab, wait }
 import ../helpers { logbook_of, outcome_of }
 import ../logbook { Logbook }
 import ../page_helpers {
-  clock_stamp, fields, finish_trial, open_lab, quick_trial, rows, start_with, status, store,
+  clock_stamp, fields, figures, finish_trial, open_lab, quick_trial, rows, start_with, status,
+  store,
 }
 import ../settings { first_settings }
 import ../trial { Outcome }
@@ -29,7 +30,7 @@ test "a trial leaves one row, and no second one when its bath goes on" {
 
   tab.click("Resume")
   wait(12s)
-  expect tab.texts(css("time")) == ["0:10"] and numbers(tab) == ["1"] and status(tab) == ""
+  expect figures(tab).time == "0:10" and numbers(tab) == ["1"] and status(tab) == ""
 }
 
 test "a row shows each of its settings and figures, and can be copied into the settings" {

@@ -3,7 +3,8 @@ import ../census { Census }
 import ../helpers { chains_of, logbook_of, outcome_of, outcome_with, singles_chains_and_a_loop }
 import ../logbook { Logbook }
 import ../page_helpers {
-  clock_stamp, finish_trial, open_lab, press_in_tank, rows, start_with, status, store,
+  clock_stamp, figures, finish_trial, open_lab, press_in_tank, rows, start_with, status, store,
+  tally,
 }
 import ../settings { Setting, Settings, first_settings }
 import ../trial { Outcome, Trial }
@@ -128,7 +129,7 @@ test "a trial repeats, whatever came before, however it's paused and at another 
   tab = open_lab()
   start_with(tab, [(:starters, "5")])
   finish_trial(tab)
-  (bars, tally) = (tab.texts(css(".chart .bars b")), tab.texts(css(".chart .tally dd")))
+  (bars, first) = (tab.texts(css(".chart .bars b")), tally(tab))
 
   tab.click("A net")
   tab.type("Warmth", "100")
@@ -150,7 +151,8 @@ test "a trial repeats, whatever came before, however it's paused and at another 
   expect rows(tab)[0] == "2" + rows(tab)[1][1..]
   expect compare(tab, 1, 2) == ["A repeat", "No setting differs."]
   expect bars_of(tab, 1) == bars and bars_of(tab, 2) == bars and beads_charted(tab, 2) == 855
-  expect tab.texts(css(".side:nth-of-type(2) dd"))[..3] == tally
+  expect tab.texts(css(".side:nth-of-type(2) dd"))[..3]
+    == ["{first.molecules}", first.linked, first.average]
 }
 
 test "one change is a fair test, and two aren't" with test_tabs {
@@ -181,7 +183,7 @@ test "a disturbed trial is recorded as it was, and an abandoned one isn't record
   set_time_limit(20m)
   tab = open_after_trial_1()
   start_with(tab, [])
-  expect becomes_true(12s, () => tab.texts(css("time")) == ["0:10"])
+  expect becomes_true(12s, () => figures(tab).time == "0:10")
   expect status(tab) == "Trial: 0:20 left"
   press_in_tank(tab, :starters)
   expect status(tab) == "Trial: 0:20 left | Disturbed"
@@ -192,16 +194,16 @@ test "a disturbed trial is recorded as it was, and an abandoned one isn't record
   expect beads_charted(tab, 2) == 856
 
   shown = tab.texts(css(".results"))
-  molecules = tab.texts(css(".chart .tally dd"))[0]
+  molecules = tally(tab).molecules
   tab.click("Snip")
   tab.point_at(css("canvas"), 20, 300)
   tab.pointer_down()
   tab.point_at(css("canvas"), 820, 300)
   tab.pointer_up()
-  expect tab.texts(css(".chart .tally dd"))[0] != molecules
+  expect tally(tab).molecules != molecules
 
   start_with(tab, [])
-  expect becomes_true(12s, () => tab.texts(css("time")) == ["0:10"])
+  expect becomes_true(12s, () => figures(tab).time == "0:10")
   tab.click("Loops")
   wait(31s)
   expect tab.texts(css(".results")) == shown and tab.is_visible("Pause")

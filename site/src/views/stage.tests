@@ -2,7 +2,8 @@
 import test_tabs { BrowserTab, becomes_true, css, open_tab, wait }
 import ../helpers { carried_end, growing_ends }
 import ../page_helpers {
-  figures, finish_trial, open_lab, pixel_of, point, rows, slide, start_with, tally, tap, touch,
+  Figures, figures, finish_trial, open_lab, pixel_of, point, rows, slide, start_with, tally, tap,
+  touch,
 }
 import ../picture_helpers { catch_up, glows_gold, grow, hue_at, open_small_lab, places_of, watch }
 import ../world { World }
@@ -18,15 +19,15 @@ test "a brush paints along a drag, and stops when it's let go outside the tank" 
   tab.pointer_down()
   _ = point(tab, vec2(30, 40))
   watch(tab, 200ms)
-  expect figures(tab)[0] == "858"
+  expect figures(tab).beads == 858
 
   // The way out of the tank is part of the drag, and makes one last dab.
   tab.point_at(css("h1"), 5, 5)
   tab.pointer_up()
-  expect figures(tab)[0] == "862"
+  expect figures(tab).beads == 862
   _ = point(tab, vec2(0, 40))
   watch(tab, 1s)
-  expect figures(tab)[0] == "862"
+  expect figures(tab).beads == 862
 }
 
 test "a slash cuts, though it's let go before the next frame" {
@@ -40,7 +41,7 @@ test "a slash cuts, though it's let go before the next frame" {
   tab.pointer_down()
   _ = point(tab, vec2(66, y))
   tab.pointer_up()
-  expect figures(tab)[1].to_int() is some(now) and now >= tips + 2
+  expect figures(tab).tips >= tips + 2
 }
 
 // The end of a chain that has no other tip near it.
@@ -57,7 +58,7 @@ test "the mouse, a finger or the keys can stop a tip, which turns red and loses 
   twin = grow(tab, :long_chains, 4)
   at = lone_end(twin)
   chart = tab.texts(css(".bars b, .legend li"))
-  expect figures(tab)[..2] == ["857", "12"] and glows_gold(tab, at)
+  expect figures(tab) is Figures { beads: 857, tips: 12, .. } and glows_gold(tab, at)
 
   tab.click("Stoppers")
   match each("mouse", "finger", "keys") {
@@ -82,7 +83,8 @@ test "the mouse, a finger or the keys can stop a tip, which turns red and loses 
     }
   }
 
-  expect figures(tab)[..2] == ["857", "11"] and tab.texts(css(".bars b, .legend li")) == chart
+  expect figures(tab) is Figures { beads: 857, tips: 11, .. }
+    and tab.texts(css(".bars b, .legend li")) == chart
 
   // The press ended the pause.
   tab.click("Pause")
@@ -111,7 +113,8 @@ test "a tap can stop a tip on the rod, while the camera has risen to follow it" 
   tab.point_at(css("canvas"), x, y)
   tab.pointer_down()
   tab.pointer_up()
-  expect figures(tab)[..2] == ["964", "{twin.bath.bonds.beads.count(bead => bead.is_tip) - 1}"]
+  expect figures(tab).beads == 964
+  expect figures(tab).tips == twin.bath.bonds.beads.count(bead => bead.is_tip) - 1
   tab.click("Lens")
   tab.point_at(css("canvas"), x, y)
   expect tab.has_text(css(".hint"), "A stopper in a ")
@@ -128,7 +131,7 @@ test "the scissors don't cut what lies between two fingers" {
   touch(tab, vec2(66, y), 2)
   slide(tab, vec2(-66, y + 1), 1)
   watch(tab, 200ms)
-  expect figures(tab)[1].to_int() is some(now) and now <= tips
+  expect figures(tab).tips <= tips
 }
 
 type Intrusion = finger_rests | finger_taps | finger_drags | mouse_passes | mouse_clicks
@@ -160,14 +163,14 @@ test "a stroke is the same, whatever another finger or the mouse does meanwhile"
   if moment == "after moving" { slide(tab, vec2(-20, 60), 1) }
   intrude(tab, intrusion)
   if moment == "before moving" { slide(tab, vec2(-20, 60), 1) }
-  expect figures(tab)[0] == "862"
+  expect figures(tab).beads == 862
 
   tab.finger_up(finger: 1)
-  expect figures(tab)[0] == if moment == "still" { "862" } else { "874" }
+  expect figures(tab).beads == if moment == "still" { 862 } else { 874 }
 
   // The tool is then free for anyone.
   touch(tab, vec2(0, 60), 3)
-  expect figures(tab)[0] == if moment == "still" { "874" } else { "886" }
+  expect figures(tab).beads == if moment == "still" { 874 } else { 886 }
 }
 
 fn drag_through(tab: BrowserTab, places: [Vec2]) {
@@ -184,22 +187,22 @@ test "scissors that are held as a trial ends cut nothing, until they're pressed 
   tab = open_lab()
   tab.click("Snip")
   start_with(tab, [(:seconds, "10")])
-  expect becomes_true(12s, () => figures(tab)[3] == "0:09")
+  expect becomes_true(12s, () => figures(tab).time == "0:09")
   _ = point(tab, left)
   tab.pointer_down()
   finish_trial(tab)
   drag_through(tab, path)
   tab.pointer_up()
-  expect tab.is_visible("Resume") and figures(tab)[1] == "14"
-  expect tally(tab)[0] == "7" and tally(tab)[2] == "37.3"
-  expect rows(tab)[0].contains(", 10, 1, 7, {tally(tab)[1]}, 37.3, ")
+  expect tab.is_visible("Resume") and figures(tab).tips == 14
+  expect tally(tab).molecules == 7 and tally(tab).average == "37.3"
+  expect rows(tab)[0].contains(", 10, 1, 7, {tally(tab).linked}, 37.3, ")
 
   _ = point(tab, left)
   tab.pointer_down()
   expect tab.is_visible("Pause")
   drag_through(tab, [right])
   tab.pointer_up()
-  expect tally(tab)[0].to_int() is some(molecules) and molecules > 7
+  expect tally(tab).molecules > 7
 }
 
 test "a brush that's held over a pause paints no more, whether it's let go or the bath resumes" {
@@ -210,17 +213,17 @@ test "a brush that's held over a pause paints no more, whether it's let go or th
   tab.pointer_down()
   wait(100ms)
   tab.press_in("Pause", "enter")
-  expect figures(tab)[0] == "851"
+  expect figures(tab).beads == 851
 
   if each("let go", "resume") == "resume" {
     tab.press_in("Resume", "enter")
     wait(2s)
-    expect figures(tab)[0] == "851" and figures(tab)[3] == "0:02"
+    expect figures(tab).beads == 851 and figures(tab).time == "0:02"
   }
 
   drag_through(tab, [vec2(30, 20)])
   tab.pointer_up()
-  expect figures(tab)[0] == "851"
+  expect figures(tab).beads == 851
 }
 
 test "a pause frees the tool for another hand, and the first hand's release doesn't end that" {
@@ -229,10 +232,10 @@ test "a pause frees the tool for another hand, and the first hand's release does
   tab.finger_down(css("canvas"), 200, 300, finger: 1)
   tab.press_in("Pause", "enter")
   tab.finger_down(css("canvas"), 400, 300, finger: 2)
-  expect figures(tab)[0] == "852" and tab.is_visible("Pause")
+  expect figures(tab).beads == 852 and tab.is_visible("Pause")
 
   tab.finger_up(finger: 1)
   tab.finger_move(css("canvas"), 600, 300, finger: 2)
   tab.finger_up(finger: 2)
-  expect figures(tab)[0] == "853"
+  expect figures(tab).beads == 853
 }

@@ -3,7 +3,7 @@ import test_tabs { css, open_tab }
 import ../bonds { Bonds }
 import ../census { Census }
 import ../helpers { add_bridged_ring, add_molecule, chain_with_one_end_stopped, joined }
-import ../page_helpers { figures, tap }
+import ../page_helpers { Figures, figures, tap }
 
 test "the lens gives a bead's kind, its molecule and its hands" {
   bonds =
@@ -43,9 +43,9 @@ test "the chosen brush paints, until the bath says that it's full" with test_tab
   expect tab.attribute("Beads", "aria-pressed") == "true"
   expect tab.is_visible("Paint in more two-handed beads, to feed the chains.")
   _ = tap(tab, vec2(0, 70))
-  expect figures(tab)[0] == "1192"
+  expect figures(tab).beads == 1192
   for _ in 0..27 { _ = tap(tab, vec2(0, 70)) }
-  expect figures(tab)[0] == "1500"
+  expect figures(tab).beads == 1500
   expect tab.is_visible("The bath is full. Mix a new one to paint some more.")
 }
 
@@ -64,9 +64,9 @@ test "the stopper brush's hint tells of stopping a tip, which works in a full ba
   tab.click("Stoppers")
   expect tab.is_visible("The bath is full, but you can still tap a glowing tip to stop it.")
   _ = tap(tab, vec2(0, 70))
-  expect figures(tab)[..2] == ["1500", "1"]
+  expect figures(tab) is Figures { beads: 1500, tips: 1, .. }
   _ = tap(tab, vec2(0, 15))
-  expect figures(tab)[..2] == ["1500", "0"]
+  expect figures(tab) is Figures { beads: 1500, tips: 0, .. }
 }
 
 test "the stopper brush's long hint doesn't make the tank smaller, or move the page on a phone"

@@ -30,12 +30,12 @@ test "a refused trial says what's allowed, and the demonstration carries on in t
   expect tab.texts(css("form [role=alert]"))
     == ["The four kinds of bead must add up to between 1 and 1,500. These make 0."]
 
-  expect clock_stamp(tab) == before and figures(tab)[0] == "857" and status(tab) == ""
+  expect clock_stamp(tab) == before and figures(tab).beads == 857 and status(tab) == ""
   wait(1s)
   expect clock_stamp(tab) != before and tab.is_checked("Demonstrate them in turn")
 
   start_with(tab, [(:plain, "1400"), (:starters, "60"), (:stoppers, "40")])
-  expect figures(tab)[0] == "1500" and not tab.has_text(css("form"), "must")
+  expect figures(tab).beads == 1500 and not tab.has_text(css("form"), "must")
 }
 
 test "starting by the keys sets the dials, and ends the pause and the demonstration" {
@@ -54,13 +54,13 @@ test "a trial counts down and pauses at its very last step, however slowly the p
   set_time_limit(20m)
   tab = open_lab(frames_a_second: each(7, 50))
   start_with(tab, [(:plain, "100"), (:starters, "0"), (:seconds, "5")])
-  expect becomes_true(10s, () => tab.texts(css("time")) == ["0:02"])
+  expect becomes_true(10s, () => figures(tab).time == "0:02")
   expect status(tab) == "Trial: 0:03 left"
   wait(10s)
-  expect clock_stamp(tab) == "PT5.000S" and tab.texts(css("time")) == ["0:05"]
+  expect clock_stamp(tab) == "PT5.000S" and figures(tab).time == "0:05"
 
   tab.click("Resume")
-  expect becomes_true(10s, () => tab.texts(css("time")) == ["0:06"])
+  expect becomes_true(10s, () => figures(tab).time == "0:06")
   expect status(tab) == "" and tab.is_visible("Pause")
 }
 
