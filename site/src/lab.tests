@@ -1,7 +1,7 @@
 // The demonstration, and what ends it.
 import shading { vec2 }
-import test_tabs { css, open_tab }
-import ./page_helpers { figures, tap }
+import test_tabs { becomes_true, css, open_tab, wait }
+import ./page_helpers { clock_stamp, figures, open_lab, tap }
 import ./picture_helpers { open_small_lab, watch }
 
 with test_tabs
@@ -58,4 +58,17 @@ test "every way to steer the bath ends the demonstration, and just looking doesn
     expect tab.is_checked(switch) == (tool == "Lens")
     if tool != "Lens" { tab.click(switch) }
   }
+}
+
+test "switching the demonstration off leaves its bath to go on, with no dip and no next lesson" {
+  set_time_limit(20m)
+  tab = open_lab()
+  wait(5s)
+  before = clock_stamp(tab)
+  tab.click("Demonstrate them in turn")
+  expect clock_stamp(tab) == before and figures(tab).time == "0:05"
+
+  wait(53s)
+  expect becomes_true(3s, () => figures(tab).time == "0:59") and figures(tab).beads == 857
+  expect tab.is_visible("Nothing yet. Let some chains grow, and then dip the rod.")
 }

@@ -113,3 +113,9 @@ pub fn store(tab: BrowserTab, book: Logbook) {
   tab.store(:local, "results", json.encode(book))
   wait(300ms)
 }
+
+// A test can tell its trials apart by the number of beads.
+pub fn run_trial_of(tab: BrowserTab, beads: Int) {
+  start_with(tab, quick_trial + [(:plain, "{beads}")])
+  finish_trial(tab)
+}

@@ -4,6 +4,7 @@ import ./chart { Bar }
 import ./helpers {
   add_bridged_ring, add_molecule, growing_ends, outcome_of, run_to_result, world_in_trial,
 }
+import ./recipes { Recipe }
 import ./settings { first_settings }
 import ./tank
 import ./tools { Tool }
@@ -169,4 +170,40 @@ test "the largest and the smallest trials run to their end, and chart every bead
   var world = world_in_trial(settings)
   expect run_to_result(edit world).chart.total() == settings.beads() and world.bath.steps == 7200
   expect world.bath.bodies.all(body => tank.is_in_liquid(body.at))
+}
+
+// It's the second bath of a visit, and so has the seed of a shuffle of 2.
+fn first_recipe_mixed(recipe: Recipe, steps: Int) -> Bath {
+  var world = World(:long_chains)
+  world.refill(recipe)
+  run_steps(edit world, steps)
+  copy world.bath
+}
+
+test "a trial with the amounts of A net grows that recipe's bath, bead for bead" {
+  set_time_limit(120s)
+  var world = world_in_trial(Settings {
+    ..first_settings,
+    starters: 4,
+    branchers: 110,
+    coiling: 20,
+    shuffle: 2,
+  })
+
+  outcome = run_to_result(edit world)
+  expect outcome.tally
+    == Tally { molecules: 3, linked_percent: 74, average_tenths: some(2397), longest: 317 }
+  expect outcome.material == :lump
+  expect Bar.all.map(bar => outcome.chart.beads_in_bar(bar)) == [245, 0, 0, 0, 0, 0, 0, 719, 0]
+
+  recipe = first_recipe_mixed(:net, 1800)
+  expect recipe.bodies == world.bath.bodies and recipe.bonds == world.bath.bonds
+}
+
+test "a trial with the amounts of Loops grows that recipe's bath, bead for bead" {
+  set_time_limit(120s)
+  var world = world_in_trial(Settings { ..first_settings, starters: 30, coiling: 90, shuffle: 2 })
+  _ = run_to_result(edit world)
+  recipe = first_recipe_mixed(:loops, 1800)
+  expect recipe.bodies == world.bath.bodies and recipe.bonds == world.bath.bonds
 }

@@ -1,6 +1,8 @@
 import test_tabs { BrowserTab, css, open_tab, wait }
 import ../helpers { logbook_of }
-import ../page_helpers { Figures, figures, finish_trial, open_lab, rows, start_with, status, store }
+import ../page_helpers {
+  Figures, figures, finish_trial, open_lab, rows, run_trial_of, start_with, status, store,
+}
 import ../recipes { Recipe }
 import ../tools { Tool }
 
@@ -145,4 +147,20 @@ test "nor does Start's second click turn a dial or mix a bath, in a window that'
   wait(1s)
   press_window(tab, x, y, by_finger: by_finger)
   expect status(tab) != "Trial: 0:30 left"
+}
+
+test "a second click is ignored only within three quarters of a second and 40 pixels" {
+  set_time_limit(20m)
+  (delay, leftward, is_ignored) =
+    each((700ms, 0.0, true), (100ms, 35.0, true), (800ms, 0.0, false), (100ms, 45.0, false))
+  tab = open_lab()
+  run_trial_of(tab, 100)
+  tab.click("See the results")
+  wait(1s)
+  (x, y) = middle_of(tab, "Start the trial")
+  press_window(tab, x, y)
+  wait(delay)
+  press_window(tab, x - leftward, y)
+  expect figures(tab).beads == if is_ignored { 100 } else { 101 }
+  expect status(tab) == if is_ignored { "Trial: 0:05 left" } else { "Trial: 0:05 left | Disturbed" }
 }

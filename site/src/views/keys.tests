@@ -189,3 +189,13 @@ test "a tool that a key is holding is let go as the camera leaves it behind, and
   catch_up(edit twin, tab)
   expect shows_ring_at(tab, vec2(0, 76), twin.camera_rise)
 }
+
+test "Space or Enter uses no tool with Ctrl, Alt or Meta" {
+  tab = open_tab("/")
+  tab.resize(1280, 720)
+  tab.click("Only beads")
+  for key in ["ctrl+space", "alt+enter", "meta+space"] { tab.press_in(css("canvas"), key) }
+  expect figures(tab).beads == 850
+  tab.press("enter")
+  expect figures(tab).beads == 851
+}

@@ -4,8 +4,8 @@ import test_tabs { BrowserTab, css, open_tab, wait }
 import ../helpers { logbook_of, outcome_of }
 import ../logbook { Logbook }
 import ../page_helpers {
-  clock_stamp, fields, figures, finish_trial, open_lab, quick_trial, rows, start_with, status,
-  store,
+  clock_stamp, fields, figures, finish_trial, open_lab, quick_trial, rows, run_trial_of, start_with,
+  status, store,
 }
 import ../settings { first_settings }
 import ../trial { Outcome }
@@ -107,12 +107,6 @@ fn open_paused_lab() -> BrowserTab {
   tab = open_lab()
   tab.click("Pause")
   tab
-}
-
-// These tests tell their trials apart by the number of beads.
-fn run_trial_of(tab: BrowserTab, beads: Int) {
-  start_with(tab, quick_trial + [(:plain, "{beads}")])
-  finish_trial(tab)
 }
 
 fn numbers_and_beads(tab: BrowserTab) -> List<(Int, Int)> {

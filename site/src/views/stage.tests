@@ -2,8 +2,8 @@
 import test_tabs { BrowserTab, becomes_true, css, open_tab, wait }
 import ../helpers { carried_end, growing_ends }
 import ../page_helpers {
-  Figures, figures, finish_trial, open_lab, pixel_of, point, rows, slide, start_with, tally, tap,
-  touch,
+  Figures, figures, finish_trial, open_lab, pixel_of, point, quick_trial, rows, slide, start_with,
+  status, tally, tap, touch,
 }
 import ../picture_helpers { catch_up, glows_gold, grow, hue_at, open_small_lab, places_of, watch }
 import ../world { World }
@@ -238,4 +238,50 @@ test "a pause frees the tool for another hand, and the first hand's release does
   tab.finger_move(css("canvas"), 600, 300, finger: 2)
   tab.finger_up(finger: 2)
   expect figures(tab).beads == 853
+}
+
+fn tap_by_second_finger(tab: BrowserTab) {
+  touch(tab, vec2(30, 38), 2)
+  tab.finger_up(finger: 2)
+}
+
+test "a finger that pressed the lens keeps the tool from another, until the trial ends" {
+  set_time_limit(20m)
+  tab = open_lab()
+  tab.click("Lens")
+  start_with(tab, quick_trial)
+  touch(tab, vec2(-30, 38), 1)
+  tab.press_in("Starters", "enter")
+  tap_by_second_finger(tab)
+  expect figures(tab).beads == 100 and status(tab) == "Trial: 0:05 left"
+
+  finish_trial(tab)
+  expect tab.is_visible("Resume")
+  touch(tab, vec2(30, 38), 2)
+  expect figures(tab).beads == 101 and tab.is_visible("Pause")
+  expect rows(tab) == ["1, 100, 0, 0, 0, 50, 10, 5, 1, 0, 0%, –, 1, A drip"]
+}
+
+test "a finger that's down as a trial starts paints no more, but has the tool until it's lifted" {
+  set_time_limit(20m)
+  tab = open_lab()
+  tab.click("Only beads")
+  touch(tab, vec2(-30, 38), 1)
+  tab.press_in("Start the trial", "enter")
+  wait(1s)
+  tap_by_second_finger(tab)
+  expect figures(tab).beads == 857 and status(tab).ends_with(" left")
+  tab.finger_up(finger: 1)
+  expect figures(tab).beads == 857 and status(tab).ends_with(" left")
+
+  tap_by_second_finger(tab)
+  expect figures(tab).beads == 858 and status(tab).ends_with("Disturbed")
+}
+
+test "a right click uses no tool" {
+  set_time_limit(20m)
+  tab = open_lab()
+  start_with(tab, [])
+  tab.right_click(css("canvas"))
+  expect figures(tab).beads == 857 and status(tab) == "Trial: 0:30 left"
 }
