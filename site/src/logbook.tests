@@ -1,4 +1,7 @@
-import ./helpers { logbook_of }
+import ./census { Census }
+import ./helpers { add_bridged_ring, add_molecule, logbook_of, singles_chains_and_a_loop }
+import ./settings { Settings, first_settings }
+import ./trial { Trial }
 
 fn numbers(book: Logbook) -> List<Int> { book.records.map(record => record.number) }
 
@@ -28,4 +31,23 @@ test "a logbook reads back as it was written, and not if its settings or its ord
     (`"bars":[`, `"bars":[[],`),
   )
   expect json.try_decode<Logbook>(text.replace(good, bad)) is none
+}
+
+// Browsers already hold text like this, so it mustn't be edited to suit a change to the program.
+const stored_text = `{"records":[{"number":2,"outcome":{"settings":{"plain":60,"starters":7,`
+  + `"stoppers":3,"branchers":6,"warmth":50,"coiling":10,"seconds":30,"shuffle":1},`
+  + `"is_disturbed":true,"tally":{"molecules":5,"linked_percent":96,"average_tenths":146,`
+  + `"longest":45},"chart":{"bars":[[3,0,0,0,0],[0,2,0,0,0],[0,5,0,9,0],[0,0,12,0,0],[0,0,0,0,0],`
+  + `[0,0,0,0,45],[0,0,0,0,0],[0,0,0,0,0],[0,0,0,0,0]]},"material":"lump"}}],"issued":2}`
+
+test "a result that has every shape is stored and read as it always has been" {
+  var bonds = singles_chains_and_a_loop()
+  add_molecule(edit bonds, 9, forks: 2)
+  add_bridged_ring(edit bonds, 45)
+  settings = Settings { ..first_settings, plain: 60, stoppers: 3, branchers: 6 }
+
+  var book = logbook_of(1)
+  _ = book.add(Outcome(Trial { settings, is_disturbed: true }, Census(bonds)))
+  book.delete(1)
+  expect json.try_decode<Logbook>(stored_text) == book and json.encode(book) == stored_text
 }

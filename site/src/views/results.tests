@@ -296,3 +296,23 @@ test "stored text that's cut down to nothing is damaged, unlike a first visit's"
   tab.reload()
   expect warnings(tab) == [unread]
 }
+
+test "damage that a tab only finds as it saves is reported too" {
+  set_time_limit(20m)
+  tab = open_paused_lab()
+  tab.store(:local, "results", "damaged", is_heard: false)
+  expect warnings(tab).is_empty()
+  run_trial_of(tab, 11)
+  expect numbers_and_beads(tab) == [(1, 11)] and warnings(tab) == [unread]
+}
+
+test "a tick stays with its number when a waiting result's number moves up" {
+  set_time_limit(20m)
+  tab = open_paused_lab()
+  tab.set_storage_full(true)
+  run_trial_of(tab, 12)
+  tab.press_in("Select 1", "space")
+  store(tab, logbook_of(1))
+  expect numbers_and_beads(tab) == [(2, 12), (1, 99)]
+  expect tab.is_checked("Select 1") and not tab.is_checked("Select 2")
+}
