@@ -1,7 +1,7 @@
 // The page: the tank, a panel beside it, and the trials below.
 import ./views/controls { Dials, PauseButton, Recipes }
 import ./views/double_click
-import ./views/findings { Findings }
+import ./views/findings { FindingList }
 import ./views/length_chart { LengthChart }
 import ./views/results { Results }
 import ./views/stage { Stage }
@@ -18,7 +18,7 @@ view Page() {
         <LengthChart/>
         <Dials/>
         <Recipes/>
-        <Findings/>
+        <FindingList/>
       </aside>
       <TrialForm/>
     </div>

@@ -5,8 +5,8 @@ test "one round of lessons dips once in each, and shows a fiber, a lump and a dr
     while lesson.teach(edit world) == lesson { world.step() }
   }
 
-  materials = world.notebook.entries.reversed().map(entry => entry.sample.material)
-  expect world.notebook.entries[0].number == 4
+  materials = world.findings.latest.reversed().map(finding => finding.sample.material)
+  expect world.findings.latest[0].number == 4
 
   // Loops give a drip or a fiber, according to how large they happen to grow.
   expect materials is [:fiber, :lump, :drip | :fiber, :drip]

@@ -7,9 +7,9 @@ import ./changes {
   carries_nothing, has_only_grown, keeps_beads, keeps_carried_apart, only_tips_have_bonded,
 }
 import ./colors
+import ./findings { Findings }
 import ./history { History }
 import ./motion { step_seconds }
-import ./notebook { Notebook }
 import ./recipes { Recipe }
 import ./rod { Rod }
 import ./sample { Sample }
@@ -28,7 +28,7 @@ pub type World {
   pub readonly camera_rise: F32 = 0,
   pub readonly waves: Waves = Waves(),
   pub readonly history: History = History(),
-  pub readonly notebook: Notebook = Notebook(),
+  pub readonly findings: Findings = Findings(),
   pub readonly trial: Trial? = none,
   pub readonly is_paused: Bool = false,
   stroke: Stroke? = none,
@@ -107,7 +107,7 @@ fn World.with_bath(self, take bath: Bath) -> World {
     tool: @tool,
     pointer: @pointer,
     camera_rise: @camera_rise,
-    notebook: copy @notebook,
+    findings: copy @findings,
     seed: @seed,
   }
 }
@@ -264,7 +264,7 @@ fn World.move_rod(edit self) {
     }
 
     if rod.is_showing() and not was_showing and rod.sample(@bath.census) is some(sample) {
-      @notebook.note(sample, @bath, rod.tip)
+      @findings.note(sample, @bath, rod.tip)
     }
 
     if rod.is_gone() { @rod = none }

@@ -19,7 +19,7 @@ fn small_world() -> World {
   world
 }
 
-test "the notebook keeps the last four dips, even when there's a new bath" {
+test "the findings of the last four dips are kept, even when there's a new bath" {
   var world = small_world()
   for _ in 0..5 {
     world.dip(world.bath.thickest_spot())
@@ -27,8 +27,8 @@ test "the notebook keeps the last four dips, even when there's a new bath" {
   }
 
   world.refill(:loops)
-  expect world.notebook.entries.map(entry => entry.number) == [5, 4, 3, 2]
-  expect world.notebook.entries.all(entry => entry.sketch.size == entry.sample.stuck.size > 0)
+  expect world.findings.latest.map(finding => finding.number) == [5, 4, 3, 2]
+  expect world.findings.latest.all(finding => finding.sketch.size == finding.sample.stuck.size > 0)
 }
 
 test "a second dip is ignored while the rod is out" {
@@ -120,14 +120,14 @@ fn showing(recipe: Recipe, seconds: Int) -> World {
   var world = World(recipe)
   run_seconds(edit world, seconds)
   world.dip(world.bath.thickest_spot())
-  while world.notebook.entries.is_empty() { world.step() }
+  while world.findings.latest.is_empty() { world.step() }
   world
 }
 
 test "a chain that grows inside a drop is reported at its new length" {
   world = showing(:net, 1)
   expect world.verdict()?.largest == largest_carried(world)
-  expect world.notebook.entries[0].sample.largest == largest_carried(world)
+  expect world.findings.latest[0].sample.largest == largest_carried(world)
 }
 
 test "a lump that's snipped off the rod is no longer reported as a lump" {

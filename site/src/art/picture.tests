@@ -117,7 +117,7 @@ test "the rod draws out a drip, a fiber or a lump, and the page says which" {
   expect tab.texts(css(".verdict h2")) == [verdict]
   expect tab.texts(css(".findings b")) == [verdict]
   expect tab.texts(css(".findings span"))
-    == ["Longest {twin.notebook.entries[0].sample.largest.size}"]
+    == ["Longest {twin.findings.latest[0].sample.largest.size}"]
   expect tab.texts(css(".verdict p")) == [
     match recipe {
       :only_beads => "Nothing here has linked up, so it runs like water."

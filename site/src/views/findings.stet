@@ -1,8 +1,8 @@
 // What the rod has found.
 import shading { Vec2 }
 import ../census { Shape }
+import ../findings { Finding, Line }
 import ../lab
-import ../notebook { Entry, Line }
 import ../sample { Sample }
 
 fn explain(sample: Sample) -> Text {
@@ -26,32 +26,32 @@ pub view Verdict() {
   </div>
 }
 
-pub view Findings() {
-  live entries = lab.world.notebook.entries
+pub view FindingList() {
+  live findings = lab.world.findings.latest
 
   <section>
     <h2>"Drawn out by the rod"</h2>
-    if @entries.is_empty() {
+    if @findings.is_empty() {
       <p class="nothing-yet">"Nothing yet. Let some chains grow, and then dip the rod."</p>
     }
     <ol class="findings">
-      for entry in @entries { <Finding entry={entry}/> }
+      for finding in @findings { <FindingCard finding={finding}/> }
     </ol>
   </section>
 }
 
-view Finding(entry: Entry) {
-  live side = max(entry.sketch.map(line => line.from.y).max() else 0, 16).to_int_clamped() + 10
+view FindingCard(finding: Finding) {
+  live side = max(finding.sketch.map(line => line.from.y).max() else 0, 16).to_int_clamped() + 10
 
   <li>
     <svg viewBox="{-@side / 2} -6 {@side} {@side}" aria-hidden="true">
       <path class="rod" d="M0 -6 V0"/>
       for shape in Shape.all {
-        <path class="shape-{shape.name}" d={path_of(entry.sketch, shape)}/>
+        <path class="shape-{shape.name}" d={path_of(finding.sketch, shape)}/>
       }
     </svg>
-    <b>{entry.sample.material.label}</b>
-    <span>"Longest {entry.sample.largest.size}"</span>
+    <b>{finding.sample.material.label}</b>
+    <span>"Longest {finding.sample.largest.size}"</span>
   </li>
 }
 

@@ -4,22 +4,22 @@ import ./bath { Bath }
 import ./census { Shape }
 import ./sample { Sample }
 
-const most_entries = 4
+const most_findings = 4
 
 // A bond or a lone bead, measured from the tip of the rod, and the shape of its own molecule.
 pub data Line { from: Vec2, to: Vec2, shape: Shape }
 
-pub data Entry { key number: Int, sample: Sample, sketch: List<Line> }
+pub data Finding { key number: Int, sample: Sample, sketch: List<Line> }
 
-// The newest entry is first.
-pub type Notebook { pub readonly entries: List<Entry> = [] }
+// The newest finding is first.
+pub type Findings { pub readonly latest: List<Finding> = [] }
 
-pub fn Notebook.new() -> Notebook { Notebook {} }
+pub fn Findings.new() -> Findings { Findings {} }
 
-pub fn Notebook.note(edit self, sample: Sample, bath: Bath, rod_tip: Vec2) {
-  number = (@entries.first()?.number else 0) + 1
-  @entries.insert(0, Entry { number, sample, sketch: sketch(bath, rod_tip) })
-  @entries.truncate(most_entries)
+pub fn Findings.note(edit self, sample: Sample, bath: Bath, rod_tip: Vec2) {
+  number = (@latest.first()?.number else 0) + 1
+  @latest.insert(0, Finding { number, sample, sketch: sketch(bath, rod_tip) })
+  @latest.truncate(most_findings)
 }
 
 fn sketch(bath: Bath, rod_tip: Vec2) -> List<Line> {
