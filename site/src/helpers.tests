@@ -3,7 +3,7 @@ import shading { vec2 }
 import ./bath { Bath, bath_of }
 import ./bonds { BeadId, Bonds, Kind }
 import ./census { Census }
-import ./logbook { Logbook }
+import ./result_table { ResultTable }
 import ./settings { Setting, Settings, first_settings }
 import ./tools { Stroke }
 import ./trial { Outcome, Trial }
@@ -149,13 +149,13 @@ pub fn outcome_with(raised: [Setting], is_disturbed: Bool = false) -> Outcome {
 }
 
 // Trial n had n starters, and ended with a chain of n + 1 among 100 beads.
-pub fn logbook_of(trials: Size) -> Logbook {
-  var book = Logbook()
+pub fn table_of(trials: Size) -> ResultTable {
+  var results = ResultTable()
   for n in 1..=trials {
     settings = Settings { ..first_settings, plain: 100 - n, starters: n }
     bonds = chains_of([n + 1] + List.filled(99 - n, 1))
-    _ = book.add(Outcome(Trial { settings }, Census(bonds)))
+    _ = results.add(Outcome(Trial { settings }, Census(bonds)))
   }
 
-  book
+  results
 }

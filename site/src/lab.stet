@@ -1,10 +1,10 @@
 // The page's state, and all the ways to change it.
 import shading { Vec2, vec2 }
-import ./archive
 import ./camera
 import ./chart { Chart }
 import ./lessons { Lesson }
 import ./recipes { Recipe }
+import ./result_store
 import ./settings { Settings }
 import ./tank
 import ./tools { Tool }
@@ -29,7 +29,7 @@ var holder: Hand? = none
 
 // The number of the result that the bath has paused at, until it goes on or is replaced.
 var is_at_result = false
-pub live just_recorded: Int? = if @is_at_result { archive.latest_number } else { none }
+pub live just_recorded: Int? = if @is_at_result { result_store.latest_number } else { none }
 
 pub live lengths = Chart(@world.bath.census)
 
@@ -41,7 +41,7 @@ pub fn step() {
   if @lesson is some(current) { @lesson = current.teach(edit @world) }
   if @world.step() is some(outcome) {
     (@holder, @is_at_result) = (none, true)
-    archive.add(outcome)
+    result_store.add(outcome)
   }
 
   // The camera may have moved under a pointer that's still.
@@ -68,7 +68,7 @@ pub fn start_trial(settings: Settings) {
 
 pub fn delete_result(number: Int) {
   if @just_recorded == number { @is_at_result = false }
-  archive.delete(number)
+  result_store.delete(number)
 }
 
 pub fn set_demonstrating(is_on: Bool) {

@@ -3,7 +3,7 @@ import json
 import shading { Vec2, vec2 }
 import test_tabs { BrowserTab, css, open_blank_tab, wait }
 import ./camera
-import ./logbook { Logbook }
+import ./result_table { ResultTable }
 import ./settings { Setting }
 import ./tools { Tool }
 
@@ -109,8 +109,8 @@ pub fn rows(tab: BrowserTab) -> List<Text> {
 }
 
 // Stores these results, as another tab would.
-pub fn store(tab: BrowserTab, book: Logbook) {
-  tab.store(:local, "results", json.encode(book))
+pub fn store(tab: BrowserTab, results: ResultTable) {
+  tab.store(:local, "results", json.encode(results))
   wait(300ms)
 }
 

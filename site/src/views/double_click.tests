@@ -1,5 +1,5 @@
 import test_tabs { BrowserTab, css, open_tab, wait }
-import ../helpers { logbook_of }
+import ../helpers { table_of }
 import ../page_helpers {
   Figures, figures, finish_trial, open_lab, rows, run_trial_of, start_with, status, store,
 }
@@ -97,7 +97,7 @@ test "no button's second click or tap uses a tool, in any window and however it'
   (width, height, by_finger) = each((1280, 720, false), (900, 600, false), (390, 740, true))
   tab = open_tab("/")
   tab.resize(width, height)
-  store(tab, logbook_of(20))
+  store(tab, table_of(20))
   buttons = Tool.all.map(tool => "{tool.label}")
     + Recipe.all.map(recipe => "{recipe.label}")
     + ["Pause", "Start the trial", "Copy trial 20 into the settings", "Delete trial 19"]
@@ -128,7 +128,7 @@ test "nor does Start's second click turn a dial or mix a bath, in a window that'
   by_finger = each(false, true)
   tab = open_tab("/")
   tab.resize(700, 1450)
-  store(tab, logbook_of(20))
+  store(tab, table_of(20))
   tab.press_in("Select 20", "space")  // This makes the page long enough to scroll that far.
   tab.press_in("Start the trial", "enter")
   (x, y) = middle_of(tab, control)

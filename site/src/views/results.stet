@@ -2,9 +2,9 @@
 import fields
 import icons { Icon }
 import extra/data_table { column }
-import ../archive
 import ../lab
-import ../logbook { Record }
+import ../result_store
+import ../result_table { Record }
 import ../settings { Setting, Settings }
 import ./side_by_side { SideBySide }
 import ./tally_figures { average_length }
@@ -52,18 +52,19 @@ fn columns() -> List<data_table.Column> {
 }
 
 pub view Results() {
-  live rows = archive.records.map(row_of)
+  live rows = result_store.records.map(row_of)
   live table = data_table.table(@rows, row => "{row.number}", columns(), selectable: true)
-  live chosen = archive.records.filter(record => @table.selected.has("{record.number}")).reversed()
+  live chosen =
+    result_store.records.filter(record => @table.selected.has("{record.number}")).reversed()
 
   <section id="results" class="results" tabindex="-1">
     <h2>"Results"</h2>
-    if archive.was_unreadable {
+    if result_store.was_unreadable {
       <p class="alert warning" role="alert">
         "The earlier results couldn't be read, so the numbers start again."
       </p>
     }
-    if archive.cannot_store {
+    if result_store.cannot_store {
       <p class="alert warning" role="alert">
         "This browser can't store the results, so they'll last only until the page is reloaded. "
         "Until a result is stored, its number may change, or be given to another trial."

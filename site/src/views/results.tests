@@ -1,12 +1,12 @@
 import json
 import random
 import test_tabs { BrowserTab, css, open_tab, wait }
-import ../helpers { logbook_of, outcome_of }
-import ../logbook { Logbook }
+import ../helpers { table_of, outcome_of }
 import ../page_helpers {
   clock_stamp, fields, figures, finish_trial, open_lab, quick_trial, rows, run_trial_of, start_with,
   status, store,
 }
+import ../result_table { ResultTable }
 import ../settings { first_settings }
 import ../trial { Outcome }
 
@@ -36,8 +36,8 @@ test "a trial leaves one row, and no second one when its bath goes on" {
 test "a row shows each of its settings and figures, and can be copied into the settings" {
   tab = open_tab("/")
   text =
-    json.encode(logbook_of(45)).replace(`"stoppers":0,"branchers":0`, `"stoppers":2,"branchers":3`)
-  store(tab, json.decode<Logbook>(text))
+    json.encode(table_of(45)).replace(`"stoppers":0,"branchers":0`, `"stoppers":2,"branchers":3`)
+  store(tab, json.decode<ResultTable>(text))
   expect rows(tab)[0] == "45, 55, 45, 2, 3, 50, 10, 30, 1, 1, 46%, 46.0, 46, A fiber"
 
   start_with(tab, [(:seconds, "4"), (:shuffle, "8"), (:warmth, "0")])
@@ -49,7 +49,7 @@ test "a row shows each of its settings and figures, and can be copied into the s
 test "the latest 20 rows survive a reload, a deleted row stays gone, and the numbers go on" {
   set_time_limit(20m)
   tab = open_lab()
-  store(tab, logbook_of(20))
+  store(tab, table_of(20))
   start_with(tab, quick_trial)
   finish_trial(tab)
   expect numbers(tab) == List.filled_by(20, at => "{21 - at}")
@@ -72,7 +72,7 @@ test "if the browser can't store the results, trials still work and the page say
   warning = "This browser can't store the results, so they'll last only until the page is reloaded."
     + " Until a result is stored, its number may change, or be given to another trial."
   tab = open_lab()
-  store(tab, logbook_of(2))
+  store(tab, table_of(2))
   expect not tab.is_visible(warning)
   tab.set_storage_full(true)
   for _ in 0..2 {
@@ -142,12 +142,12 @@ test "once there's room, a tab stores its waiting result beside another tab's" {
   }
 }
 
-fn stored_book(tab: BrowserTab) -> Logbook {
-  json.decode<Logbook>(tab.stored(:local, "results") else "\{}")
+fn stored_table(tab: BrowserTab) -> ResultTable {
+  json.decode<ResultTable>(tab.stored(:local, "results") else "\{}")
 }
 
 fn stored_rows(tab: BrowserTab) -> List<(Int, Int)> {
-  stored_book(tab).records.map(record => (record.number, Int(record.outcome.settings.plain)))
+  stored_table(tab).records.map(record => (record.number, Int(record.outcome.settings.plain)))
 }
 
 fn quick_outcome(beads: Int) -> Outcome {
@@ -167,10 +167,10 @@ test "however two tabs and a full store take turns, no result is lost or stored 
   var is_full = true, kept = List<Int>(), stored_as = Map<Int, Int>()
   for turn, event in [Event.trial_here, :trial_there][..] + events + [Event.trial_here] {
     beads = turn + 1
-    var book = stored_book(tab)
+    var results = stored_table(tab)
     match event {
       :trial_here => run_trial_of(tab, beads)
-      :trial_there => _ = book.add(quick_outcome(beads))
+      :trial_there => _ = results.add(quick_outcome(beads))
       :delete_here | :delete_there => {
         choices = if event == :delete_here { numbers_and_beads(tab) } else { stored_rows(tab) }
         if choices.is_empty() { continue }
@@ -178,7 +178,7 @@ test "however two tabs and a full store take turns, no result is lost or stored 
         if event == :delete_here {
           tab.press_in("Delete trial {number}", "enter")
         } else {
-          book.delete(number)
+          results.delete(number)
         }
 
         kept.retain(other => other != deleted)
@@ -190,7 +190,7 @@ test "however two tabs and a full store take turns, no result is lost or stored 
     }
 
     if event is :trial_here | :trial_there { kept.push(beads) }
-    if event is :trial_there | :delete_there { store(tab, book) }
+    if event is :trial_there | :delete_there { store(tab, results) }
 
     shown = numbers_and_beads(tab)
     expect shown.map(row => row.1).sorted() == kept
@@ -210,21 +210,21 @@ test "however two tabs and a full store take turns, no result is lost or stored 
 test "a waiting result gives way to a stored one, even unheard of, and its status follows it" {
   set_time_limit(20m)
   tab = open_paused_lab()
-  store(tab, logbook_of(1))
+  store(tab, table_of(1))
   tab.set_storage_full(true)
   run_trial_of(tab, 12)
   expect status(tab) == "Trial 2 is recorded. See the results"
-  store(tab, logbook_of(2))
+  store(tab, table_of(2))
   expect status(tab) == "Trial 3 is recorded. See the results"
 
   tab.set_storage_full(false)
-  tab.store(:local, "results", json.encode(logbook_of(3)), is_heard: false)
+  tab.store(:local, "results", json.encode(table_of(3)), is_heard: false)
   tab.click("Delete trial 1")
   expect stored_rows(tab) == [(4, 12), (3, 97), (2, 98)] and warnings(tab).is_empty()
 
-  var book = stored_book(tab)
-  _ = book.add(quick_outcome(21))
-  store(tab, book)
+  var results = stored_table(tab)
+  _ = results.add(quick_outcome(21))
+  store(tab, results)
   expect numbers(tab) == ["5", "4", "3", "2"]
   expect status(tab) == "Trial 4 is recorded. See the results"
 }
@@ -235,10 +235,10 @@ test "damaged results are reported for the rest of that visit, and the numbers s
   set_time_limit(20m)
   tab = open_paused_lab()
   expect warnings(tab).is_empty()
-  var book = Logbook()
-  for beads in 1..=3 { _ = book.add(quick_outcome(beads)) }
-  store(tab, book)
-  text = json.encode(book)
+  var results = ResultTable()
+  for beads in 1..=3 { _ = results.add(quick_outcome(beads)) }
+  store(tab, results)
+  text = json.encode(results)
   damaged = text[..text.size - 40]
   tab.store(:local, "results", damaged)
   tab.reload()
@@ -258,7 +258,7 @@ test "whatever happens to the stored text, the page shows its results or says th
   is_page_open: Bool,
 ) {
   set_time_limit(20m)
-  good = json.encode(logbook_of(3))
+  good = json.encode(table_of(3))
   text = match damage {
     :cut_short(by) => good[..good.size - by % good.size]
     :lose_byte(at) => good[..at % good.size] + good[at % good.size + 1..]
@@ -268,21 +268,21 @@ test "whatever happens to the stored text, the page shows its results or says th
   tab = open_tab("/")
   tab.store(:local, "results", text)
   if is_page_open { wait(300ms) } else { tab.reload() }
-  if json.try_decode<Logbook>(text) is some(book) {
-    expect numbers(tab) == book.records.map(record => "{record.number}")
+  if json.try_decode<ResultTable>(text) is some(results) {
+    expect numbers(tab) == results.records.map(record => "{record.number}")
       and warnings(tab).is_empty()
   } else {
     expect numbers(tab).is_empty() and warnings(tab) == [unread]
 
     // It goes on saying so after another tab has begun a new table.
-    store(tab, logbook_of(1))
+    store(tab, table_of(1))
     expect numbers(tab) == ["1"] and warnings(tab) == [unread]
   }
 }
 
 test "a tab that read the results before they were damaged keeps them, and stores them again" {
   tab = open_tab("/")
-  store(tab, logbook_of(3))
+  store(tab, table_of(3))
   tab.store(:local, "results", "damaged")
   wait(300ms)
   tab.click("Delete trial 2")
@@ -312,7 +312,7 @@ test "a tick stays with its number when a waiting result's number moves up" {
   tab.set_storage_full(true)
   run_trial_of(tab, 12)
   tab.press_in("Select 1", "space")
-  store(tab, logbook_of(1))
+  store(tab, table_of(1))
   expect numbers_and_beads(tab) == [(2, 12), (1, 99)]
   expect tab.is_checked("Select 1") and not tab.is_checked("Select 2")
 }

@@ -1,6 +1,6 @@
 // Shows the results that a pupil has chosen, and what two of them say together.
 import ../comparison { differences, fairness, variables }
-import ../logbook { Record }
+import ../result_table { Record }
 import ./length_chart { Bars }
 import ./tally_figures { TallyFigures }
 

@@ -1,11 +1,11 @@
 import test_tabs { BrowserTab, becomes_true, css, open_tab, wait }
 import ../census { Census }
-import ../helpers { chains_of, logbook_of, outcome_of, outcome_with, singles_chains_and_a_loop }
-import ../logbook { Logbook }
+import ../helpers { chains_of, table_of, outcome_of, outcome_with, singles_chains_and_a_loop }
 import ../page_helpers {
   clock_stamp, figures, finish_trial, open_lab, press_in_tank, rows, start_with, status, store,
   tally,
 }
+import ../result_table { ResultTable }
 import ../settings { Setting, Settings, first_settings }
 import ../trial { Outcome, Trial }
 
@@ -47,13 +47,15 @@ fn bars_of(tab: BrowserTab, side: Int) -> List<Text> {
 
 // Trial 1 had 22 beads, and trial 2 had 88.
 fn open_two_results() -> BrowserTab {
-  var book = Logbook()
+  var results = ResultTable()
   for (plain, bonds) in [(15, singles_chains_and_a_loop()), (81, chains_of([1, 1, 1, 85]))] {
-    _ = book.add(Outcome(Trial { settings: Settings { ..first_settings, plain } }, Census(bonds)))
+    _ = results.add(
+      Outcome(Trial { settings: Settings { ..first_settings, plain } }, Census(bonds))
+    )
   }
 
   tab = open_tab("/")
-  store(tab, book)
+  store(tab, results)
   tab
 }
 
@@ -81,7 +83,7 @@ test "the charts are side by side and on one scale, on a phone too" with test_ta
 
 test "there's a judgment only while just two rows are chosen" with test_tabs {
   tab = open_tab("/")
-  store(tab, logbook_of(4))
+  store(tab, table_of(4))
   expect tab.is_visible("Choose two rows to compare them.")
   tab.click("Select 4")
   expect tab.is_visible("Choose another row to compare with this one.")
@@ -98,7 +100,7 @@ test "there's a judgment only while just two rows are chosen" with test_tabs {
 
 test "rows that have survived a reload can be compared" with test_tabs {
   tab = open_tab("/")
-  store(tab, logbook_of(21))
+  store(tab, table_of(21))
   tab.click("Delete trial 7")
   tab.reload()
   for (a, b) in [(2, 21), (6, 8)] {
@@ -111,10 +113,10 @@ test "rows that have survived a reload can be compared" with test_tabs {
 const five_starters = Settings { ..first_settings, starters: 5 }
 
 fn open_after_trial_1() -> BrowserTab {
-  var book = Logbook()
-  _ = book.add(outcome_of(five_starters))
+  var results = ResultTable()
+  _ = results.add(outcome_of(five_starters))
   tab = open_lab()
-  store(tab, book)
+  store(tab, results)
   tab.click("Copy trial 1 into the settings")
   tab
 }

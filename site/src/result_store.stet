@@ -1,20 +1,20 @@
 // The results as this tab shows them: those in the browser's storage, and any that are waiting.
 import storage
-import ./backlog { Backlog }
-import ./logbook { Logbook }
+import ./result_table { ResultTable }
 import ./trial { Outcome }
+import ./waiting_changes { WaitingChanges }
 
 // A slot whose save has failed no longer follows the other tabs. So one slot only reads, and
 // another with the same key only writes.
-live reader = storage.slot("results", Logbook())
-live writer = storage.slot("results", Logbook(), shows_notice: false)
+live reader = storage.slot("results", ResultTable())
+live writer = storage.slot("results", ResultTable(), shows_notice: false)
 
-var backlog = Backlog()
+var waiting = WaitingChanges()
 var latest_stored = 0
 
-live shown = @backlog.applied_to(@reader.value)
+live shown = @waiting.applied_to(@reader.value)
 pub live records = @shown.records
-pub live cannot_store = not @backlog.is_empty()
+pub live cannot_store = not @waiting.is_empty()
 
 live is_latest_waiting = @shown.issued > @reader.value.issued
 
@@ -34,12 +34,12 @@ task notice_damage {
 }
 
 pub fn add(outcome: Outcome) {
-  @backlog.add(outcome)
+  @waiting.add(outcome)
   save()
 }
 
 pub fn delete(number: Int) {
-  @backlog.delete(number, @reader.value)
+  @waiting.delete(number, @reader.value)
   save()
 }
 
@@ -50,6 +50,6 @@ fn save() {
   latest = @latest_number
   @writer.set(@shown)
   if @writer.has_failed { return }
-  (@backlog, @latest_stored) = (Backlog(), latest)
+  (@waiting, @latest_stored) = (WaitingChanges(), latest)
   @reader.read_again()
 }

@@ -1,36 +1,36 @@
 import ./census { Census }
-import ./helpers { add_bridged_ring, add_molecule, logbook_of, singles_chains_and_a_loop }
+import ./helpers { add_bridged_ring, add_molecule, table_of, singles_chains_and_a_loop }
 import ./settings { Settings, first_settings }
 import ./trial { Trial }
 
-fn numbers(book: Logbook) -> List<Int> { book.records.map(record => record.number) }
+fn numbers(results: ResultTable) -> List<Int> { results.records.map(record => record.number) }
 
 test "the latest 20 results are kept, newest first" {
-  book = logbook_of(21)
-  expect numbers(book) == List.filled_by(20, at => 21 - at)
-  expect book.records.all(record => record.outcome.tally.longest == record.number + 1)
+  results = table_of(21)
+  expect numbers(results) == List.filled_by(20, at => 21 - at)
+  expect results.records.all(record => record.outcome.tally.longest == record.number + 1)
 }
 
 test "a number isn't used again, even after the newest row or every row is deleted" {
-  var book = logbook_of(3)
-  outcome = copy book.records[0].outcome
-  book.delete(3)
-  expect book.add(outcome) == 4 and numbers(book) == [4, 2, 1]
-  for number in 1..=4 { book.delete(number) }
-  expect book.add(outcome) == 5 and numbers(book) == [5]
+  var results = table_of(3)
+  outcome = copy results.records[0].outcome
+  results.delete(3)
+  expect results.add(outcome) == 4 and numbers(results) == [4, 2, 1]
+  for number in 1..=4 { results.delete(number) }
+  expect results.add(outcome) == 5 and numbers(results) == [5]
 }
 
-test "a logbook reads back as it was written, and not if its settings or its order are damaged" {
-  book = logbook_of(3)
-  text = json.encode(book)
-  expect json.try_decode<Logbook>(text) == book
+test "a table reads back as it was written, and not if its settings or its order are damaged" {
+  results = table_of(3)
+  text = json.encode(results)
+  expect json.try_decode<ResultTable>(text) == results
   (good, bad) = each(
     (`"seconds":30`, `"seconds":4`),
     (`"number":2`, `"number":3`),
     (`"issued":3`, `"issued":2`),
     (`"bars":[`, `"bars":[[],`),
   )
-  expect json.try_decode<Logbook>(text.replace(good, bad)) is none
+  expect json.try_decode<ResultTable>(text.replace(good, bad)) is none
 }
 
 // Browsers already hold text like this, so it mustn't be edited to suit a change to the program.
@@ -46,8 +46,9 @@ test "a result that has every shape is stored and read as it always has been" {
   add_bridged_ring(edit bonds, 45)
   settings = Settings { ..first_settings, plain: 60, stoppers: 3, branchers: 6 }
 
-  var book = logbook_of(1)
-  _ = book.add(Outcome(Trial { settings, is_disturbed: true }, Census(bonds)))
-  book.delete(1)
-  expect json.try_decode<Logbook>(stored_text) == book and json.encode(book) == stored_text
+  var results = table_of(1)
+  _ = results.add(Outcome(Trial { settings, is_disturbed: true }, Census(bonds)))
+  results.delete(1)
+  expect json.try_decode<ResultTable>(stored_text) == results
+    and json.encode(results) == stored_text
 }

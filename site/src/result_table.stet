@@ -1,4 +1,4 @@
-// The results that a class has kept.
+// The table of trials' results, as it's stored and as it's shown.
 import json { Json }
 import ./trial { Outcome }
 
@@ -7,7 +7,7 @@ const most_records = 20
 pub data Record { key number: Int, outcome: Outcome }
 
 // `issued` is the last number that was given out, whether or not its record is still here.
-pub type Logbook { pub readonly records: List<Record> = [], pub readonly issued: Size = 0 }
+pub type ResultTable { pub readonly records: List<Record> = [], pub readonly issued: Size = 0 }
   claim @records.size <= 20
   // The newest is first, and no two have the same number.
   claim every record in @records { record.number <= @issued }
@@ -21,12 +21,12 @@ pub type Logbook { pub readonly records: List<Record> = [], pub readonly issued:
       and every record in @records { record.number > old @issued or (old @records).has(record) }
   }
 
-pub Logbook is Json
+pub ResultTable is Json
 
-pub fn Logbook.new() -> Logbook { Logbook {} }
+pub fn ResultTable.new() -> ResultTable { ResultTable {} }
 
 // Returns the result's number. The oldest record goes only if there's no room.
-pub fn Logbook.add(edit self, take outcome: Outcome) -> Int {
+pub fn ResultTable.add(edit self, take outcome: Outcome) -> Int {
   claim result == old @issued + 1 == @issued
   claim @records.size == min(old @records.size + 1, 20)
   claim @records[0] == Record { number: result, outcome }
@@ -38,7 +38,7 @@ pub fn Logbook.add(edit self, take outcome: Outcome) -> Int {
   @issued
 }
 
-pub fn Logbook.delete(edit self, number: Int) {
+pub fn ResultTable.delete(edit self, number: Int) {
   claim @records == (old @records).filter(record => record.number != number)
   claim @issued == old @issued
 
