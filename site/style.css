@@ -7,7 +7,7 @@ body { margin: 0; background: #0e121b; }
 /* These match src/colors.stet. */
 .shape-single { --dye: #6484a3; }
 .shape-chain { --dye: #33cfe0; }
-.shape-ring { --dye: #ff78b4; }
+.shape-loop { --dye: #ff78b4; }
 .shape-branched { --dye: #a4e250; }
 .shape-net { --dye: #b085ff; }
 .tool-starters { --dye: #ffc93c; }

@@ -1,4 +1,4 @@
-import ./helpers { run_seconds }
+import ./helpers { molecules_and_singles, run_seconds }
 import ./recipes { Recipe }
 
 test "nothing links without a starter" {
@@ -13,7 +13,7 @@ test "one starter gathers the beads around it into one chain" {
   bath.add(:starter, [vec2(0, 38)])
   bath.scatter(:plain, 400)
   run_seconds(edit bath, 8)
-  grown = bath.census.molecules().filter(molecule => molecule.size > 1)
+  grown = molecules_and_singles(bath.census).filter(molecule => molecule.size > 1)
   expect grown.size == 1 and grown[0].size >= 10
 }
 

@@ -5,12 +5,13 @@ import ./grouping { Membership }
 pub table Shape | noun: Str        | plural: Str {
   single        | "single bead"    | "single beads"
   chain         | "chain"          | "chains"
-  ring          | "loop"           | "loops"
+  loop          | "loop"           | "loops"
   branched      | "branched chain" | "branched chains"
   net           | "net"            | "nets"
 }
 
-// `held_hands` is twice the number of bonds, and a fork is a bead that has three of them.
+// `held_hands` is twice the number of bonds, and a fork is a bead that has three of them. Here a
+// single bead is a Molecule of size 1, though the page and its Tally don't count it as one.
 pub data Molecule { size: Int = 0, held_hands: Int = 0, forks: Int = 0 }
 
 // A molecule has one loop once it has as many bonds as beads, and each further bond makes another.
@@ -20,7 +21,7 @@ pub fn Molecule.shape(self) -> Shape {
   spec has_a_bond_per_bead = @held_hands >= 2 * @size
   claim (result == :single) == not is_linked
   claim (result == :chain) == (is_linked and @forks == 0 and not has_a_bond_per_bead)
-  claim (result == :ring) == (is_linked and @forks == 0 and has_a_bond_per_bead)
+  claim (result == :loop) == (is_linked and @forks == 0 and has_a_bond_per_bead)
   claim (result == :net) == (is_linked and @forks >= 4 and @held_hands > 2 * @size)
   claim (result == :branched) == (is_linked and @forks != 0 and result != :net)
 
@@ -28,7 +29,7 @@ pub fn Molecule.shape(self) -> Shape {
   has_mesh = @held_hands > 2 * @size
   if @size == 1 { return :single }
   if @forks == 0 {
-    return if is_closed { :ring } else { :chain }
+    return if is_closed { :loop } else { :chain }
   }
 
   if has_mesh and @forks >= 4 { :net } else { :branched }
@@ -89,8 +90,6 @@ pub fn Census.molecule_of(self, id: BeadId) -> Molecule {
 
   @by_root[@members[id].root]
 }
-
-pub fn Census.molecules(self) -> List<Molecule> { @by_root.filter(molecule => molecule.size > 0) }
 
 pub fn Census.largest_size(self) -> Int {
   claim every molecule in @by_root { molecule.size <= result }

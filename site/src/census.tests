@@ -1,9 +1,9 @@
 import random
 import ./bonds { Kind }
-import ./helpers { add_bridged_ring, add_molecule, chain_of, joined, tangle }
+import ./helpers { add_bridged_loop, add_molecule, chain_of, joined, molecules_and_singles, tangle }
 
 fn describe(bonds: Bonds) -> List<Text> {
-  Census(bonds).molecules().map(molecule => "{molecule.shape().noun} of {molecule.size}")
+  molecules_and_singles(Census(bonds)).map(molecule => "{molecule.shape().noun} of {molecule.size}")
 }
 
 expect describe(Bonds()).is_empty()
@@ -53,7 +53,7 @@ test "one loop is too few for a net, however many forks there are" {
 test "three forks are too few for a net" {
   (forks, noun) = each((2, "branched chain"), (3, "branched chain"), (4, "net"), (5, "net"))
   var bonds = Bonds()
-  add_bridged_ring(edit bonds, 16, forks: forks)
+  add_bridged_loop(edit bonds, 16, forks: forks)
   expect describe(bonds) == ["{noun} of 16"]
 }
 
@@ -126,7 +126,7 @@ test "each molecule has the shape that a slow search finds" {
       for other in molecule { forks += Int(bonds.beads[other].partners.size == 3) }
       expected: Shape = match (forks, closes_on_itself(bonds, molecule)) {
         (0, false) => if molecule.size == 1 { :single } else { :chain }
-        (0, true) => :ring
+        (0, true) => :loop
         (1..=3, _) | (_, false) => :branched
         else => if has_two_loops(bonds, molecule) { :net } else { :branched }
       }

@@ -9,7 +9,7 @@ pub const tip = srgb(0xffc93c)
 const stopper = srgb(0xff5140)
 const brancher = srgb(0xf4f1e4)
 const chains = (srgb(0x2fdcf5), srgb(0x3a96ff))
-const rings = (srgb(0xff5fc0), srgb(0xff94a6))
+const loops = (srgb(0xff5fc0), srgb(0xff94a6))
 const branched = (srgb(0x7fdc48), srgb(0xc8e85a))
 const nets = (srgb(0x9a86ff), srgb(0xc583ff))
 
@@ -18,7 +18,7 @@ pub fn of_molecule(shape: Shape, root: BeadId) -> Rgb {
   (from, to) = match shape {
     :single => return loose
     :chain => chains
-    :ring => rings
+    :loop => loops
     :branched => branched
     :net => nets
   }

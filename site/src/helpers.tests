@@ -2,7 +2,7 @@
 import shading { vec2 }
 import ./bath { Bath, bath_of }
 import ./bonds { BeadId, Bonds, Kind }
-import ./census { Census }
+import ./census { Census, Molecule }
 import ./result_table { ResultTable }
 import ./settings { Setting, Settings, first_settings }
 import ./tools { Stroke }
@@ -51,9 +51,9 @@ pub fn add_molecule(edit bonds: Bonds, size: Size, forks: Size = 0, is_closed: B
   }
 }
 
-// Adds a ring that has a bridge of three plain beads between its first and last forks. The other
+// Adds a loop that has a bridge of three plain beads between its first and last forks. The other
 // forks hold a stopper each. Its first bead is a starter, and the last three are the bridge.
-pub fn add_bridged_ring(edit bonds: Bonds, size: Size, forks: Size = 4) {
+pub fn add_bridged_loop(edit bonds: Bonds, size: Size, forks: Size = 4) {
   first = bonds.beads.size
   bonds.add(:starter)
   var tip = first, piers = List<BeadId>()
@@ -69,7 +69,7 @@ pub fn add_bridged_ring(edit bonds: Bonds, size: Size, forks: Size = 4) {
   _ = bonds.touch(tip, first) else panic("the ends didn't meet")
   tip = piers[0]
   for _ in 0..3 { tip = attach(edit bonds, tip, :plain) }
-  _ = bonds.touch(tip, piers[1]) else panic("the bridge didn't meet the ring")
+  _ = bonds.touch(tip, piers[1]) else panic("the bridge didn't meet the loop")
 }
 
 // A chain of 1 is a single bead.
@@ -90,6 +90,10 @@ fn attach(edit bonds: Bonds, tip: BeadId, kind: Kind) -> BeadId {
   bonds.add(kind)
   _ = bonds.touch(tip, added) else panic("the touch made no bond")
   added
+}
+
+pub fn molecules_and_singles(census: Census) -> List<Molecule> {
+  census.by_root.filter(molecule => molecule.size > 0)
 }
 
 pub fn run_seconds(edit bath: Bath, seconds: Int) {

@@ -18,7 +18,7 @@ test "each recipe grows what it's named for, and keeps it in the tank" {
   match recipe {
     :long_chains => expect main_shape(grown) == :chain and grown.census.largest_size() >= 50
     :short_chains => expect main_shape(grown) == :chain and grown.census.largest_size() < 40
-    :loops => expect main_shape(grown) == :ring
+    :loops => expect main_shape(grown) == :loop
     :net => expect main_shape(grown) == :net
     :only_beads => expect grown.census.largest_size() == 1
   }

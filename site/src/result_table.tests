@@ -1,5 +1,5 @@
 import ./census { Census }
-import ./helpers { add_bridged_ring, add_molecule, table_of, singles_chains_and_a_loop }
+import ./helpers { add_bridged_loop, add_molecule, table_of, singles_chains_and_a_loop }
 import ./settings { Settings, first_settings }
 import ./trial { Trial }
 
@@ -43,7 +43,7 @@ const stored_text = `{"records":[{"number":2,"outcome":{"settings":{"plain":60,"
 test "a result that has every shape is stored and read as it always has been" {
   var bonds = singles_chains_and_a_loop()
   add_molecule(edit bonds, 9, forks: 2)
-  add_bridged_ring(edit bonds, 45)
+  add_bridged_loop(edit bonds, 45)
   settings = Settings { ..first_settings, plain: 60, stoppers: 3, branchers: 6 }
 
   var results = table_of(1)

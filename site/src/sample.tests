@@ -1,5 +1,5 @@
 import ./bonds { Bonds }
-import ./helpers { add_bridged_ring, add_molecule, chain_of }
+import ./helpers { add_bridged_loop, add_molecule, chain_of }
 
 expect Sample(Census(Bonds()), []).material == :drip
 expect Sample(Census(chain_of(39)), [5]).material == :drip
@@ -45,7 +45,7 @@ fn draw_out(pieces: [Piece]) -> (Material, List<Int>) {
     touched.push(bonds.beads.size)
     match piece {
       :chain(size) => add_molecule(edit bonds, size)
-      :net(size) => add_bridged_ring(edit bonds, size)
+      :net(size) => add_bridged_loop(edit bonds, size)
     }
   }
 

@@ -3,7 +3,8 @@ import ./bath { bath_of, middle_of_bond }
 import ./bonds { BeadId }
 import ./chart { Chart }
 import ./helpers {
-  add_molecule, chain_of, chain_with_one_end_stopped, joined, run_seconds, straight_chain,
+  add_molecule, chain_of, chain_with_one_end_stopped, joined, molecules_and_singles, run_seconds,
+  straight_chain,
 }
 import ./recipes { Recipe }
 import ./tank
@@ -50,10 +51,10 @@ test "one snip parts a chain into two, which stay apart" {
   run_seconds(edit bath, 4)
   [left, right] = copy bath.bonds.beads[0].partners else panic("the starter has a free hand")
   (far_left, far_right) = (bath.bonds.beads[left].partners[1], bath.bonds.beads[right].partners[1])
-  before = bath.census.molecules().size
+  before = molecules_and_singles(bath.census).size
 
   _ = Stroke.begin(:snip, bath.bodies[0].at, edit bath)
-  expect bath.census.molecules().size == before + 1
+  expect molecules_and_singles(bath.census).size == before + 1
   run_seconds(edit bath, 1)
   expect bath.census.members[far_left].root != bath.census.members[far_right].root
 }
@@ -217,8 +218,8 @@ test "with no tip in the ring a tap paints four stoppers, and changes no bead th
   var bonds = chain_of(20)
   add_molecule(edit bonds, 12, is_closed: true)
   chain = List.filled_by(20, id => vec2(F32(id) * 2.1 - 20, 38))
-  ring = List.filled_by(12, id => vec2(0, 45) + direction(F32(id) * 0.52) * 4)
-  var bath = bath_of(bonds, chain + ring)
+  circle = List.filled_by(12, id => vec2(0, 45) + direction(F32(id) * 0.52) * 4)
+  var bath = bath_of(bonds, chain + circle)
   bath.add(:plain, [vec2(0, 36), vec2(2, 35)])
   before = copy bath
 

@@ -2,7 +2,7 @@ import shading { vec2 }
 import ./bonds { Bonds }
 import ./chart { Bar }
 import ./helpers {
-  add_bridged_ring, add_molecule, growing_ends, outcome_of, run_to_result, world_in_trial,
+  add_bridged_loop, add_molecule, growing_ends, outcome_of, run_to_result, world_in_trial,
 }
 import ./recipes { Recipe }
 import ./settings { first_settings }
@@ -146,9 +146,9 @@ test "the largest molecule decides a result's material, and a net decides a tie"
   )
   var bonds = Bonds()
   is_net_first = each(true, false)
-  if is_net_first { add_bridged_ring(edit bonds, net) }
+  if is_net_first { add_bridged_loop(edit bonds, net) }
   add_molecule(edit bonds, chain)
-  if not is_net_first { add_bridged_ring(edit bonds, net) }
+  if not is_net_first { add_bridged_loop(edit bonds, net) }
   expect Outcome(Trial { settings: small }, Census(bonds)).material == material
 }
 

@@ -4,7 +4,9 @@ import ./bath { bath_of, middle_of_bond }
 import ./bonds { Bead, Bonds }
 import ./census { Molecule, Shape }
 import ./chart { Chart }
-import ./helpers { add_bridged_ring, add_molecule, carried_end, growing_ends }
+import ./helpers {
+  add_bridged_loop, add_molecule, carried_end, growing_ends, molecules_and_singles,
+}
 import ./sample { Material }
 import ./tank
 
@@ -210,26 +212,29 @@ fn dip_and_show(edit world: World) -> Material? {
   world.verdict()?.material
 }
 
-test "a ring with four forks is branched, and gives a fiber" {
+test "a loop with four forks is branched, and gives a fiber" {
   var bonds = Bonds()
   add_molecule(edit bonds, 44, forks: 4, is_closed: true)
   var world = world_of(bonds)
-  expect world.bath.census.molecules() == [Molecule { size: 44, held_hands: 2 * 44, forks: 4 }]
+  expect molecules_and_singles(world.bath.census)
+    == [Molecule { size: 44, held_hands: 2 * 44, forks: 4 }]
   expect_shape(world, :branched)
   expect dip_and_show(edit world) == :fiber
 }
 
-test "a ring with four forks and a bridge is a net, and gives a lump until the bridge is cut" {
+test "a loop with four forks and a bridge is a net, and gives a lump until the bridge is cut" {
   var bonds = Bonds()
-  add_bridged_ring(edit bonds, 45)
+  add_bridged_loop(edit bonds, 45)
   var world = world_of(bonds)
-  expect world.bath.census.molecules() == [Molecule { size: 45, held_hands: 2 * 46, forks: 4 }]
+  expect molecules_and_singles(world.bath.census)
+    == [Molecule { size: 45, held_hands: 2 * 46, forks: 4 }]
   expect_shape(world, :net)
   expect dip_and_show(edit world) == :lump
 
   bridge = middle_of_bond(world.bath.bodies, 42, 43)
   world.bath.snip(middle => (middle - bridge).length() < 0.01)
-  expect world.bath.census.molecules() == [Molecule { size: 45, held_hands: 2 * 45, forks: 4 }]
+  expect molecules_and_singles(world.bath.census)
+    == [Molecule { size: 45, held_hands: 2 * 45, forks: 4 }]
   expect world.verdict()?.material == :fiber
   expect Chart(world.bath.census).beads_of_shape(:branched) == 45
 }

@@ -22,10 +22,10 @@ test "the ends of a chain glow gold, and starters that have stopped don't" {
     _ = bonds.touch(tip, bonds.beads.size - 1)
   }
 
-  ring = List.filled_by(12, id => vec2(-40, 38) + direction(F32(id) * tau / 12) * 4)
+  circle = List.filled_by(12, id => vec2(-40, 38) + direction(F32(id) * tau / 12) * 4)
   chain = [vec2(40, 38), vec2(38, 38), vec2(42, 38), vec2(36, 38), vec2(44, 38)]
-  dyes = List.filled_by(17, id => colors.of_molecule(if id < 12 { :ring } else { :chain }, id))
-  expect gold_places(bath_of(bonds, ring + chain), dyes) == [vec2(36, 38), vec2(44, 38)]
+  dyes = List.filled_by(17, id => colors.of_molecule(if id < 12 { :loop } else { :chain }, id))
+  expect gold_places(bath_of(bonds, circle + chain), dyes) == [vec2(36, 38), vec2(44, 38)]
 }
 
 test "as any bath grows and is snipped, the gold glow is on its active tips and nowhere else" {

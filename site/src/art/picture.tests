@@ -32,8 +32,8 @@ test "loose beads, chains, their bonds and their tips are drawn where they are" 
 test "stoppers, branchers, loops, branches and nets each have their color" {
   set_time_limit(20m)
   tab = open_small_lab()
-  match each(Shape.chain, :ring, :branched, :net) {
-    :ring => expect hue_of_shape(tab, grow(tab, :loops, 8), :ring) == :pink
+  match each(Shape.chain, :loop, :branched, :net) {
+    :loop => expect hue_of_shape(tab, grow(tab, :loops, 8), :loop) == :pink
     :branched => expect hue_of_shape(tab, grow(tab, :net, 5), :branched) == :green
     :net => {
       twin = grow(tab, :net, 14)

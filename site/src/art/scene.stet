@@ -7,13 +7,13 @@ import ../camera
 import ../world { World }
 import ./bubbles
 import ./cursor
-import ./figures { Figures }
 import ./film { Film }
 import ./glass_rod
 import ./glow { Glow }
 import ./ink { Viewpoint }
 import ./lens { Lens }
 import ./room { Room }
+import ./sprites { Sprites }
 
 pub fn draw(world: World, canvas: HTMLCanvasElement) {
   var frame = Frame.new(canvas)
@@ -36,7 +36,7 @@ pub fn draw(world: World, canvas: HTMLCanvasElement) {
 }
 
 // The world as the GPU needs it. It's sent once, and painted twice if the lens is out.
-type Scene { room: Room, glow: Glow, film: Film?, figures: Figures, rod_tip: Vec2? }
+type Scene { room: Room, glow: Glow, film: Film?, sprites: Sprites, rod_tip: Vec2? }
 
 fn Scene.new(world: World, edit frame: Frame) -> Scene {
   Scene {
@@ -47,7 +47,7 @@ fn Scene.new(world: World, edit frame: Frame) -> Scene {
     },
     glow: Glow(world.bath, world.dyes),
     film: Film.of(world, edit frame),
-    figures: Figures(world.bath, world.dyes),
+    sprites: Sprites(world.bath, world.dyes),
     rod_tip: world.rod?.tip,
   }
 }
@@ -59,6 +59,6 @@ fn Scene.paint(self, edit pass: RenderPass, viewpoint: Viewpoint) {
   bubbles.draw(edit pass, @room.time, @room.warmth, viewpoint)
   @glow.draw(edit pass)
   if @film is some(film) { film.draw(edit pass, viewpoint) }
-  @figures.draw(edit pass, viewpoint)
+  @sprites.draw(edit pass, viewpoint)
   if @rod_tip is some(tip) { glass_rod.draw(edit pass, tip, viewpoint) }
 }

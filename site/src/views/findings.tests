@@ -1,7 +1,7 @@
 import shading { vec2 }
 import ../bonds { Bonds }
 import ../census { Census }
-import ../helpers { add_bridged_ring, add_molecule }
+import ../helpers { add_bridged_loop, add_molecule }
 
 fn verdict_on(size: Size, forks: Size = 0, is_closed: Bool = false) -> Text {
   var bonds = Bonds()
@@ -31,7 +31,7 @@ test "a lump's verdict gives its beads and its forks" {
     (63, 11, "A net of 63 beads, tied at 11 forks, springs back."),
   )
   var bonds = Bonds()
-  add_bridged_ring(edit bonds, size, forks: forks)
+  add_bridged_loop(edit bonds, size, forks: forks)
   expect explain(Sample(Census(bonds), [0])) == verdict
 }
 

@@ -7,7 +7,7 @@ test "a band rises as its shape takes half of the beads" {
   charts = [Chart(Census(before)), Chart(Census(after))]
   expect outline(charts, :single) == "M0 100 L0.0 0.0 L100.0 0.0 V100 Z"
   expect outline(charts, :chain) == "M0 100 L0.0 100.0 L100.0 50.0 V100 Z"
-  expect outline(charts, :ring) == "M0 100 L0.0 100.0 L100.0 100.0 V100 Z"
+  expect outline(charts, :loop) == "M0 100 L0.0 100.0 L100.0 100.0 V100 Z"
 }
 
 test "the axis has a few round times, each at its own place in the history" {

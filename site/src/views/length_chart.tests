@@ -1,5 +1,7 @@
 import test_tabs { css, open_tab, wait }
-import ../helpers { add_bridged_ring, add_molecule, chains_of, singles_chains_and_a_loop }
+import ../helpers {
+  add_bridged_loop, add_molecule, chains_of, molecules_and_singles, singles_chains_and_a_loop,
+}
 import ../page_helpers { Figures, ShownTally, figures, tally }
 import ../picture_helpers { grow, open_small_lab, watch }
 
@@ -18,8 +20,8 @@ test "the legend gives the molecules and the beads of each linked shape" {
 
   var bonds = chains_of([1, 2])
   add_molecule(edit bonds, 9, forks: 2)
-  add_bridged_ring(edit bonds, 45)
-  add_bridged_ring(edit bonds, 20)
+  add_bridged_loop(edit bonds, 45)
+  add_bridged_loop(edit bonds, 20)
   expect legend_of(Census(bonds)) == [
     "1 single bead",
     "1 chain with 2 beads",
@@ -64,11 +66,11 @@ test "the chart follows the bath, and stands still while that's paused" with tes
   tips = twin.bath.bonds.beads.count(bead => bead.is_tip)
   expect tab.texts(css(".bars span")) == Bar.all.map(bar => "{bar.label}")
   expect tab.texts(css(".bars b")) == Bar.all.map(bar => "{chart.beads_in_bar(bar)}")
-  loops = twin.bath.census.molecules().count(molecule => molecule.shape() == :ring)
-  expect tab.texts(css(".legend .shape-ring"))
-    == ["{loops} loops with {chart.beads_of_shape(:ring)} beads"]
+  loops = molecules_and_singles(twin.bath.census).count(molecule => molecule.shape() == :loop)
+  expect tab.texts(css(".legend .shape-loop"))
+    == ["{loops} loops with {chart.beads_of_shape(:loop)} beads"]
 
-  molecules = twin.bath.census.molecules().count(molecule => molecule.size > 1)
+  molecules = molecules_and_singles(twin.bath.census).count(molecule => molecule.size > 1)
   linked = 880 - chart.beads_of_shape(:single)
   average = (F64(linked) / F64(molecules)).to_fixed(1)
   expect tally(tab) == ShownTally { molecules, linked: "{linked * 100 / 880}%", average }

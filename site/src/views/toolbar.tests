@@ -2,7 +2,7 @@ import shading { vec2 }
 import test_tabs { css, open_tab }
 import ../bonds { Bonds }
 import ../census { Census }
-import ../helpers { add_bridged_ring, add_molecule, chain_with_one_end_stopped, joined }
+import ../helpers { add_bridged_loop, add_molecule, chain_with_one_end_stopped, joined }
 import ../page_helpers { Figures, figures, tap }
 
 test "the lens gives a bead's kind, its molecule and its hands" {
@@ -22,7 +22,7 @@ test "the lens gives a bead's kind, its molecule and its hands" {
 test "the lens calls a molecule a net only if it has two loops" {
   var bonds = Bonds()
   add_molecule(edit bonds, 44, forks: 4, is_closed: true)
-  add_bridged_ring(edit bonds, 45)
+  add_bridged_loop(edit bonds, 45)
   expect [0, 44].map(id => describe(bonds.beads[id], Census(bonds).molecule_of(id))) == [
     "A starter in a branched chain of 44, with 2 of 2 hands held.",
     "A starter in a net of 45, with 2 of 2 hands held.",

@@ -13,7 +13,7 @@ import ../tank { bead_radius }
 import ./ink { Viewpoint, bump }
 
 // `lobes` and `lobe_depth` give each kind its own outline, so that color isn't the only clue.
-data Figure {
+data Sprite {
   at: Vec2,
   heading: Vec2,
   radius: F32,
@@ -25,7 +25,7 @@ data Figure {
 
 data Arm { shoulder: Vec2, hand: Vec2, thickness: F32, color: Rgb }
 
-pub type Figures { beads: gpu.Buffer<Figure>, arms: gpu.Buffer<Arm> }
+pub type Sprites { beads: gpu.Buffer<Sprite>, arms: gpu.Buffer<Arm> }
 
 // The size, the number of lobes and their depth.
 table outline(kind: Kind) -> (F32, F32, F32) {
@@ -35,31 +35,31 @@ table outline(kind: Kind) -> (F32, F32, F32) {
   :brancher => (1.25, 3, 0.14)
 }
 
-pub fn Figures.new(bath: Bath, dyes: [Rgb]) -> Figures {
-  var beads = List<Figure>(), arms = List<Arm>()
+pub fn Sprites.new(bath: Bath, dyes: [Rgb]) -> Sprites {
+  var beads = List<Sprite>(), arms = List<Arm>()
 
   // The loose beads go first, since they slip behind the chains.
   for are_loose in [true, false] {
     for id, dye in dyes {
       if bath.bonds.beads[id].is_loose() != are_loose { continue }
-      figure = figure_of(bath, id, dye)
-      beads.push(figure)
+      sprite = sprite_of(bath, id, dye)
+      beads.push(sprite)
       add_held_arms(edit arms, bath, id, dye)
-      add_free_arms(edit arms, bath, id, figure)
+      add_free_arms(edit arms, bath, id, sprite)
     }
   }
 
-  Figures { beads: gpu.Buffer.of(beads), arms: gpu.Buffer.of(arms) }
+  Sprites { beads: gpu.Buffer.of(beads), arms: gpu.Buffer.of(arms) }
 }
 
-fn figure_of(bath: Bath, id: BeadId, dye: Rgb) -> Figure {
+fn sprite_of(bath: Bath, id: BeadId, dye: Rgb) -> Sprite {
   bead = bath.bonds.beads[id]
   body = bath.bodies[id]
   (size, lobes, lobe_depth) = outline(bead.kind)
   swell = if bead.is_loose() { 0.7 } else { 1 + bump(body.rested - 0.1, 0.12) * 0.3 }
   radius = bead_radius * size * swell * smoothstep(-0.05, 0.4, body.age)
   color = colors.of_bead(bead.kind, if bead.is_tip { colors.tip } else { dye })
-  Figure {
+  Sprite {
     at: body.at,
     heading: body.heading,
     radius,
@@ -84,24 +84,24 @@ fn add_held_arms(edit arms: List<Arm>, bath: Bath, id: BeadId, color: Rgb) {
 }
 
 // Free hands fan out around the heading and wave, and a tip's wave hardest.
-fn add_free_arms(edit arms: List<Arm>, bath: Bath, id: BeadId, figure: Figure) {
+fn add_free_arms(edit arms: List<Arm>, bath: Bath, id: BeadId, sprite: Sprite) {
   bead = bath.bonds.beads[id]
   eagerness: F32 = if bead.is_tip { 1 } else { 0 }
   for hand in 0..bead.free_hands() {
     fan = (F32(hand) - F32(bead.free_hands() - 1) / 2) * tau / F32(bead.kind.hands)
     wave = sin(bath.time * mix(2.5, 9, eagerness) + F32(id + 2 * hand)) * 0.35
     reach =
-      figure.heading.rotate(direction(fan + wave)) * (figure.radius * mix(1.85, 2.1, eagerness))
+      sprite.heading.rotate(direction(fan + wave)) * (sprite.radius * mix(1.85, 2.1, eagerness))
     arms.push(Arm {
-      shoulder: figure.at,
-      hand: figure.at + reach,
-      thickness: figure.radius * 0.17,
-      color: figure.color,
+      shoulder: sprite.at,
+      hand: sprite.at + reach,
+      thickness: sprite.radius * 0.17,
+      color: sprite.color,
     })
   }
 }
 
-pub fn Figures.draw(self, edit pass: RenderPass, viewpoint: Viewpoint) {
+pub fn Sprites.draw(self, edit pass: RenderPass, viewpoint: Viewpoint) {
   margin = viewpoint.pixel_size
   pass.draw_quads(
     @arms,
@@ -112,8 +112,8 @@ pub fn Figures.draw(self, edit pass: RenderPass, viewpoint: Viewpoint) {
   pass.draw_quads(
     @beads,
     :alpha,
-    figure => Quad.square(figure.at, figure.radius * 1.2 + margin),
-    (pixel, figure) => figure.color_at(pixel.position_2d(), viewpoint),
+    sprite => Quad.square(sprite.at, sprite.radius * 1.2 + margin),
+    (pixel, sprite) => sprite.color_at(pixel.position_2d(), viewpoint),
   )
 }
 
@@ -124,7 +124,7 @@ fn Arm.color_at(self, at: Vec2, viewpoint: Viewpoint) -> Rgba {
 }
 
 // A glossy bead, lit from the upper left.
-fn Figure.color_at(self, at: Vec2, viewpoint: Viewpoint) -> Rgba {
+fn Sprite.color_at(self, at: Vec2, viewpoint: Viewpoint) -> Rgba {
   offset = (at - @at) / @radius
   angle = @heading.cross(offset).atan2(@heading.dot(offset) + 0.0001)
   extent = offset.length() / (1 + cos(angle * @lobes) * @lobe_depth)
