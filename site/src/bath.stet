@@ -10,8 +10,9 @@ import ./changes {
   has_cut_sparingly, has_only_stopped, keeps_carried_apart, only_tips_have_bonded,
   was_cut_in_last_half_second,
 }
+import ./conditions { Conditions }
 import ./contacts
-import ./motion { Conditions, step_seconds, steps_per_second }
+import ./motion { step_seconds, steps_per_second }
 import ./neighbors { Neighbors }
 import ./tank
 import ./urges

@@ -1,3 +1,4 @@
+import ./conditions { Level }
 import ./helpers { molecules_and_singles, run_seconds }
 import ./recipes { Recipe }
 
@@ -44,7 +45,7 @@ test "a full bath takes no more beads" {
 
 test "chains grow faster in a warm bath" {
   var cold = Recipe.long_chains.mix(1), warm = Recipe.long_chains.mix(1)
-  (cold.conditions.warmth, warm.conditions.warmth) = (0, 1)
+  (cold.conditions.warmth, warm.conditions.warmth) = (Level(0), Level(100))
   run_seconds(edit cold, 4)
   run_seconds(edit warm, 4)
   expect warm.census.largest_size() >= 2 * cold.census.largest_size()

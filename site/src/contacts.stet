@@ -29,7 +29,7 @@ fn can_touch(bath: Bath, tip: BeadId, other: BeadId) -> Bool {
   body = bath.bodies[tip]
   if body.is_carried != bath.bodies[other].is_carried { return false }
   gap = bath.bodies[other].at - body.at
-  rest_seconds = mix(1.0, 0.15, bath.conditions.warmth.sqrt())
+  rest_seconds = mix(1.0, 0.15, bath.conditions.warmth.fraction.sqrt())
   match bath.bonds.reaction(tip, other) {
     some(:meets) => gap.length() < meeting_distance
     some(:takes) => body.rested > rest_seconds and gap.dot(body.heading) > gap.length() * 0.3

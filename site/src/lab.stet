@@ -2,6 +2,7 @@
 import shading { Vec2, vec2 }
 import ./camera
 import ./chart { Chart }
+import ./conditions { Percent }
 import ./lessons { Lesson }
 import ./recipes { Recipe }
 import ./result_store
@@ -77,14 +78,14 @@ pub fn set_demonstrating(is_on: Bool) {
 }
 
 // A pupil who turns a dial has taken over, but may want to set both before resuming.
-pub fn set_warmth(percent: Int) {
+pub fn set_warmth(percent: Percent) {
   @lesson = none
-  @world.set_warmth(F32(percent) / 100)
+  @world.set_warmth(percent)
 }
 
-pub fn set_coiling(percent: Int) {
+pub fn set_coiling(percent: Percent) {
   @lesson = none
-  @world.set_coiling(F32(percent) / 100)
+  @world.set_coiling(percent)
 }
 
 pub fn choose(tool: Tool) { @world.tool = tool }

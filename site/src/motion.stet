@@ -4,6 +4,7 @@ import random { Rng }
 import shading { Vec2, clamp, direction, mix, sin, smoothstep, vec2 }
 import ./body { Body }
 import ./bonds { Bead, BeadId }
+import ./conditions { Conditions }
 import ./neighbors { Neighbors }
 import ./tank { bead_radius, bond_length }
 
@@ -16,9 +17,6 @@ const elbow_room: F32 = 2
 const loose_spacing: F32 = 3.6
 const chain_spacing: F32 = 4.6
 
-// Both run from 0 to 1.
-pub data Conditions { warmth: F32 = 0.5, coiling: F32 = 0.3 }
-
 pub fn step(
   edit bodies: [Body],
   beads: [Bead],
@@ -29,11 +27,11 @@ pub fn step(
 ) {
   before = bodies.map(body => body.at)
   for id, edit body in bodies {
-    drift(edit body, beads[id].is_loose(), conditions.warmth, time, edit rng)
+    drift(edit body, beads[id].is_loose(), conditions.warmth.fraction, time, edit rng)
   }
 
   make_room(edit bodies, beads, near)
-  straighten(edit bodies, beads, mix(0.14, 0.06, conditions.coiling))
+  straighten(edit bodies, beads, mix(0.14, 0.06, conditions.coiling.fraction))
   for _ in 0..4 { tighten(edit bodies, beads) }
 
   for id, edit body in bodies {

@@ -1,22 +1,26 @@
 // Baths that are ready to run, each of which grows into something different.
 import ./bath { Bath }
+import ./conditions { Conditions, Level, Percent }
+import ./mixture { Mixture }
 
 pub const plain_beads = 850
 
-pub table Recipe | label: Str     | starters: Size | stoppers: Size | branchers: Size | coiling: F32 {
-  long_chains    | "Long chains"  | 7              | 0              | 0               | 0.1
-  net            | "A net"        | 4              | 0              | 110             | 0.2
-  loops          | "Loops"        | 30             | 0              | 0               | 0.9
-  short_chains   | "Short chains" | 70             | 260            | 0               | 0.2
-  only_beads     | "Only beads"   | 0              | 0              | 0               | 0.2
+pub table Recipe | label: Str | starters: Size | stoppers: Size | branchers: Size
+    | coiling: Percent {
+  long_chains  | "Long chains"  | 7  | 0   | 0   | 10
+  net          | "A net"        | 4  | 0   | 110 | 20
+  loops        | "Loops"        | 30 | 0   | 0   | 90
+  short_chains | "Short chains" | 70 | 260 | 0   | 20
+  only_beads   | "Only beads"   | 0  | 0   | 0   | 20
 }
 
 pub fn Recipe.mix(self, seed: Int) -> Bath {
-  var mixed = Bath(seed)
-  mixed.conditions.coiling = @coiling
-  mixed.scatter(:starter, @starters)
-  mixed.scatter(:stopper, @stoppers)
-  mixed.scatter(:brancher, @branchers)
-  mixed.scatter(:plain, plain_beads)
-  mixed
+  conditions = Conditions { coiling: Level(@coiling) }
+  Mixture {
+    plain: plain_beads,
+    starters: @starters,
+    stoppers: @stoppers,
+    branchers: @branchers,
+    conditions,
+  }.pour(seed)
 }

@@ -23,3 +23,7 @@ test "each recipe grows what it's named for, and keeps it in the tank" {
     :only_beads => expect grown.census.largest_size() == 1
   }
 }
+
+test "a recipe takes a seed that's past the largest shuffle, as a long demonstration needs" {
+  expect Recipe.net.mix(10_000).bodies != Recipe.net.mix(9_999).bodies
+}

@@ -1,5 +1,7 @@
 // The eight numbers that a trial is set up with, and how they're read from what a pupil types.
 import ./bath { Bath, capacity }
+import ./conditions { Conditions, Level, Percent }
+import ./mixture { Mixture }
 import ./recipes { Recipe, plain_beads }
 
 pub table Setting | label: Str    | least: Int | most: Int {
@@ -14,7 +16,6 @@ pub table Setting | label: Str    | least: Int | most: Int {
 }
 
 type Beads = Int where 0 <= it <= 1500
-type Percent = Int where 0 <= it <= 100
 type Seconds = Int where 5 <= it <= 120
 type Shuffle = Int where 1 <= it <= 9999
 
@@ -35,7 +36,7 @@ pub const first_settings = Settings {
   stoppers: Recipe.long_chains.stoppers,
   branchers: Recipe.long_chains.branchers,
   warmth: 50,
-  coiling: (Recipe.long_chains.coiling * 100).round().to_int_clamped(0, 100),
+  coiling: Recipe.long_chains.coiling,
   seconds: 30,
   shuffle: 1,
 }
@@ -125,12 +126,12 @@ pub fn Settings.mix(self) -> Bath {
         }
   }
 
-  var mixed = Bath(@shuffle)
-  mixed.conditions.warmth = F32(@warmth) / 100
-  mixed.conditions.coiling = F32(@coiling) / 100
-  mixed.scatter(:starter, @starters)
-  mixed.scatter(:stopper, @stoppers)
-  mixed.scatter(:brancher, @branchers)
-  mixed.scatter(:plain, @plain)
-  mixed
+  conditions = Conditions { warmth: Level(@warmth), coiling: Level(@coiling) }
+  Mixture {
+    plain: @plain,
+    starters: @starters,
+    stoppers: @stoppers,
+    branchers: @branchers,
+    conditions,
+  }.pour(@shuffle)
 }

@@ -77,7 +77,7 @@ test "a mix has exactly its beads and its dials, and its shuffle places them" {
   mixed = settings.mix()
   expect Kind.all.map(kind => mixed.bonds.beads.count(bead => bead.kind == kind))
     == [1400, 60, 30, 10]
-  expect mixed.conditions.warmth == 0.25 and mixed.conditions.coiling == 0.75
+  expect mixed.conditions.warmth.fraction == 0.25 and mixed.conditions.coiling.fraction == 0.75
   expect settings.mix().bodies == mixed.bodies
   expect Settings { ..settings, shuffle: 2 }.mix().bodies != mixed.bodies
 }

@@ -70,7 +70,7 @@ test "more starters make shorter chains" {
 test "a trial gives the same result whatever came before, even a tool that's still held" {
   var world = World(:net)
   world.refill(:net)
-  world.set_warmth(1)
+  world.set_warmth(100)
   world.dip(vec2(0, 38))
   world.tool = each(Tool.all)
   world.press(vec2(-20, 38))
@@ -119,8 +119,8 @@ test "stopping a tip disturbs a trial, and adds no bead to its settings or its c
 test "a dial disturbs a trial, even if it's turned back" {
   var world = world_in_trial(small)
   is_warmth = each(true, false)
-  for level in [1, if is_warmth { F32(0.5) } else { 0.1 }] {
-    if is_warmth { world.set_warmth(level) } else { world.set_coiling(level) }
+  for percent in [100, if is_warmth { 50 } else { 10 }] {
+    if is_warmth { world.set_warmth(percent) } else { world.set_coiling(percent) }
   }
 
   expect run_to_result(edit world).is_disturbed
@@ -128,7 +128,7 @@ test "a dial disturbs a trial, even if it's turned back" {
 
 test "a new bath abandons a trial, and another trial starts undisturbed" {
   var world = world_in_trial(small)
-  world.set_warmth(1)
+  world.set_warmth(100)
   run_steps(edit world, 100)
   world.start_trial(small)
   expect world.trial == Trial { settings: small, is_disturbed: false }

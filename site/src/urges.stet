@@ -33,7 +33,7 @@ fn coil(bath: Bath, id: BeadId, middle: Vec2) -> Vec2 {
 
 // A chain of only a few beads is too stiff to coil.
 fn coiling_of(bath: Bath, id: BeadId) -> F32 {
-  bath.conditions.coiling * smoothstep(4, 14, F32(bath.census.molecule_of(id).size))
+  bath.conditions.coiling.fraction * smoothstep(4, 14, F32(bath.census.molecule_of(id).size))
 }
 
 // Waves run along each chain, as they do along an eel.
@@ -41,7 +41,7 @@ fn wriggle(bath: Bath, id: BeadId) -> Vec2 {
   [a, b] = bath.bonds.beads[id].partners else return Vec2.zero()
   side = (bath.bodies[b].at - bath.bodies[a].at).perpendicular()
   wave = sin(F32(bath.census.members[id].steps) * 0.6 + bath.time * 3)
-  side * (wave * 16 * bath.conditions.warmth)
+  side * (wave * 16 * bath.conditions.warmth.fraction)
 }
 
 // A tip weaves from side to side, and heads for the nearest loose bead. It shies away from other

@@ -7,6 +7,7 @@ import ./changes {
   carries_nothing, has_only_grown, keeps_beads, keeps_carried_apart, only_tips_have_bonded,
 }
 import ./colors
+import ./conditions { Level, Percent }
 import ./findings { Findings }
 import ./history { History }
 import ./motion { step_seconds }
@@ -125,18 +126,18 @@ fn World.disturb(edit self) {
   if edit @trial is some(trial) { trial.is_disturbed = true }
 }
 
-pub fn World.set_warmth(edit self, level: F32) {
+pub fn World.set_warmth(edit self, percent: Percent) {
   claim @trial?.is_disturbed != false
 
   @disturb()
-  @bath.conditions.warmth = level
+  @bath.conditions.warmth = Level(percent)
 }
 
-pub fn World.set_coiling(edit self, level: F32) {
+pub fn World.set_coiling(edit self, percent: Percent) {
   claim @trial?.is_disturbed != false
 
   @disturb()
-  @bath.conditions.coiling = level
+  @bath.conditions.coiling = Level(percent)
 }
 
 pub fn World.press(edit self, at: Vec2) {

@@ -40,7 +40,7 @@ test "a second dip is ignored while the rod is out" {
   expect world.rod?.tip.x == -30
 }
 
-type Move = press(Tool, i8, i8) | drag(i8, i8) | lift | pause | warm(u8) | coil(u8)
+type Move = press(Tool, i8, i8) | drag(i8, i8) | lift | pause | warm(Percent) | coil(Percent)
 
 fn play(edit world: World, move: Move) {
   match move {
@@ -51,8 +51,8 @@ fn play(edit world: World, move: Move) {
     :drag(x, y) => world.pointer = vec2(F32(x), F32(y) + 38)
     :lift => world.release()
     :pause => world.toggle_pause()
-    :warm(level) => world.set_warmth(F32(level) / 255)
-    :coil(level) => world.set_coiling(F32(level) / 255)
+    :warm(percent) => world.set_warmth(percent)
+    :coil(percent) => world.set_coiling(percent)
   }
 }
 

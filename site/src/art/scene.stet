@@ -42,7 +42,7 @@ fn Scene.new(world: World, edit frame: Frame) -> Scene {
   Scene {
     room: Room {
       time: world.bath.time,
-      warmth: world.bath.conditions.warmth,
+      warmth: world.bath.conditions.warmth.fraction,
       wave_levels: gpu.Buffer.of(world.waves.levels),
     },
     glow: Glow(world.bath, world.dyes),

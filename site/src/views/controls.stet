@@ -1,5 +1,6 @@
 // The controls for the bath as a whole.
 import icons { Icon }
+import ../conditions { Percent }
 import ../lab
 import ../recipes { Recipe }
 import ./double_click
@@ -16,18 +17,20 @@ pub view PauseButton() {
 
 pub view Dials() {
   <section class="dials">
-    <Dial label="Warmth" level={lab.world.bath.conditions.warmth} on.turn={lab.set_warmth(value)}/>
+    <Dial
+      label="Warmth"
+      percent={lab.world.bath.conditions.warmth.percent}
+      on.turn={lab.set_warmth(value)}
+    />
     <Dial
       label="Coiling"
-      level={lab.world.bath.conditions.coiling}
+      percent={lab.world.bath.conditions.coiling.percent}
       on.turn={lab.set_coiling(value)}
     />
   </section>
 }
 
-view Dial(label: Str, level: F32, on.turn: Int) {
-  live percent: Int = (level * 100).round().to_int_clamped(0, 100)
-
+view Dial(label: Str, percent: Percent, on.turn: Percent) {
   // The second half of a double click mustn't turn it. A finger needs its touch prevented too.
   var is_stray = false
 
@@ -40,10 +43,10 @@ view Dial(label: Str, level: F32, on.turn: Int) {
     on.touchstart={if @is_stray { event.prevent_default() }}
   >
     <label>
-      {label} <input type="range" min="0" max="100" value={@percent} on.input={on.turn(value)}/>
+      {label} <input type="range" min="0" max="100" value={percent} on.input={on.turn(value)}/>
     </label>
     // A screen reader has the number from the slider.
-    <b aria-hidden="true">{@percent}</b>
+    <b aria-hidden="true">{percent}</b>
   </div>
 }
 

@@ -18,3 +18,11 @@ test "a new bath keeps the warmth, and has its own coiling" {
   expect tab.value("Warmth") == "80" and tab.value("Coiling") == "90"
   expect tab.texts(css(".dial b")) == ["80", "90"]
 }
+
+test "a dial shows the very number that it's turned to, at its ends too" {
+  tab = open_tab("/")
+  for percent in ["0", "1", "29", "99", "100"] {
+    for dial in ["Warmth", "Coiling"] { tab.type(dial, percent) }
+    expect tab.texts(css(".dial b")) == [percent, percent]
+  }
+}
