@@ -33,7 +33,8 @@ pub spec fn Tool.may_do(self, before: [Bead], after: [Bead]) -> Bool {
 
 // A press of the stopper brush stops a tip, if there's one in its ring, and does nothing else.
 pub spec fn Tool.may_do_at_press(self, at: Vec2, before: Bath, after: Bath) -> Bool {
-  if self == :stoppers and before.nearest_tip(at, 6) is some(tip) {
+  stopper_ring_radius: F32 = 6  // The claim keeps its own copy, so a slip in the table would show.
+  if self == :stoppers and before.nearest_tip(at, stopper_ring_radius) is some(tip) {
     has_only_stopped(tip, before.bonds.beads, after.bonds.beads)
       and identical(after.bodies, before.bodies)
   } else {

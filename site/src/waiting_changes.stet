@@ -33,7 +33,8 @@ pub fn WaitingChanges.applied_to(self, stored: ResultTable) -> ResultTable {
   }
 
   // While they all fit in the table, no result is lost, stored or waiting, unless it was deleted.
-  spec all_fit = stored.records.size + results_in(@changes) <= 20
+  spec rows_in_a_full_table = 20
+  spec all_fit = stored.records.size + results_in(@changes) <= rows_in_a_full_table
   claim if all_fit { has_kept(stored, @changes, result) }
 
   var results = copy stored

@@ -35,46 +35,54 @@ pub type World {
   stroke: Stroke? = none,
   seed: Int = 1,
 }
-  // The rod gives everything back before it goes.
-  claim if @rod is none { carries_nothing(@bath.bodies) }
-  // Only a step, a tool's press or release, or a new bath changes a bead or a bond.
+  // The beads. Only a step, a tool's press or release, or a new bath changes a bead or a bond.
   claim every method except [step, press, release, refill, start_trial] {
     identical(@bath.bonds, old @bath.bonds)
   }
-  // While the bath is paused, only the lens can be in use, and no bead or bond changes or moves.
+  // The rod gives everything back before it goes.
+  claim if @rod is none { carries_nothing(@bath.bodies) }
+
+  // The tool. It's in use only from a press until the release, a pause or a new bath.
+  claim every method except [press, release, refill, start_trial] {
+    @stroke?.tool == if @is_paused and not old @is_paused { none } else { old @stroke?.tool }
+  }
+  // Only the lens can be in use in a paused bath.
   claim if @is_paused { @stroke?.tool is none | some(:lens) }
+
+  // The pause. Only the button and a trial's end pause the bath, both through `pause`, and only the
+  // button, a press or a new bath resume it.
+  claim every method except [pause, toggle_pause, step, press, refill, start_trial] {
+    @is_paused == old @is_paused
+  }
+  // While it's paused, no bead or bond changes or moves.
   claim every method {
     if old @is_paused and @is_paused {
       identical(@bath.bonds, old @bath.bonds) and identical(@bath.bodies, old @bath.bodies)
     }
   }
-  // Only the button and a trial's end pause it, and only the button, a press or a new bath resume
-  // it.
-  claim every method except [toggle_pause, step, press, refill, start_trial] {
-    @is_paused == old @is_paused
-  }
-  // The clock goes on only at a step, and goes back only for a new bath.
+
+  // The clock. It goes on only at a step, and goes back only for a new bath.
   claim every method except [step, refill, start_trial] { @bath.steps == old @bath.steps }
-  // A tool is in use only from a press until the release, or until the bath pauses.
-  claim every method except [press, release, refill, start_trial] {
-    @stroke?.tool == if @is_paused and not old @is_paused { none } else { old @stroke?.tool }
+
+  // A trial. Only its last step or a new bath ends it, and it never runs past that step.
+  claim every method except [step, refill, start_trial] {
+    if old @trial is not none { @trial is not none }
   }
-  // A trial never runs past its last step. Until it's disturbed, its bath is the one that its
-  // settings and the clock decide, whatever else has happened.
   claim if @trial is some(trial) { @bath.steps < 60 * trial.settings.seconds }
-  claim if @trial is some(trial) and not trial.is_disturbed {
-    @rod is none
-      and @stroke?.tool is none | some(:lens)
-      and identical(some(@bath), left_alone(trial.settings, @bath.steps))
-  }
-  // A trial keeps its settings, and stays disturbed, until its last step or a new bath.
-  claim every method except [step, refill, start_trial] { @trial?.settings == old @trial?.settings }
+  // Only `start_trial` begins one, which then keeps its settings, and stays disturbed once it is.
   claim every method except [start_trial] {
     if @trial is some(trial) {
       old @trial is some(before)
         and trial.settings == before.settings
         and (trial.is_disturbed or not before.is_disturbed)
     }
+  }
+  // Until it's disturbed, its bath is the one that its settings and the clock decide, whatever else
+  // has happened.
+  claim if @trial is some(trial) and not trial.is_disturbed {
+    @rod is none
+      and @stroke?.tool is none | some(:lens)
+      and identical(some(@bath), left_alone(trial.settings, @bath.steps))
   }
 
 pub fn World.new(recipe: Recipe) -> World { World { bath: recipe.mix(1) } }
@@ -113,13 +121,18 @@ fn World.with_bath(self, take bath: Bath) -> World {
   }
 }
 
-// A pause drops the stroke where it is. Unlike a release, it doesn't catch up with the pointer,
-// since that could change a bath whose result has just been taken.
 pub fn World.toggle_pause(edit self) {
   claim @is_paused != old @is_paused
 
-  @is_paused = not @is_paused
-  if @is_paused { @stroke = none }
+  if @is_paused { @is_paused = false } else { @pause() }
+}
+
+// A pause drops the stroke where it is. Unlike a release, it doesn't catch up with the pointer,
+// since that could change a bath whose result has just been taken.
+fn World.pause(edit self) {
+  proved require not @is_paused
+
+  (@is_paused, @stroke) = (true, none)
 }
 
 fn World.disturb(edit self) {
@@ -249,7 +262,7 @@ pub fn World.step(edit self) -> ignorable Outcome? {
   @waves.step(@bath.bodies)
   @history.step(@bath.census)
   finished = if @trial?.seconds_left(@bath) == 0 { @trial.take() } else { none }
-  if finished is not none { @toggle_pause() }
+  if finished is not none { @pause() }
   @dye_beads()
   Outcome(try finished, @bath.census)
 }
