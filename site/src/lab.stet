@@ -8,14 +8,11 @@ import ./recipes { Recipe }
 import ./result_store
 import ./settings { Settings }
 import ./tank
-import ./tools { Tool }
+import ./tools { Input, Tool }
 import ./world { World }
 
-// Each finger, pen or mouse has its own id.
-pub type Hand = pointer(id: Int) | keys
-
 // `uv` runs from (0, 0) to (1, 1) across a picture, whose width over its height is `aspect`.
-pub data Pointer { hand: Hand, uv: Vec2, aspect: F32 }
+pub data Pointer { input: Input, uv: Vec2, aspect: F32 }
 
 // A pointer aims at a place in the picture, and the keys at a place in the world.
 type Aim = pointer(Pointer) | keys(at: Vec2)
@@ -23,10 +20,6 @@ type Aim = pointer(Pointer) | keys(at: Vec2)
 pub var world = World(Lesson.growing.recipe)
 pub var lesson: Lesson? = Lesson.growing
 var aim: Aim? = none
-
-// There's one tool. Whoever presses it has it until they let go or the bath pauses, and the
-// others are ignored.
-var holder: Hand? = none
 
 // The number of the result that the bath has paused at, until it goes on or is replaced.
 var is_at_result = false
@@ -41,7 +34,7 @@ pub fn step() {
   if @world.is_paused { return }
   if @lesson is some(current) { @lesson = current.teach(edit @world) }
   if @world.step() is some(outcome) {
-    (@holder, @is_at_result) = (none, true)
+    @is_at_result = true
     result_store.add(outcome)
   }
 
@@ -51,7 +44,6 @@ pub fn step() {
 
 pub fn toggle_pause() {
   @world.toggle_pause()
-  if @world.is_paused { @holder = none }
   @is_at_result = false
 }
 
@@ -91,7 +83,7 @@ pub fn set_coiling(percent: Percent) {
 pub fn choose(tool: Tool) { @world.tool = tool }
 
 pub fn point(seen: Pointer) {
-  if not may_use_tool(seen.hand) { return }
+  if not may_use_tool(seen.input) { return }
   @aim = :pointer(seen)
   @world.pointer = place_of(seen)
 }
@@ -120,26 +112,24 @@ pub fn keep_ring_in_view(aspect: F32) {
   @world.pointer = shown
 }
 
-// Presses the tool where this hand has just put it.
-pub fn press(hand: Hand) {
-  if not may_use_tool(hand) { return }
-  at = @world.pointer else panic("a hand points before it presses")
-  @holder = hand
+// Presses the tool where this input has just put it.
+pub fn press(input: Input) {
+  if not may_use_tool(input) { return }
+  at = @world.pointer else panic("an input points before it presses")
   if @world.tool != :lens { take_over() }
-  @world.press(at)
+  @world.press(at, input)
 }
 
-pub fn release(hand: Hand) {
-  if @holder != hand { return }
-  @holder = none
-  @world.release()
+pub fn release(input: Input) {
+  if @world.holder == input { @world.release() }
 }
 
-pub fn leave(hand: Hand) {
-  if may_use_tool(hand) { (@aim, @world.pointer) = (none, none) }
+pub fn leave(input: Input) {
+  if may_use_tool(input) { (@aim, @world.pointer) = (none, none) }
 }
 
-fn may_use_tool(hand: Hand) -> Bool { @holder is none or @holder == hand }
+// While one input has the tool, the others are ignored.
+fn may_use_tool(input: Input) -> Bool { @world.holder is none or @world.holder == input }
 
 fn place_of(seen: Pointer) -> Vec2 {
   shown = camera.framing(seen.aspect, @world.camera_rise)

@@ -7,6 +7,9 @@ import ./geometry { distance_to_segment }
 import ./motion { step_seconds }
 import ./rod
 
+// What can press a tool. Each finger, pen or mouse has its own id.
+pub type Input = pointer(id: Int) | keys
+
 // A brush puts down `dab_size` beads of one kind at a time, within its radius.
 pub table Tool | label: Str    | radius: F32 | paints: Kind? | dab_size: Size {
   starters     | "Starters"    | 7           | :starter      | 1

@@ -73,7 +73,7 @@ test "a trial gives the same result whatever came before, even a tool that's sti
   world.set_warmth(100)
   world.dip(vec2(0, 38))
   world.tool = each(Tool.all)
-  world.press(vec2(-20, 38))
+  world.press(vec2(-20, 38), :keys)
   run_steps(edit world, 90)
 
   world.start_trial(small)
@@ -90,7 +90,7 @@ test "every tool but the lens disturbs a trial, once it's pressed" {
   run_steps(edit world, 60)
   expect world.trial?.is_disturbed == false
 
-  world.press(vec2(0, 38))
+  world.press(vec2(0, 38), :keys)
   expect world.trial?.is_disturbed == (world.tool != :lens)
   world.pointer = vec2(30, 38)
   run_steps(edit world, 60)
@@ -108,7 +108,7 @@ test "stopping a tip disturbs a trial, and adds no bead to its settings or its c
   run_steps(edit world, 600)
   tip = growing_ends(world)[0]
   world.tool = :stoppers
-  world.press(world.bath.bodies[tip].at)
+  world.press(world.bath.bodies[tip].at, :keys)
   world.release()
   expect world.bath.bonds.beads[tip].kind == :stopper
 

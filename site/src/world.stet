@@ -15,11 +15,13 @@ import ./recipes { Recipe }
 import ./rod { Rod }
 import ./sample { Sample }
 import ./settings { Settings }
-import ./tools { Stroke, Tool }
+import ./tools { Input, Stroke, Tool }
 import ./trial { Outcome, Trial, left_alone }
 import ./waves { Waves }
 
 // `dyes` has each bead's color, which lags behind its molecule's so that a change washes over it.
+// There's one tool. `holder` is who has it, and `stroke` is what it's doing to this bath, if
+// anything.
 pub type World {
   pub readonly bath: Bath,
   pub tool: Tool = :starters,
@@ -32,6 +34,7 @@ pub type World {
   pub readonly findings: Findings = Findings(),
   pub readonly trial: Trial? = none,
   pub readonly is_paused: Bool = false,
+  pub readonly holder: Input? = none,
   stroke: Stroke? = none,
   seed: Int = 1,
 }
@@ -46,6 +49,11 @@ pub type World {
   claim every method except [press, release, refill, start_trial] {
     @stroke?.tool == if @is_paused and not old @is_paused { none } else { old @stroke?.tool }
   }
+  // Whoever presses it has it until the release or a pause. A new bath doesn't take it from them.
+  claim every method except [press, release] {
+    @holder == if @is_paused and not old @is_paused { none } else { old @holder }
+  }
+  claim if @stroke is not none { @holder is not none }
   // Only the lens can be in use in a paused bath.
   claim if @is_paused { @stroke?.tool is none | some(:lens) }
 
@@ -107,7 +115,8 @@ pub fn World.start_trial(edit self, settings: Settings) {
   @trial = Trial { settings }
 }
 
-// What's left on the bench when the bath is replaced.
+// What's left on the bench when the bath is replaced. A stroke ends with its bath, but the holder
+// keeps the tool, so that nobody else can press it until they let go.
 fn World.with_bath(self, take bath: Bath) -> World {
   proved require carries_nothing(bath.bodies)
 
@@ -115,6 +124,7 @@ fn World.with_bath(self, take bath: Bath) -> World {
     bath,
     tool: @tool,
     pointer: @pointer,
+    holder: @holder,
     camera_rise: @camera_rise,
     findings: copy @findings,
     seed: @seed,
@@ -127,12 +137,12 @@ pub fn World.toggle_pause(edit self) {
   if @is_paused { @is_paused = false } else { @pause() }
 }
 
-// A pause drops the stroke where it is. Unlike a release, it doesn't catch up with the pointer,
-// since that could change a bath whose result has just been taken.
+// A pause frees the tool, and drops its stroke where it is. Unlike a release, it doesn't catch up
+// with the pointer, since that could change a bath whose result has just been taken.
 fn World.pause(edit self) {
   proved require not @is_paused
 
-  (@is_paused, @stroke) = (true, none)
+  (@is_paused, @holder, @stroke) = (true, none, none)
 }
 
 fn World.disturb(edit self) {
@@ -153,7 +163,8 @@ pub fn World.set_coiling(edit self, percent: Percent) {
   @bath.conditions.coiling = Level(percent)
 }
 
-pub fn World.press(edit self, at: Vec2) {
+pub fn World.press(edit self, at: Vec2, input: Input) {
+  claim @holder == input
   claim (old @tool).may_do_at_press(at, old @bath, @bath)
   claim @stroke?.tool == if old @tool == :rod { old @stroke?.tool } else { some(old @tool) }
   claim if old @tool == :lens { @trial == old @trial } else { @trial?.is_disturbed != false }
@@ -170,7 +181,7 @@ pub fn World.press(edit self, at: Vec2) {
     }
   }
 
-  @pointer = at
+  (@pointer, @holder) = (at, input)
   if @tool != :lens {
     @disturb()
     @is_paused = false
@@ -187,7 +198,7 @@ pub fn World.dip(edit self, at: Vec2) {
 
 // The pointer may have moved since the last step, so the stroke first catches up with it.
 pub fn World.release(edit self) {
-  claim @stroke is none and @trial == old @trial
+  claim @holder is none and @stroke is none and @trial == old @trial
   claim if old @stroke?.tool is some(in_use) {
     in_use.may_do(old @bath.bonds.beads, @bath.bonds.beads)
   } else {
@@ -195,7 +206,7 @@ pub fn World.release(edit self) {
   }
 
   if edit @stroke is some(stroke) and @pointer is some(at) { stroke.extend(at, edit @bath) }
-  @stroke = none
+  (@holder, @stroke) = (none, none)
 }
 
 pub fn World.bead_under_pointer(self) -> BeadId? {

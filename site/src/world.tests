@@ -46,7 +46,7 @@ fn play(edit world: World, move: Move) {
   match move {
     :press(tool, x, y) => {
       world.tool = tool
-      world.press(vec2(F32(x), F32(y) + 38))
+      world.press(vec2(F32(x), F32(y) + 38), :keys)
     }
     :drag(x, y) => world.pointer = vec2(F32(x), F32(y) + 38)
     :lift => world.release()
@@ -86,7 +86,7 @@ test "the tool that was pressed goes on working along a drag, until it's release
   for x in [F32(-20), 20] { world.bath.add(:starter, [vec2(x, 38), vec2(x + 1.5, 38)]) }
   run_seconds(edit world, 1)
 
-  world.press(vec2(0, 5))
+  world.press(vec2(0, 5), :keys)
   world.tool = :beads
   world.pointer = world.bath.bodies[0].at
   world.step()
@@ -140,7 +140,7 @@ test "a lump that's snipped off the rod is no longer reported as a lump" {
   world.tool = :snip
   for _ in 0..120 {
     tip = world.rod?.tip else panic("the rod has gone")
-    world.press(tip)
+    world.press(tip, :keys)
     world.release()
     world.step()
     expect world.rod is some(rod) and (rod.tip - tip).length() < 4  // The rod doesn't leap.
@@ -244,7 +244,7 @@ test "only the press stops a tip, and the brush then paints as it's held and dra
   run_seconds(edit world, 3)
   first = growing_ends(world)[0]
   world.tool = :stoppers
-  world.press(world.bath.bodies[first].at)
+  world.press(world.bath.bodies[first].at, :keys)
   expect world.bath.bonds.beads[first].kind == :stopper and world.bath.bodies.size == 857
   run_seconds(edit world, 1)
   expect world.bath.bodies.size == 865
@@ -267,7 +267,7 @@ test "a tip that the rod is carrying is stopped, and stays on the rod" {
   before = copy world
 
   world.tool = :stoppers
-  world.press(world.bath.bodies[tip].at)
+  world.press(world.bath.bodies[tip].at, :keys)
   world.release()
   expect world.bath.bonds.beads[tip]
     == Bead { ..before.bath.bonds.beads[tip], kind: :stopper, is_tip: false }

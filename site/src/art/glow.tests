@@ -33,7 +33,7 @@ test "as any bath grows and is snipped, the gold glow is on its active tips and 
   var world = World(each(Recipe.all))
   world.tool = :snip
   for step in 0..300 {
-    if step == 200 { world.press(world.bath.thickest_spot()) }
+    if step == 200 { world.press(world.bath.thickest_spot(), :keys) }
     world.step()
     var tips = List<Vec2>()
     for id, bead in world.bath.bonds.beads {

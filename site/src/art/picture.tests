@@ -76,7 +76,7 @@ test "a painted starter appears under the pointer, and grows a chain" {
 
   var twin = World(:long_chains)
   twin.refill(:only_beads)
-  twin.press(tapped)
+  twin.press(tapped, :keys)
   twin.release()
   catch_up(edit twin, tab)
   expect hue_of_beads(tab, twin, (bead, _) => bead.kind == :starter) == :gold

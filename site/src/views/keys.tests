@@ -48,7 +48,7 @@ test "every tool does by the keys what it does by a drag" {
     tab.key_up("space")
 
     twin.tool = tool
-    twin.press(at)
+    twin.press(at, :keys)
     at.x = -at.x
     twin.pointer = at
     twin.release()
@@ -103,7 +103,7 @@ test "while the rod is up in a tall window, Space stops the tip in its ring, low
   wait(7s)
   tab.click("Pause")
   twin.tool = :rod
-  twin.press(vec2(0, 38))
+  twin.press(vec2(0, 38), :keys)
   catch_up(edit twin, tab)
   watch(tab, 200ms)
   expect is_ring_at(tab, vec2(-16, 54), twin.camera_rise)

@@ -60,7 +60,7 @@ fn aspect() -> F32 {
 fn pointer_of(event: PointerEvent) -> lab.Pointer {
   size = vec2(F32(event.width), F32(event.height)).max(vec2(1, 1))
   lab.Pointer {
-    hand: :pointer(event.id),
+    input: :pointer(event.id),
     uv: vec2(F32(event.x), F32(event.y)) / size,
     aspect: size.x / size.y,
   }
