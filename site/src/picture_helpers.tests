@@ -6,6 +6,7 @@ import ./bonds { Bead }
 import ./census { Shape }
 import ./page_helpers { clock_stamp, open_lab, pixel_of }
 import ./recipes { Recipe }
+import ./tools { Tool }
 import ./world { World }
 
 // A smaller tank is quicker to draw.
@@ -95,4 +96,16 @@ pub fn glows_gold(tab: BrowserTab, at: Vec2) -> Bool {
   })
 
   lit >= 3
+}
+
+// Whether the stopper brush's red ring is drawn round this place. Its line is thin, so this looks
+// a pixel either way.
+pub fn is_ring_at(tab: BrowserTab, at: Vec2, rise: F32) -> Bool {
+  [F32(-1), 1].all(side => {
+    (x, y) = pixel_of(tab, at + vec2(side * Tool.stoppers.radius, 0), rise)
+    [-1.0, 0.0, 1.0].any(nudge => {
+      color = tab.color_at(css("canvas"), x + nudge, y - 1.0)
+      color.r > color.g + 40 and color.r > color.b + 40
+    })
+  })
 }

@@ -2,8 +2,8 @@
 import shading { Vec2, vec2 }
 import test_tabs { BrowserTab, becomes_true, css, open_tab, wait }
 import ../camera
-import ../page_helpers { Figures, figures, open_lab, pixel_of, tap }
-import ../picture_helpers { catch_up, grow, open_small_lab, watch }
+import ../page_helpers { Figures, figures, open_lab, tap }
+import ../picture_helpers { catch_up, grow, is_ring_at, open_small_lab, watch }
 import ../settings { first_settings }
 import ../tools { Tool }
 import ../world { World }
@@ -73,18 +73,6 @@ test "a tool that's held by a key is let go when the tank loses the focus" {
   tab.focus("Pause")
   _ = tap(tab, vec2(0, 70))
   expect figures(tab).beads == 852
-}
-
-// Whether the stopper brush's red ring is drawn round this place. Its line is thin, so this looks
-// a pixel either way.
-fn is_ring_at(tab: BrowserTab, at: Vec2, rise: F32) -> Bool {
-  [F32(-1), 1].all(side => {
-    (x, y) = pixel_of(tab, at + vec2(side * Tool.stoppers.radius, 0), rise)
-    [-1.0, 0.0, 1.0].any(nudge => {
-      color = tab.color_at(css("canvas"), x + nudge, y - 1.0)
-      color.r > color.g + 40 and color.r > color.b + 40
-    })
-  })
 }
 
 test "while the rod is up in a tall window, Space stops the tip in its ring, low in the tank" {

@@ -5,6 +5,7 @@ import graphics
 import page
 import shading { Vec2, vec2 }
 import ../art/scene
+import ../inputs
 import ../lab
 import ../motion
 import ./caption { Caption }
@@ -42,10 +43,11 @@ task play {
     last_frame = now
     while unspent >= step_seconds {
       lab.step()
+      inputs.follow_camera()
       unspent -= step_seconds
     }
 
-    lab.keep_ring_in_view(aspect())
+    inputs.keep_ring_in_view(aspect())
     graphics.resize_to_display(canvas)
     scene.draw(lab.world, canvas)
   }
@@ -57,9 +59,9 @@ fn aspect() -> F32 {
   F32(max(box.width, 1.0) / max(box.height, 1.0))
 }
 
-fn pointer_of(event: PointerEvent) -> lab.Pointer {
+fn pointer_of(event: PointerEvent) -> inputs.Pointer {
   size = vec2(F32(event.width), F32(event.height)).max(vec2(1, 1))
-  lab.Pointer {
+  inputs.Pointer {
     input: :pointer(event.id),
     uv: vec2(F32(event.x), F32(event.y)) / size,
     aspect: size.x / size.y,
@@ -74,8 +76,8 @@ fn pointer_down(event: PointerEvent) {
   }
 
   if event.button != 0 { return }
-  lab.point(pointer_of(event))
-  lab.press(:pointer(event.id))
+  inputs.point(pointer_of(event))
+  inputs.press(:pointer(event.id))
 }
 
 table arrow(key: Str) -> Vec2? {
@@ -91,20 +93,20 @@ fn key_down(event: KeyEvent) {
   if event.ctrl or event.alt or event.meta { return }
   if arrow(event.key) is some(way) {
     event.prevent_default()
-    lab.move_by_keys(way * (if event.shift { 8 } else { 2 }), aspect())
+    inputs.move_by_keys(way * (if event.shift { 8 } else { 2 }), aspect())
   } else if event.key is " " | "Enter" {
     event.prevent_default()
     if event.repeat { return }
-    lab.point_by_keys(aspect())
-    lab.press(:keys)
+    inputs.point_by_keys(aspect())
+    inputs.press(:keys)
   }
 }
 
 fn key_up(event: KeyEvent) {
-  if event.key is " " | "Enter" { lab.release(:keys) }
+  if event.key is " " | "Enter" { inputs.release(:keys) }
 
   // Someone who has tabbed to the tank needs to see where the tool is.
-  if event.key == "Tab" { lab.point_by_keys(aspect()) }
+  if event.key == "Tab" { inputs.point_by_keys(aspect()) }
 }
 
 pub view Stage() {
@@ -117,13 +119,13 @@ pub view Stage() {
       aria-label="A glass tank, in which two-handed beads link into chains, loops and nets."
       on.mount={@screen = element}
       on.pointerdown={pointer_down(event)}
-      on.pointermove={lab.point(pointer_of(event))}
-      on.pointerup={lab.release(:pointer(event.id))}
-      on.pointercancel={lab.release(:pointer(event.id))}
-      on.pointerleave={lab.leave(:pointer(event.id))}
+      on.pointermove={inputs.point(pointer_of(event))}
+      on.pointerup={inputs.release(:pointer(event.id))}
+      on.pointercancel={inputs.release(:pointer(event.id))}
+      on.pointerleave={inputs.leave(:pointer(event.id))}
       on.keydown={key_down(event)}
       on.keyup={key_up(event)}
-      on.blur={lab.release(:keys)}
+      on.blur={inputs.release(:keys)}
     ></canvas>
     <p id="keys" class="keys">
       "The arrow keys move the tool, faster with Shift. Press or hold Space to use it."

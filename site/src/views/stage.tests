@@ -1,11 +1,14 @@
 // Which presses of a mouse or a finger use a tool, and where. keys.tests has the keyboard.
 import test_tabs { BrowserTab, becomes_true, css, open_tab, wait }
+import ../camera
 import ../helpers { carried_end, growing_ends }
 import ../page_helpers {
   Figures, figures, finish_trial, open_lab, pixel_of, point, quick_trial, rows, slide, start_with,
   status, tally, tap, touch,
 }
-import ../picture_helpers { catch_up, glows_gold, grow, hue_at, open_small_lab, places_of, watch }
+import ../picture_helpers {
+  catch_up, glows_gold, grow, hue_at, is_ring_at, open_small_lab, places_of, watch,
+}
 import ../world { World }
 
 with test_tabs
@@ -284,4 +287,25 @@ test "a right click uses no tool" {
   start_with(tab, [])
   tab.right_click(css("canvas"))
   expect figures(tab).beads == 857 and status(tab) == "Trial: 0:30 left"
+}
+
+test "the ring stays under a mouse that's still, while the camera rises with the rod" {
+  set_time_limit(20m)
+  tab = open_small_lab()
+  var twin = grow(tab, :only_beads, 1)
+  tab.set_gpu_drawing(false)
+  tab.click("Dip the rod")
+  dipped = tap(tab, vec2(0, 60))
+  twin.dip(dipped)
+  tab.press_in("Stoppers", "enter")
+  wait(7s)
+  tab.press_in("Pause", "enter")
+  catch_up(edit twin, tab)
+  watch(tab, 200ms)
+
+  box = tab.bounding_box(css("canvas"))
+  aspect = F32(box.width / box.height)
+  (before, now) = (camera.framing(aspect, 0), camera.framing(aspect, twin.camera_rise))
+  under_mouse = now.top_left + (dipped - before.top_left) / before.size * now.size
+  expect twin.camera_rise > 20 and is_ring_at(tab, under_mouse, twin.camera_rise)
 }
