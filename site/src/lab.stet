@@ -12,30 +12,28 @@ import ./world { World }
 pub var world = World(Lesson.growing.recipe)
 pub var lesson: Lesson? = Lesson.growing
 
-// The number of the result that the bath has paused at, until it goes on or is replaced.
-var is_at_result = false
-pub live just_recorded: Int? = if @is_at_result { result_store.latest_number } else { none }
+// The number of the result that the bath is paused at, unless this tab has deleted that.
+pub live just_recorded: Int? = if @world.paused_by == :trial_end {
+  result_store.latest_number
+} else {
+  none
+}
 
 pub live lengths = Chart(@world.bath.census)
 
 pub live is_changing_bath =
-  not @world.is_paused and @lesson is some(current) and current.seconds_left(@world) < 0.5
+  not @world.is_paused() and @lesson is some(current) and current.seconds_left(@world) < 0.5
 
 pub fn step() {
-  if @world.is_paused { return }
+  if @world.is_paused() { return }
   if @lesson is some(current) { @lesson = current.teach(edit @world) }
-  if @world.step() is some(outcome) {
-    @is_at_result = true
-    result_store.add(outcome)
-  }
+  if @world.step() is some(outcome) { result_store.add(outcome) }
 }
 
-pub fn toggle_pause() {
-  @world.toggle_pause()
-  @is_at_result = false
-}
+pub fn toggle_pause() { @world.toggle_pause() }
 
-fn take_over() { (@lesson, @is_at_result) = (none, false) }
+// Whatever a pupil does to steer the bath ends the demonstration.
+fn take_over() { @lesson = none }
 
 pub fn refill(recipe: Recipe) {
   take_over()
@@ -47,24 +45,19 @@ pub fn start_trial(settings: Settings) {
   @world.start_trial(settings)
 }
 
-pub fn delete_result(number: Int) {
-  if @just_recorded == number { @is_at_result = false }
-  result_store.delete(number)
-}
-
 pub fn set_demonstrating(is_on: Bool) {
   if is_on { refill(Lesson.growing.recipe) }
   @lesson = if is_on { Lesson.growing } else { none }
 }
 
-// A pupil who turns a dial has taken over, but may want to set both before resuming.
+// A dial leaves the bath paused, since a pupil may want to set both before resuming.
 pub fn set_warmth(percent: Percent) {
-  @lesson = none
+  take_over()
   @world.set_warmth(percent)
 }
 
 pub fn set_coiling(percent: Percent) {
-  @lesson = none
+  take_over()
   @world.set_coiling(percent)
 }
 

@@ -10,16 +10,22 @@ live reader = storage.slot("results", ResultTable())
 live writer = storage.slot("results", ResultTable(), shows_notice: false)
 
 var waiting = WaitingChanges()
-var latest_stored = 0
 
 live shown = @waiting.applied_to(@reader.value)
 pub live records = @shown.records
 pub live cannot_store = not @waiting.is_empty()
 
-live is_latest_waiting = @shown.issued > @reader.value.issued
+// This tab's latest result, until this tab deletes it. While it waits, it's numbered after all the
+// others, so its number can still move up.
+type Latest = waiting | stored(number: Int)
 
-// The number that this tab's latest result has now.
-pub live latest_number = if @is_latest_waiting { @shown.issued } else { @latest_stored }
+var latest: Latest? = none
+
+pub live latest_number: Int? = match @latest {
+  none => none
+  some(:waiting) => @shown.issued
+  some(:stored(number)) => number
+}
 
 // A tab that read the results before they were damaged still has them, and stores them again.
 live is_unreadable = @reader.is_unreadable and @reader.found is none
@@ -35,10 +41,12 @@ task notice_damage {
 
 pub fn add(outcome: Outcome) {
   @waiting.add(outcome)
+  @latest = :waiting
   save()
 }
 
 pub fn delete(number: Int) {
+  if number == @latest_number { @latest = none }
   @waiting.delete(number, @reader.value)
   save()
 }
@@ -47,9 +55,10 @@ fn save() {
   // Another tab may have saved since this one last heard.
   @reader.read_again()
   if @is_unreadable { @was_unreadable = true }
-  latest = @latest_number
+  last_number = @shown.issued
   @writer.set(@shown)
   if @writer.has_failed { return }
-  (@waiting, @latest_stored) = (WaitingChanges(), latest)
+  @waiting = WaitingChanges()
+  if @latest == :waiting { @latest = :stored(last_number) }
   @reader.read_again()
 }

@@ -27,7 +27,7 @@ test "a trial of 5 seconds has its result at step 300, and at no other" {
   expect outcome.tally
     == Tally { molecules: 0, linked_percent: 0, average_tenths: none, longest: 1 }
   expect outcome.material == :drip and outcome.chart.beads_in_bar(Bar.one) == 100
-  expect world.trial is none and world.is_paused
+  expect world.trial is none and world.is_paused()
   world.toggle_pause()
   run_steps(edit world, 400)
   expect world.bath.steps == 700

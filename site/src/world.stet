@@ -19,6 +19,8 @@ import ./tools { Input, Stroke, Tool }
 import ./trial { Outcome, Trial, left_alone }
 import ./waves { Waves }
 
+pub type PauseCause = button | trial_end
+
 // `dyes` has each bead's color, which lags behind its molecule's so that a change washes over it.
 // There's one tool. `holder` is who has it, and `stroke` is what it's doing to this bath, if
 // anything.
@@ -33,7 +35,7 @@ pub type World {
   pub readonly history: History = History(),
   pub readonly findings: Findings = Findings(),
   pub readonly trial: Trial? = none,
-  pub readonly is_paused: Bool = false,
+  pub readonly paused_by: PauseCause? = none,
   pub readonly holder: Input? = none,
   stroke: Stroke? = none,
   seed: Int = 1,
@@ -47,24 +49,25 @@ pub type World {
 
   // The tool. It's in use only from a press until the release, a pause or a new bath.
   claim every method except [press, release, refill, start_trial] {
-    @stroke?.tool == if @is_paused and not old @is_paused { none } else { old @stroke?.tool }
+    @stroke?.tool
+      == if @paused_by is not none and old @paused_by is none { none } else { old @stroke?.tool }
   }
   // Whoever presses it has it until the release or a pause. A new bath doesn't take it from them.
   claim every method except [press, release] {
-    @holder == if @is_paused and not old @is_paused { none } else { old @holder }
+    @holder == if @paused_by is not none and old @paused_by is none { none } else { old @holder }
   }
   claim if @stroke is not none { @holder is not none }
   // Only the lens can be in use in a paused bath.
-  claim if @is_paused { @stroke?.tool is none | some(:lens) }
+  claim if @paused_by is not none { @stroke?.tool is none | some(:lens) }
 
   // The pause. Only the button and a trial's end pause the bath, both through `pause`, and only the
   // button, a press or a new bath resume it.
   claim every method except [pause, toggle_pause, step, press, refill, start_trial] {
-    @is_paused == old @is_paused
+    @paused_by == old @paused_by
   }
   // While it's paused, no bead or bond changes or moves.
   claim every method {
-    if old @is_paused and @is_paused {
+    if old @paused_by is not none and @paused_by is not none {
       identical(@bath.bonds, old @bath.bonds) and identical(@bath.bodies, old @bath.bodies)
     }
   }
@@ -98,7 +101,7 @@ pub fn World.new(recipe: Recipe) -> World { World { bath: recipe.mix(1) } }
 // Each new bath has its own seed. The hot plate stays as it was set.
 pub fn World.refill(edit self, recipe: Recipe) {
   claim @stroke is none and @rod is none and @trial is none and @bath.steps == 0
-  claim not @is_paused
+  claim not @is_paused()
   claim every bead in @bath.bonds.beads { bead.partners.size == 0 }
 
   var mixed = recipe.mix(@seed + 1)
@@ -109,7 +112,7 @@ pub fn World.refill(edit self, recipe: Recipe) {
 
 pub fn World.start_trial(edit self, settings: Settings) {
   claim @stroke is none and @rod is none and identical(@bath, settings.mix())
-  claim @trial == Trial { settings, is_disturbed: false } and not @is_paused
+  claim @trial == Trial { settings, is_disturbed: false } and not @is_paused()
 
   self = @with_bath(settings.mix())
   @trial = Trial { settings }
@@ -131,18 +134,20 @@ fn World.with_bath(self, take bath: Bath) -> World {
   }
 }
 
-pub fn World.toggle_pause(edit self) {
-  claim @is_paused != old @is_paused
+pub fn World.is_paused(self) -> Bool { @paused_by is not none }
 
-  if @is_paused { @is_paused = false } else { @pause() }
+pub fn World.toggle_pause(edit self) {
+  claim @paused_by == if old @is_paused() { none } else { some(:button) }
+
+  if @is_paused() { @paused_by = none } else { @pause(:button) }
 }
 
 // A pause frees the tool, and drops its stroke where it is. Unlike a release, it doesn't catch up
 // with the pointer, since that could change a bath whose result has just been taken.
-fn World.pause(edit self) {
-  proved require not @is_paused
+fn World.pause(edit self, cause: PauseCause) {
+  proved require not @is_paused()
 
-  (@is_paused, @holder, @stroke) = (true, none, none)
+  (@paused_by, @holder, @stroke) = (cause, none, none)
 }
 
 fn World.disturb(edit self) {
@@ -168,7 +173,7 @@ pub fn World.press(edit self, at: Vec2, input: Input) {
   claim (old @tool).may_do_at_press(at, old @bath, @bath)
   claim @stroke?.tool == if old @tool == :rod { old @stroke?.tool } else { some(old @tool) }
   claim if old @tool == :lens { @trial == old @trial } else { @trial?.is_disturbed != false }
-  claim @is_paused == (old @is_paused and old @tool == :lens)
+  claim @paused_by == if old @tool == :lens { old @paused_by } else { none }
 
   // A press that changes a bead's kind adds no bead, leaves every bond, and changes no other bead.
   claim every changed, was in old @bath.bonds.beads {
@@ -184,7 +189,7 @@ pub fn World.press(edit self, at: Vec2, input: Input) {
   (@pointer, @holder) = (at, input)
   if @tool != :lens {
     @disturb()
-    @is_paused = false
+    @paused_by = none
   }
 
   if @tool == :rod { @dip(at) } else { @stroke = Stroke.begin(@tool, at, edit @bath) }
@@ -236,8 +241,13 @@ pub fn World.step(edit self) -> ignorable Outcome? {
   spec before = old @bath.bonds.beads
   spec in_use = old @stroke?.tool
 
-  claim if old @is_paused { identical(self, old self) } else { @bath.steps == old @bath.steps + 1 }
-  claim @is_paused == (old @is_paused or result is not none)
+  claim if old @is_paused() {
+    identical(self, old self)
+  } else {
+    @bath.steps == old @bath.steps + 1
+  }
+
+  claim @paused_by == if result is none { old @paused_by } else { some(:trial_end) }
 
   // No bead is ever lost, and only a brush adds one.
   claim keeps_beads(before, @bath.bonds.beads)
@@ -265,7 +275,7 @@ pub fn World.step(edit self) -> ignorable Outcome? {
     identical(some(@bath), left_alone(outcome.settings, 60 * outcome.settings.seconds))
   }
 
-  if @is_paused { return none }
+  if @is_paused() { return none }
   if edit @stroke is some(stroke) and @pointer is some(at) { stroke.extend(at, edit @bath) }
   @move_rod()
   @follow_rod()
@@ -273,13 +283,13 @@ pub fn World.step(edit self) -> ignorable Outcome? {
   @waves.step(@bath.bodies)
   @history.step(@bath.census)
   finished = if @trial?.seconds_left(@bath) == 0 { @trial.take() } else { none }
-  if finished is not none { @pause() }
+  if finished is not none { @pause(:trial_end) }
   @dye_beads()
   Outcome(try finished, @bath.census)
 }
 
 fn World.move_rod(edit self) {
-  proved require not @is_paused
+  proved require not @is_paused()
 
   if edit @rod is some(rod) {
     (before, was_showing) = (rod.tip, rod.is_showing())

@@ -70,7 +70,7 @@ test "whatever a pupil does, every bead is charted and ends up back in the liqui
   }
 
   world.release()
-  if world.is_paused { world.toggle_pause() }
+  if world.is_paused() { world.toggle_pause() }
   while world.rod is not none { world.step() }
   run_seconds(edit world, 4)
   for id, body in world.bath.bodies {

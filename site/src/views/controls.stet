@@ -8,10 +8,10 @@ import ./double_click
 pub view PauseButton() {
   <button
     class="icon ghost"
-    aria-label={if lab.world.is_paused { "Resume" } else { "Pause" }}
+    aria-label={if lab.world.is_paused() { "Resume" } else { "Pause" }}
     on.click={lab.toggle_pause()}
   >
-    <Icon name={if lab.world.is_paused { icons.play } else { icons.pause }}/>
+    <Icon name={if lab.world.is_paused() { icons.play } else { icons.pause }}/>
   </button>
 }
 

@@ -2,7 +2,6 @@
 import fields
 import icons { Icon }
 import extra/data_table { column }
-import ../lab
 import ../result_store
 import ../result_table { Record }
 import ../settings { Setting, Settings }
@@ -105,7 +104,7 @@ view RowButtons(row: Row) {
     class="icon ghost small"
     aria-label="Delete trial {row.number}"
     title="Delete"
-    on.click={lab.delete_result(row.number)}
+    on.click={result_store.delete(row.number)}
   >
     <Icon name={icons.trash_2}/>
   </button>
