@@ -158,7 +158,7 @@ pub fn table_of(trials: Size) -> ResultTable {
   for n in 1..=trials {
     settings = Settings { ..first_settings, plain: 100 - n, starters: n }
     bonds = chains_of([n + 1] + List.filled(99 - n, 1))
-    _ = results.add(Outcome(Trial { settings }, Census(bonds)))
+    results.add(Outcome(Trial { settings }, Census(bonds)))
   }
 
   results

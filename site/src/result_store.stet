@@ -33,10 +33,15 @@ live is_unreadable = @reader.is_unreadable and @reader.found is none
 // A save replaces the damaged text, so this is remembered for the rest of the visit.
 pub var was_unreadable = false
 
-task notice_damage {
+fn remember_damage() {
+  if @is_unreadable { @was_unreadable = true }
+}
+
+// This finds damage that's there as the page opens, or that the tab hears of while it's open.
+task watch_for_damage {
   run while @is_unreadable
 
-  @was_unreadable = true
+  remember_damage()
 }
 
 pub fn add(outcome: Outcome) {
@@ -54,7 +59,10 @@ pub fn delete(number: Int) {
 fn save() {
   // Another tab may have saved since this one last heard.
   @reader.read_again()
-  if @is_unreadable { @was_unreadable = true }
+
+  // Damage that's only found now is written over before `watch_for_damage` could see it.
+  remember_damage()
+
   last_number = @shown.issued
   @writer.set(@shown)
   if @writer.has_failed { return }

@@ -25,17 +25,16 @@ pub ResultTable is Json
 
 pub fn ResultTable.new() -> ResultTable { ResultTable {} }
 
-// Returns the result's number. The oldest record goes only if there's no room.
-pub fn ResultTable.add(edit self, take outcome: Outcome) -> Int {
-  claim result == old @issued + 1 == @issued
+// The result gets the next number. The oldest record goes only if there's no room.
+pub fn ResultTable.add(edit self, take outcome: Outcome) {
+  claim @issued == old @issued + 1
   claim @records.size == min(old @records.size + 1, 20)
-  claim @records[0] == Record { number: result, outcome }
+  claim @records[0] == Record { number: @issued, outcome }
   claim every at in 1..@records.size { @records[at] == (old @records)[at - 1] }
 
   @issued += 1
   @records.insert(0, Record { number: @issued, outcome })
   @records.truncate(most_records)
-  @issued
 }
 
 pub fn ResultTable.delete(edit self, number: Int) {

@@ -15,9 +15,11 @@ test "a number isn't used again, even after the newest row or every row is delet
   var results = table_of(3)
   outcome = copy results.records[0].outcome
   results.delete(3)
-  expect results.add(outcome) == 4 and numbers(results) == [4, 2, 1]
+  results.add(outcome)
+  expect results.issued == 4 and numbers(results) == [4, 2, 1]
   for number in 1..=4 { results.delete(number) }
-  expect results.add(outcome) == 5 and numbers(results) == [5]
+  results.add(outcome)
+  expect results.issued == 5 and numbers(results) == [5]
 }
 
 test "a table reads back as it was written, and not if its settings or its order are damaged" {
@@ -47,7 +49,7 @@ test "a result that has every shape is stored and read as it always has been" {
   settings = Settings { ..first_settings, plain: 60, stoppers: 3, branchers: 6 }
 
   var results = table_of(1)
-  _ = results.add(Outcome(Trial { settings, is_disturbed: true }, Census(bonds)))
+  results.add(Outcome(Trial { settings, is_disturbed: true }, Census(bonds)))
   results.delete(1)
   expect json.try_decode<ResultTable>(stored_text) == results
     and json.encode(results) == stored_text

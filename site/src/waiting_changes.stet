@@ -45,7 +45,7 @@ pub fn WaitingChanges.applied_to(self, stored: ResultTable) -> ResultTable {
     invariant if all_fit { has_kept(stored, @changes[..at], results) }
 
     match change {
-      :add(outcome) => _ = results.add(outcome)
+      :add(outcome) => results.add(outcome)
       // If the storage has been emptied since, that number may now be a waiting result's.
       :delete_stored(number) => if number <= stored.issued { results.delete(number) }
       :delete_waiting(place) => results.delete(stored.issued + place)

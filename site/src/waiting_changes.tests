@@ -14,7 +14,7 @@ test "with no other tab, changes that wait give the table that they would have a
       at_once.delete(number)
     } else {
       waiting.add(outcome)
-      _ = at_once.add(outcome)
+      at_once.add(outcome)
     }
 
     expect waiting.applied_to(stored) == at_once

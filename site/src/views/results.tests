@@ -170,7 +170,7 @@ test "however two tabs and a full store take turns, no result is lost or stored 
     var results = stored_table(tab)
     match event {
       :trial_here => run_trial_of(tab, beads)
-      :trial_there => _ = results.add(quick_outcome(beads))
+      :trial_there => results.add(quick_outcome(beads))
       :delete_here | :delete_there => {
         choices = if event == :delete_here { numbers_and_beads(tab) } else { stored_rows(tab) }
         if choices.is_empty() { continue }
@@ -223,7 +223,7 @@ test "a waiting result gives way to a stored one, even unheard of, and its statu
   expect stored_rows(tab) == [(4, 12), (3, 97), (2, 98)] and warnings(tab).is_empty()
 
   var results = stored_table(tab)
-  _ = results.add(quick_outcome(21))
+  results.add(quick_outcome(21))
   store(tab, results)
   expect numbers(tab) == ["5", "4", "3", "2"]
   expect status(tab) == "Trial 4 is recorded. See the results"
@@ -236,7 +236,7 @@ test "damaged results are reported for the rest of that visit, and the numbers s
   tab = open_paused_lab()
   expect warnings(tab).is_empty()
   var results = ResultTable()
-  for beads in 1..=3 { _ = results.add(quick_outcome(beads)) }
+  for beads in 1..=3 { results.add(quick_outcome(beads)) }
   store(tab, results)
   text = json.encode(results)
   damaged = text[..text.size - 40]

@@ -49,9 +49,7 @@ fn bars_of(tab: BrowserTab, side: Int) -> List<Text> {
 fn open_two_results() -> BrowserTab {
   var results = ResultTable()
   for (plain, bonds) in [(15, singles_chains_and_a_loop()), (81, chains_of([1, 1, 1, 85]))] {
-    _ = results.add(
-      Outcome(Trial { settings: Settings { ..first_settings, plain } }, Census(bonds))
-    )
+    results.add(Outcome(Trial { settings: Settings { ..first_settings, plain } }, Census(bonds)))
   }
 
   tab = open_tab("/")
@@ -114,7 +112,7 @@ const five_starters = Settings { ..first_settings, starters: 5 }
 
 fn open_after_trial_1() -> BrowserTab {
   var results = ResultTable()
-  _ = results.add(outcome_of(five_starters))
+  results.add(outcome_of(five_starters))
   tab = open_lab()
   store(tab, results)
   tab.click("Copy trial 1 into the settings")
