@@ -13,7 +13,8 @@ view Page() {
     <div class="lab">
       <Stage/>
       <Toolbar/>
-      <aside class="panel" on.pointerdown={event.stop_propagation()}>
+      // Both halves of a double click on a dial have to turn it.
+      <aside class="panel" on.pointerdown={double_click.do_not_note(event)}>
         <header><h1>"Chains Joining Hands"</h1><PauseButton/></header>
         <LengthChart/>
         <Dials/>

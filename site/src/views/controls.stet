@@ -3,7 +3,7 @@ import icons { Icon }
 import ../conditions { Percent }
 import ../lab
 import ../recipes { Recipe }
-import ./double_click
+import ./double_click { SliderGuard }
 
 pub view PauseButton() {
   <button
@@ -31,23 +31,13 @@ pub view Dials() {
 }
 
 view Dial(label: Str, percent: Percent, on.turn: Percent) {
-  // The second half of a double click mustn't turn it. A finger needs its touch prevented too.
-  var is_stray = false
-
-  <div
-    class="dial"
-    on.pointerdown={
-      @is_stray = double_click.is_second_half(event)
-      if @is_stray { event.prevent_default() }
-    }
-    on.touchstart={if @is_stray { event.prevent_default() }}
-  >
+  <SliderGuard class="dial">
     <label>
       {label} <input type="range" min="0" max="100" value={percent} on.input={on.turn(value)}/>
     </label>
     // A screen reader has the number from the slider.
     <b aria-hidden="true">{percent}</b>
-  </div>
+  </SliderGuard>
 }
 
 pub view Recipes() {

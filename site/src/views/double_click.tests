@@ -164,3 +164,13 @@ test "a second click is ignored only within three quarters of a second and 40 pi
   expect figures(tab).beads == if is_ignored { 100 } else { 101 }
   expect status(tab) == if is_ignored { "Trial: 0:05 left" } else { "Trial: 0:05 left | Disturbed" }
 }
+
+test "two quick presses on a dial both turn it" {
+  tab = open_tab("/")
+  (x, y) = middle_of(tab, css(".dial:last-child input"))
+  press_window(tab, x, y)
+  once = tab.value("Coiling")
+  wait(100ms)
+  press_window(tab, x + 30.0, y)
+  expect once != "10" and tab.value("Coiling") != once
+}

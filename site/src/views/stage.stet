@@ -69,13 +69,7 @@ fn pointer_of(event: PointerEvent) -> inputs.Pointer {
 }
 
 fn pointer_down(event: PointerEvent) {
-  event.stop_propagation()
-  if double_click.is_second_half(event) {
-    event.prevent_default()  // Nor does it take the focus, which would give Space to the tool.
-    return
-  }
-
-  if event.button != 0 { return }
+  if not double_click.admit_to_tank(event) or event.button != 0 { return }
   inputs.point(pointer_of(event))
   inputs.press(:pointer(event.id))
 }
