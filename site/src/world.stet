@@ -146,6 +146,7 @@ pub fn World.toggle_pause(edit self) {
 // with the pointer, since that could change a bath whose result has just been taken.
 fn World.pause(edit self, cause: PauseCause) {
   proved require not @is_paused()
+  claim @paused_by == cause
 
   (@paused_by, @holder, @stroke) = (cause, none, none)
 }
